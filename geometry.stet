@@ -1,0 +1,84 @@
+// Logical rectangles, monitors, and how one is snapped to the pixels of the other.
+
+must not panic
+
+// Wayland's sizes are positive 32-bit numbers.
+pub type Length = Int where 1 <= it < 1 << 31
+
+// The kernel gives a display mode's width and height 16 bits each.
+pub type ModeLength = Int where 1 <= it < 1 << 16
+
+// A logical position on the desktop. No monitor reaches past 2^33, so this leaves room to spare.
+pub type Coordinate = Int where -(1 << 40) <= it <= 1 << 40
+
+pub type ScaleTerm = Int where 1 <= it < 1 << 16
+
+// Pixels for each logical unit. It needn't be in lowest terms, so Wayland's 150/120 is fine.
+pub data Scale { numerator: ScaleTerm, denominator: ScaleTerm }
+
+pub fn Scale.new(numerator: ScaleTerm, denominator: ScaleTerm) -> Scale {
+  Scale { numerator, denominator }
+}
+
+Scale is Shown {
+  fn text(self) -> Text { "{@numerator}/{@denominator}" }
+}
+
+// Returns the pixel edge that's nearest to a logical distance from the monitor's corner. A half
+// goes up even if it's negative, so the pattern of sizes carries on past the corner.
+fn Scale.snap(self, distance: Int) -> Int {
+  require -(1 << 42) <= distance <= 1 << 42
+
+  claim -@denominator < 2 * (result * @denominator - distance * @numerator) <= @denominator
+
+  (2 * distance * @numerator + @denominator).floor_div(2 * @denominator)
+}
+
+// A rectangle of the desktop, in logical units.
+pub data Rect { x: Coordinate, y: Coordinate, width: Length, height: Length }
+
+// A rectangle of pixels, counted from a monitor's top left corner. It may reach off the monitor,
+// and it doesn't include the column `right` or the row `bottom`.
+pub data Area { left: Int, top: Int, right: Int, bottom: Int }
+
+pub fn Area.is_empty(self) -> Bool { @right <= @left or @bottom <= @top }
+
+pub fn Area.has(self, x: Int, y: Int) -> Bool { @left <= x < @right and @top <= y < @bottom }
+
+pub fn Area.intersection(self, other: Area) -> Area {
+  Area {
+    left: max(@left, other.left),
+    top: max(@top, other.top),
+    right: min(@right, other.right),
+    bottom: min(@bottom, other.bottom),
+  }
+}
+
+// `x` and `y` are the logical position of its top left corner, and its size is in pixels.
+pub data Monitor { x: i32 = 0, y: i32 = 0, width: ModeLength, height: ModeLength, scale: Scale }
+
+pub fn Monitor.area(self) -> Area { Area { left: 0, top: 0, right: @width, bottom: @height } }
+
+// Returns the pixels that stand for a logical rectangle. Each edge is snapped by itself, since
+// rounding a position and a size separately is what opens gaps between neighbors.
+pub fn Monitor.snap(self, rect: Rect) -> Area {
+  Area {
+    left: @scale.snap(rect.x - @x),
+    top: @scale.snap(rect.y - @y),
+    right: @scale.snap(rect.x + rect.width - @x),
+    bottom: @scale.snap(rect.y + rect.height - @y),
+  }
+}
+
+// Returns the smallest logical width and height that reach every pixel. A full-screen window needs
+// this size, since one that was rounded down would leave a hairline at the monitor's edge.
+pub fn Monitor.logical_size(self) -> (Int, Int) {
+  claim @scale.snap(result.0 - 1) < @width <= @scale.snap(result.0)
+  claim @scale.snap(result.1 - 1) < @height <= @scale.snap(result.1)
+
+  (@scale.distance_to_reach(@width), @scale.distance_to_reach(@height))
+}
+
+fn Scale.distance_to_reach(self, pixels: ModeLength) -> Int {
+  ((2 * pixels - 1) * @denominator).ceil_div(2 * @numerator)
+}
