@@ -2,7 +2,10 @@
 
 pub module
 
+import ./buffer
 import ./geometry
+import ./placement
+import ./tree
 
 pub type Area = geometry.Area
 pub type Coordinate = geometry.Coordinate
@@ -12,3 +15,22 @@ pub type Monitor = geometry.Monitor
 pub type Rect = geometry.Rect
 pub type Scale = geometry.Scale
 pub type ScaleTerm = geometry.ScaleTerm
+
+pub type BadLayout = buffer.BadLayout
+pub type Buffer = buffer.Buffer
+pub type Format = buffer.Format
+pub type Method = placement.Method
+pub type Placement = placement.Placement
+pub type Window = tree.Window
+
+// What's on the desktop at one moment. It borrows the windows, so make a new one for each frame.
+pub type Scene { layers: List<tree.Layer> }
+
+// `windows` are the top-level windows, from back to front.
+pub fn Scene.new(windows: [Window]) -> Scene { Scene { layers: tree.flatten(windows) } }
+
+// Lists the buffers that reach the monitor, from back to front. A compositor that paints with a
+// GPU, or gives a buffer a plane of its own, can work from this.
+pub fn Scene.plan(self, monitor: Monitor) -> List<Placement> {
+  @layers.filter_map(layer => placement.place(layer, monitor))
+}

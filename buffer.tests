@@ -1,0 +1,13 @@
+const pixels: [u32] = [1, 2, 3, 4, 5]
+
+test "rows are a stride apart, and the last needs no padding" {
+  expect Buffer(pixels, 2, 2, :xrgb).row(1) == [3, 4]
+  expect Buffer(pixels, 2, 2, :xrgb, stride: 3).row(1) == [4, 5]
+}
+
+test "a buffer that misstates its size is refused" {
+  expect Buffer(pixels, 3, 2, :argb) fails :too_few_pixels
+  expect Buffer(pixels, 2, 2, :argb, stride: 4) fails :too_few_pixels
+  expect Buffer(pixels, 0x7fff_ffff, 0x7fff_ffff, :argb) fails :too_few_pixels
+  expect Buffer(pixels, 2, 2, :argb, stride: 1) fails :stride_too_small
+}
