@@ -2,6 +2,7 @@
 
 pub module
 
+import ./advice
 import ./buffer
 import ./geometry
 import ./placement
@@ -16,6 +17,7 @@ pub type Rect = geometry.Rect
 pub type Scale = geometry.Scale
 pub type ScaleTerm = geometry.ScaleTerm
 
+pub type Advice = advice.Advice
 pub type BadLayout = buffer.BadLayout
 pub type Buffer = buffer.Buffer
 pub type Format = buffer.Format
@@ -33,4 +35,10 @@ pub fn Scene.new(windows: [Window]) -> Scene { Scene { layers: tree.flatten(wind
 // GPU, or gives a buffer a plane of its own, can work from this.
 pub fn Scene.plan(self, monitor: Monitor) -> List<Placement> {
   @layers.filter_map(layer => placement.place(layer, monitor))
+}
+
+// Tells each window the scale of the monitor that shows most of it, and the size of buffer that
+// would be copied there. A window that's on no monitor gets no advice, and should keep its last.
+pub fn Scene.advise(self, monitors: [Monitor]) -> List<Advice> {
+  @layers.filter_map(layer => advice.advise(layer.id, layer.rect, monitors))
 }

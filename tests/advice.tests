@@ -1,0 +1,86 @@
+import hairline { Advice, Length, Monitor, Scale, Scene, Window }
+
+// Each is 800 logical units square.
+const coarse = Monitor { width: 1000, height: 1000, scale: Scale(5, 4) }
+const dense = Monitor { x: 800, width: 1600, height: 1600, scale: Scale(2, 1) }
+
+fn advice_at(x: i32, monitors: [Monitor], side: Length = 100) -> Advice? {
+  Scene([Window { id: 7, x, width: side, height: side }]).advise(monitors).first()
+}
+
+test "the larger logical part wins, even if the other has more pixels" {
+  expect advice_at(749, [coarse, dense])
+    == Advice { id: 7, monitor: 0, scale: Scale(5, 4), width: 125, height: 125 }
+  expect advice_at(751, [coarse, dense])
+    == Advice { id: 7, monitor: 1, scale: Scale(2, 1), width: 200, height: 200 }
+}
+
+test "a tie goes to the larger scale, and then to the first monitor" {
+  expect advice_at(750, [coarse, dense])?.monitor == 1
+  expect advice_at(750, [dense, coarse])?.monitor == 0
+  expect advice_at(0, [coarse, Monitor { ..coarse, scale: Scale(150, 120) }])?.monitor == 0
+}
+
+test "a window that no monitor shows gets no advice" {
+  expect advice_at(0, []) is none
+  expect advice_at(each(-100, 800), [coarse]) is none
+  expect advice_at(each(-99, 799), [coarse])?.monitor == 0
+}
+
+test "the size depends on where the window is" {
+  expect advice_at(0, [coarse], side: 101)?.width == 126
+  expect advice_at(1, [coarse], side: 101)?.width == 127
+}
+
+test "a window that snaps to no pixels is advised to have one" {
+  expect advice_at(0, [Monitor { ..coarse, scale: Scale(1, 4) }], side: 1)?.width == 1
+}
+
+test "a child is advised by its own position" {
+  child = Window { id: 2, x: 200, width: 10, height: 10 }
+  windows = [Window { id: 1, x: 700, width: 10, height: 10, children: [child] }]
+  advice = Scene(windows).advise([coarse, dense])
+  expect advice.map(given => (given.id, given.monitor)) == [(1, 0), (2, 1)]
+}
+
+type Position = i32 where -3 <= it <= 3
+type Side = Int where 1 <= it <= 6
+type Term = Int where 1 <= it <= 4
+data SmallRect { x: Position, y: Position, width: Side, height: Side }
+
+// Counts points on a grid of twelfths, which every edge is on if the numerators are at most 4.
+fn points_shown(window: Window, monitor: Monitor) -> Int {
+  Scale { numerator, denominator } = monitor.scale
+  (left, top) = (12 * Int(window.x - monitor.x), 12 * Int(window.y - monitor.y))
+  var count = 0
+  for y in top..top + 12 * window.height {
+    for x in left..left + 12 * window.width {
+      if 0 <= x * numerator < 12 * monitor.width * denominator
+          and 0 <= y * numerator < 12 * monitor.height * denominator {
+        count += 1
+      }
+    }
+  }
+
+  count
+}
+
+test "the advice agrees with counting points" (
+  place: SmallRect,
+  screens: [(SmallRect, Term, Term); 3],
+) {
+  window = Window { id: 0, x: place.x, y: place.y, width: place.width, height: place.height }
+  monitors = screens.map(((at, numerator, denominator)) => {
+    Monitor {
+      x: at.x,
+      y: at.y,
+      width: at.width,
+      height: at.height,
+      scale: Scale(numerator, denominator),
+    }
+  })
+
+  counts = monitors.map(monitor => points_shown(window, monitor))
+  advised = Scene([window]).advise(monitors).first()
+  expect advised.map(given => counts[given.monitor]) == counts.filter(count => count > 0).max()
+}
