@@ -1,0 +1,29 @@
+// Vectors of eight pixels. Converting between their two forms takes no instructions.
+
+pub type Block = [u32; 8]
+
+// Each pixel as two 16-bit lanes. `lane & 255` and `lane >> 8` are its channels, with room to be
+// multiplied by up to 256.
+pub type Lanes = [u16; 16]
+
+pub inline fn load(pixels: [u32], at: Size) -> Block {
+  require at + 8 <= pixels.size
+
+  var block = [u32(0); 8]
+  for k in 0..8 { block[k] = pixels[at + k] }
+  block
+}
+
+pub inline fn store(edit pixels: [u32], at: Size, lanes: Lanes) {
+  require at + 8 <= pixels.size
+
+  var block = [u32(0); 8]
+  for k in 0..8 { block[k] = u32(lanes[2 * k]) | (u32(lanes[2 * k + 1]) << 16) }
+  for k in 0..8 { pixels[at + k] = block[k] }
+}
+
+pub inline fn to_lanes(block: Block) -> Lanes {
+  var lanes = [u16(0); 16]
+  for k in 0..16 { lanes[k] = u16.wrap(block[k / 2] >> (16 * (k % 2))) }
+  lanes
+}
