@@ -20,7 +20,7 @@ BadLayout is Shown {
 // It borrows its pixels, so making one for each frame costs nothing.
 pub type Buffer {
   pixels: [u32],
-  stride: Length,
+  pub readonly stride: Length,
   pub readonly width: Length,
   pub readonly height: Length,
   pub readonly format: Format,
@@ -45,6 +45,9 @@ pub fn Buffer.row(self, y: Int) -> [u32] {
 
   @pixels[y * @stride..y * @stride + @width]
 }
+
+// The pixels from one onward, including any padding between rows.
+internal fn Buffer.pixels_from(self, x: Int, y: Int) -> [u32] { @pixels[y * @stride + x..] }
 
 pub fn check_layout(size: Size, width: Length, height: Length, stride: Length) fails BadLayout {
   claim succeeds == (stride >= width and (height - 1) * stride + width <= size)

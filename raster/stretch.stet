@@ -1,0 +1,94 @@
+// Stretches a buffer, a row at a time. Source rows are mixed first, and then that row's columns.
+
+import ../buffer { Buffer }
+import ../geometry { Area, Length }
+import ./blocks { Block, Lanes, load, store, to_lanes }
+import ./filter { Filter }
+
+pub type Stretch { buffer: Buffer, part: Area, rows: Filter, columns: Filter }
+
+// Space that's reused from row to row.
+pub data Scratch { mixed: List<u32> = [], stretched: List<u32> = [] }
+
+// Prepares to stretch the buffer over `area`, of which only `part` will be asked for.
+pub fn Stretch.new(take buffer: Buffer, area: Area, part: Area) -> Stretch {
+  (width, height) = (area.right - area.left, area.bottom - area.top)
+  rows = Filter(buffer.height, height, part.top - area.top, part.bottom - part.top)
+  columns = Filter(buffer.width, width, part.left - area.left, part.right - part.left)
+  Stretch { buffer, part, rows, columns }
+}
+
+// Passes `receive` the pixels from `left` up to `right` in the monitor's row `y`.
+pub fn Stretch.row(self, y: Int, left: Int, right: Int, edit scratch: Scratch, receive: fn([u32])) {
+  require @part.has(left, y), left < right <= @part.right
+
+  (first, end) = (left - @part.left, right - @part.left)
+  source_left = Int(@columns.starts[first])
+  source_width = Int(@columns.starts[end - 1]) + @columns.taps - source_left
+  scratch.mixed.grow_to(source_width, 0)
+  scratch.stretched.grow_to(end - first, 0)
+
+  row = y - @part.top
+  edit mixed = scratch.mixed[..source_width]
+  mix_rows(
+    @buffer.pixels_from(source_left, @rows.starts[row]),
+    @buffer.stride,
+    @rows.weights_of(row),
+    edit mixed,
+  )
+  mix_columns(scratch.mixed, @columns, first, edit scratch.stretched[..end - first])
+  receive(scratch.stretched[..end - first])
+}
+
+simd fn mix_rows(pixels: [u32], stride: Length, weights: [u16], edit mixed: [u32]) {
+  var x: Size = 0
+  while x + 8 <= mixed.size {
+    var sum = BlockSum {}, at = x
+    for weight in weights {
+      sum.add(load(pixels, at), [weight; 16])
+      at += stride
+    }
+
+    store(edit mixed, x, sum.mean())
+    x += 8
+  }
+
+  for rest in x..mixed.size { mixed[rest] = mix_pixel(pixels[rest..], stride, weights) }
+}
+
+// `mixed` begins at the first source pixel of the column `first`.
+fn mix_columns(mixed: [u32], columns: Filter, first: Size, edit stretched: [u32]) {
+  for x in 0..stretched.size {
+    start = columns.starts[first + x] - columns.starts[first]
+    stretched[x] = mix_pixel(mixed[start..], 1, columns.weights_of(first + x))
+  }
+}
+
+// Returns the weighted mean of pixels that are `step` apart. Each channel has 16 bits of the sum,
+// which starts at a half so that it rounds. The weights add up to 256, so nothing wraps.
+inline fn mix_pixel(pixels: [u32], step: Length, weights: [u16]) -> u32 {
+  var sum: u64 = 0x0080_0080_0080_0080
+  for tap, weight in weights {
+    pixel = u64(pixels[tap * step])
+    sum = sum +% ((pixel | (pixel << 24)) & 0x00ff_00ff_00ff_00ff) *% u64(weight)
+  }
+
+  u32.wrap(((sum >> 8) & 0x00ff_00ff) | ((sum >> 32) & 0xff00_ff00))
+}
+
+// The same sum, for eight pixels at once.
+type BlockSum { low: Lanes = [128; 16], high: Lanes = [128; 16] }
+
+inline fn BlockSum.add(edit self, block: Block, weights: Lanes) {
+  lanes = to_lanes(block)
+  for k in 0..16 {
+    @low[k] = @low[k] +% (lanes[k] & 255) *% weights[k]
+    @high[k] = @high[k] +% (lanes[k] >> 8) *% weights[k]
+  }
+}
+
+inline fn BlockSum.mean(self) -> Lanes {
+  var lanes = [u16(0); 16]
+  for k in 0..16 { lanes[k] = (@low[k] >> 8) | (@high[k] & 0xff00) }
+  lanes
+}
