@@ -6,6 +6,7 @@ import ./advice
 import ./buffer
 import ./geometry
 import ./placement
+import ./raster/paint as raster
 import ./tree
 
 pub type Area = geometry.Area
@@ -26,10 +27,37 @@ pub type Placement = placement.Placement
 pub type Window = tree.Window
 
 // What's on the desktop at one moment. It borrows the windows, so make a new one for each frame.
-pub type Scene { layers: List<tree.Layer> }
+pub type Scene { layers: List<tree.Layer>, background: u32 }
 
-// `windows` are the top-level windows, from back to front.
-pub fn Scene.new(windows: [Window]) -> Scene { Scene { layers: tree.flatten(windows) } }
+// `windows` are the top-level windows, from back to front, and `background` is the color behind
+// them.
+pub fn Scene.new(windows: [Window], background: u32 = 0xff00_0000) -> Scene {
+  Scene { layers: tree.flatten(windows), background }
+}
+
+// Paints a monitor's frame, whose format is `:xrgb`. `stride` is in pixels, and by default is the
+// monitor's width. With `damage`, no pixel outside that area is written.
+pub fn Scene.paint(
+  self,
+  monitor: Monitor,
+  edit frame: [u32],
+  stride: Length? = none,
+  damage: Area? = none,
+) fails BadLayout {
+  row_step = stride else monitor.width
+  buffer.check_layout(frame.size, monitor.width, monitor.height, row_step)
+  region = monitor.area().intersection(damage else monitor.area())
+  raster.paint(@plan(monitor), @background, region, edit frame, row_step)
+}
+
+// Returns a new frame for each monitor. To reuse frames, which is faster, call `paint`.
+pub fn Scene.paint_all(self, monitors: [Monitor]) -> List<List<u32>> {
+  monitors.map(monitor => {
+    var frame = List.filled(monitor.width * monitor.height, u32(0))
+    raster.paint(@plan(monitor), @background, monitor.area(), edit frame, monitor.width)
+    frame
+  })
+}
 
 // Lists the buffers that reach the monitor, from back to front. A compositor that paints with a
 // GPU, or gives a buffer a plane of its own, can work from this.

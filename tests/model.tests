@@ -1,5 +1,6 @@
-// A slow, plain version of the package, which calls none of its code.
+// A slow, plain version of the package, which shares only its types.
 
+import hairline { Monitor, Scale, Window }
 import random
 
 // The part of stretched pixel `at`, in 256ths, that comes from source pixels before `edge`.
@@ -46,4 +47,50 @@ pub fn stretched_row(
 pub fn noise(count: Size, seed: u32) -> List<u32> {
   var rng = random.new(seed)
   List.filled_by(count, _ => u32(rng.below(1 << 32)))
+}
+
+pub fn blend(front: u32, back: u32) -> u32 {
+  u32([0, 1, 2, 3].sum(c => {
+    behind = (channel(back, c) * (255 - channel(front, 3)) + 127) / 255
+    min(channel(front, c) + behind, 255) << (8 * c)
+  }))
+}
+
+fn nearest_edge(distance: Int, scale: Scale) -> Int {
+  scaled = distance * scale.numerator
+  scaled.floor_div(scale.denominator)
+    + Int(2 * scaled.floor_mod(scale.denominator) >= scale.denominator)
+}
+
+// Paints every window in full, from back to front.
+pub fn paint(windows: [Window], monitor: Monitor, background: u32) -> List<u32> {
+  var frame = List.filled(monitor.width * monitor.height, background)
+  for window in windows {
+    paint_tree(window, -Int(monitor.x), -Int(monitor.y), monitor, edit frame)
+  }
+
+  frame
+}
+
+fn paint_tree(window: Window, parent_x: Int, parent_y: Int, monitor: Monitor, edit frame: [u32]) {
+  (x, y) = (parent_x + window.x, parent_y + window.y)
+  paint_window(window, x, y, monitor, edit frame)
+  for child in window.children { paint_tree(child, x, y, monitor, edit frame) }
+}
+
+fn paint_window(window: Window, x: Int, y: Int, monitor: Monitor, edit frame: [u32]) {
+  buffer = window.buffer else return
+  rows = List.filled_by(buffer.height, row => copy buffer.row(row))
+  (left, top) = (nearest_edge(x, monitor.scale), nearest_edge(y, monitor.scale))
+  width = nearest_edge(x + window.width, monitor.scale) - left
+  height = nearest_edge(y + window.height, monitor.scale) - top
+  (first, end) = (max(left, 0), min(left + width, monitor.width))
+  if first >= end { return }
+
+  for row in max(top, 0)..min(top + height, monitor.height) {
+    for column, pixel in stretched_row(rows, width, height, row - top, first - left, end - left) {
+      at = row * monitor.width + first + column
+      frame[at] = if buffer.format is :xrgb { pixel } else { blend(pixel, frame[at]) }
+    }
+  }
 }

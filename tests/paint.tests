@@ -1,0 +1,146 @@
+import hairline { Area, Buffer, Format, Length, Monitor, Scale, Scene, Window }
+import random { Rng }
+import ./model
+
+const background: u32 = 0xff10_2030
+const noise = model.noise(4096, 1)
+const scales = [Scale(1, 1), Scale(5, 4), Scale(4, 3), Scale(3, 2), Scale(211, 120), Scale(2, 3)]
+
+fn any_monitor(edit rng: Rng) -> Monitor {
+  Monitor {
+    x: i32(rng.below(9) - 4),
+    y: i32(rng.below(9) - 4),
+    width: 1 + rng.below(40),
+    height: 1 + rng.below(70),
+    scale: scales[rng.below(scales.size)],
+  }
+}
+
+fn any_windows(edit rng: Rng, depth: Int = 2) -> List<Window> {
+  List.filled_by(rng.below(2 * depth + 1), _ => Window {
+    id: rng.below(1 << 60),
+    x: i32(rng.below(30) - 10),
+    y: i32(rng.below(40) - 10),
+    width: 1 + rng.below(24),
+    height: 1 + rng.below(24),
+    children: any_windows(edit rng, depth - 1),
+  })
+}
+
+// Gives about half of the windows the size that's advised, and the rest any size.
+fn add_buffers(edit windows: [Window], advice: [hairline.Advice], edit rng: Rng) {
+  for edit window in windows {
+    var width = 1 + rng.below(40), height = 1 + rng.below(12)
+    if rng.below(2) == 0 and advice.first_where(given => given.id == window.id) is some(taken) {
+      (width, height) = (taken.width, taken.height)
+    }
+
+    (format, stride) = (Format.all[rng.below(2)], width + rng.below(3))
+    window.buffer = Buffer(noise[rng.below(999)..], width, height, format, stride)
+    add_buffers(edit window.children, advice, edit rng)
+  }
+}
+
+fn any_desktop(edit rng: Rng, monitors: [Monitor]) -> List<Window> {
+  var windows = any_windows(edit rng)
+  advice = Scene(windows).advise(monitors)
+  add_buffers(edit windows, advice, edit rng)
+  windows
+}
+
+test "every monitor is painted as the model paints it" (seed: u32) {
+  var rng = random.new(seed)
+  monitors = [any_monitor(edit rng), any_monitor(edit rng)]
+  windows = any_desktop(edit rng, monitors)
+  expected = monitors.map(monitor => model.paint(windows, monitor, background))
+  expect Scene(windows, background).paint_all(monitors) == expected
+}
+
+test "only the damage is repainted, and never the padding" (seed: u32) {
+  var rng = random.new(seed)
+  monitor = any_monitor(edit rng)
+  windows = any_desktop(edit rng, [monitor])
+  scene = Scene(windows, background)
+  var whole = List.filled(monitor.width * monitor.height, u32(7))
+  scene.paint(monitor, edit whole)
+  expect [whole] == scene.paint_all([monitor])
+
+  stride = monitor.width + rng.below(4)
+  damage = Area {
+    left: rng.below(20) - 4,
+    top: rng.below(20) - 4,
+    right: rng.below(50),
+    bottom: rng.below(80),
+  }
+
+  var frame = List.filled((monitor.height - 1) * stride + monitor.width, u32(7))
+  scene.paint(monitor, edit frame, stride, damage)
+  for at, pixel in frame {
+    (x, y) = (at % stride, at / stride)
+    expect pixel
+      == if x < monitor.width and damage.has(x, y) { whole[y * monitor.width + x] } else { 7 }
+  }
+}
+
+// Splits a window into nested tiles, each of which has the buffer.
+fn tiled(take window: Window, buffer: Buffer, edit rng: Rng, depth: Int) -> Window {
+  whole = Window { id: 0, width: window.width, height: window.height }
+  (x, y) = (rng.below(whole.width), rng.below(whole.height))
+  if depth == 0 or x + y == 0 { return Window { ..window, buffer } }
+
+  parts = if x > y {
+    [Window { ..whole, width: x }, Window { ..whole, x: i32(x), width: whole.width - x }]
+  } else {
+    [Window { ..whole, height: y }, Window { ..whole, y: i32(y), height: whole.height - y }]
+  }
+
+  Window { ..window, children: parts.map(part => tiled(part, buffer, edit rng, depth - 1)) }
+}
+
+test "translucent tiles cover each pixel exactly once" (seed: u32) {
+  var rng = random.new(seed)
+  monitor = any_monitor(edit rng)
+  (width, height) = monitor.logical_size()
+  glass = [u32(0x8040_4040); 12]
+  screen = Window { id: 0, x: monitor.x, y: monitor.y, width, height }
+  windows = [tiled(screen, Buffer(glass, 4, 3, :argb), edit rng, 5)]
+
+  // A gap would be darker than this, and an overlap lighter.
+  expect Scene(windows).paint_all([monitor])[0].all(pixel => pixel == 0xff40_4040)
+}
+
+test "a buffer of the advised size arrives bit for bit" {
+  monitor = Monitor { width: 50, height: 50, scale: each(scales) }
+  offset = i32(each(0..4))
+  window = Window { id: 0, x: offset, y: offset, width: 21, height: 23 }
+  advice = Scene([window]).advise([monitor])[0]
+
+  format = each(Format.all)
+  pixels = noise.map(pixel => if format is :argb { pixel | 0xff00_0000 } else { pixel })
+  buffer = Buffer(pixels, advice.width, advice.height, format)
+  frame = Scene([Window { ..window, buffer }], background).paint_all([monitor])[0]
+  expect frame.filter(pixel => pixel != background) == pixels[..advice.width * advice.height]
+}
+
+test "no position, size or scale is too extreme" (at: [i32; 4], size: [Length; 2], scale: Scale) {
+  monitor = Monitor { x: at[0], y: at[1], width: 9, height: 3, scale }
+  buffer = Buffer(noise, 5, 4, :argb)
+  windows = [Window { id: 0, x: at[2], y: at[3], width: size[0], height: size[1], buffer }]
+  expect Scene(windows, background).paint_all([monitor])
+    == [model.paint(windows, monitor, background)]
+}
+
+test "any damage is accepted" (damage: Area) {
+  var frame = [u32(0)]
+  Scene([], background)
+    .paint(Monitor { width: 1, height: 1, scale: Scale(1, 1) }, edit frame, damage: damage)
+  expect (frame[0] == background) == damage.has(0, 0)
+}
+
+test "a frame that's too small is refused, and left alone" {
+  monitor = Monitor { width: 2, height: 2, scale: Scale(1, 1) }
+  var frame = [u32(7); 3]
+  expect Scene([]).paint(monitor, edit frame) fails :too_few_pixels
+  expect Scene([]).paint(monitor, edit frame, stride: 1) fails :stride_too_small
+  expect frame == [7, 7, 7]
+}
