@@ -27,3 +27,21 @@ pub inline fn to_lanes(block: Block) -> Lanes {
   for k in 0..16 { lanes[k] = u16.wrap(block[k / 2] >> (16 * (k % 2))) }
   lanes
 }
+
+// A weighted sum of blocks, whose weights will add up to 256. It starts at a half so that it
+// rounds.
+pub data BlockSum { low: Lanes = [128; 16], high: Lanes = [128; 16] }
+
+pub inline fn BlockSum.add(edit self, block: Block, weights: Lanes) {
+  lanes = to_lanes(block)
+  for k in 0..16 {
+    @low[k] = @low[k] +% (lanes[k] & 255) *% weights[k]
+    @high[k] = @high[k] +% (lanes[k] >> 8) *% weights[k]
+  }
+}
+
+pub inline fn BlockSum.mean(self) -> Lanes {
+  var lanes = [u16(0); 16]
+  for k in 0..16 { lanes[k] = (@low[k] >> 8) | (@high[k] & 0xff00) }
+  lanes
+}

@@ -2,10 +2,11 @@
 
 import ../buffer { Buffer }
 import ../geometry { Area, Length }
-import ./blocks { Block, Lanes, load, store, to_lanes }
+import ./blocks { BlockSum, load, store }
 import ./filter { Filter }
+import ./shuffle { Shuffles }
 
-pub type Stretch { buffer: Buffer, part: Area, rows: Filter, columns: Filter }
+pub type Stretch { buffer: Buffer, part: Area, rows: Filter, columns: Filter, shuffles: Shuffles? }
 
 // Space that's reused from row to row.
 pub data Scratch { mixed: List<u32> = [], stretched: List<u32> = [] }
@@ -15,18 +16,21 @@ pub fn Stretch.new(take buffer: Buffer, area: Area, part: Area) -> Stretch {
   (width, height) = (area.right - area.left, area.bottom - area.top)
   rows = Filter(buffer.height, height, part.top - area.top, part.bottom - part.top)
   columns = Filter(buffer.width, width, part.left - area.left, part.right - part.left)
-  Stretch { buffer, part, rows, columns }
+  Stretch { buffer, part, rows, shuffles: Shuffles.of(columns), columns }
 }
 
 // Passes `receive` the pixels from `left` up to `right` in the monitor's row `y`.
 pub fn Stretch.row(self, y: Int, left: Int, right: Int, edit scratch: Scratch, receive: fn([u32])) {
   require @part.has(left, y), left < right <= @part.right
 
-  (first, end) = (left - @part.left, right - @part.left)
+  // Columns are mixed in whole blocks, so a few more may be made than were asked for.
+  extra = (left - @part.left) % 8
+  (first, end) = (left - @part.left - extra, right - @part.left)
+  padded_width = (end - first).round_up(8)
   source_left = Int(@columns.starts[first])
   source_width = Int(@columns.starts[end - 1]) + @columns.taps - source_left
-  scratch.mixed.grow_to(source_width, 0)
-  scratch.stretched.grow_to(end - first, 0)
+  scratch.mixed.grow_to(source_width + shuffle.reach, 0)
+  scratch.stretched.grow_to(padded_width, 0)
 
   row = y - @part.top
   edit mixed = scratch.mixed[..source_width]
@@ -36,8 +40,14 @@ pub fn Stretch.row(self, y: Int, left: Int, right: Int, edit scratch: Scratch, r
     @rows.weights_of(row),
     edit mixed,
   )
-  mix_columns(scratch.mixed, @columns, first, edit scratch.stretched[..end - first])
-  receive(scratch.stretched[..end - first])
+
+  if @shuffles is some(shuffles) {
+    shuffles.mix(scratch.mixed, first / 8, edit scratch.stretched[..padded_width])
+  } else {
+    mix_columns(scratch.mixed, @columns, first, edit scratch.stretched[..end - first])
+  }
+
+  receive(scratch.stretched[extra..end - first])
 }
 
 simd fn mix_rows(pixels: [u32], stride: Length, weights: [u16], edit mixed: [u32]) {
@@ -74,21 +84,4 @@ inline fn mix_pixel(pixels: [u32], step: Length, weights: [u16]) -> u32 {
   }
 
   u32.wrap(((sum >> 8) & 0x00ff_00ff) | ((sum >> 32) & 0xff00_ff00))
-}
-
-// The same sum, for eight pixels at once.
-type BlockSum { low: Lanes = [128; 16], high: Lanes = [128; 16] }
-
-inline fn BlockSum.add(edit self, block: Block, weights: Lanes) {
-  lanes = to_lanes(block)
-  for k in 0..16 {
-    @low[k] = @low[k] +% (lanes[k] & 255) *% weights[k]
-    @high[k] = @high[k] +% (lanes[k] >> 8) *% weights[k]
-  }
-}
-
-inline fn BlockSum.mean(self) -> Lanes {
-  var lanes = [u16(0); 16]
-  for k in 0..16 { lanes[k] = (@low[k] >> 8) | (@high[k] & 0xff00) }
-  lanes
 }
