@@ -50,11 +50,15 @@ pub fn Stretch.row(self, y: Int, left: Int, right: Int, edit scratch: Scratch, r
   receive(scratch.stretched[extra..end - first])
 }
 
+// In pixels. The processor's own prefetching doesn't keep up when several rows are read at once.
+const prefetch_distance = 256
+
 simd fn mix_rows(pixels: [u32], stride: Length, weights: [u16], edit mixed: [u32]) {
   var x: Size = 0
   while x + 8 <= mixed.size {
     var sum = BlockSum {}, at = x
     for weight in weights {
+      pixels.prefetch(at + prefetch_distance)
       sum.add(load(pixels, at), [weight; 16])
       at += stride
     }
