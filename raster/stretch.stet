@@ -1,4 +1,4 @@
-// Stretches a buffer, a row at a time. Source rows are mixed first, and then that row's columns.
+// Stretches a buffer, a row at a time, by mixing along one axis and then the other.
 
 import ../buffer { Buffer }
 import ../geometry { Area, Length }
@@ -6,7 +6,12 @@ import ./blocks { BlockSum, load, store }
 import ./filter { Filter }
 import ./shuffle { Shuffles }
 
-pub type Stretch { buffer: Buffer, part: Area, rows: Filter, columns: Filter, shuffles: Shuffles? }
+pub type Stretch { buffer: Buffer, part: Area, rows: Filter, columns: Filter, order: Order }
+
+// Mixing rows first is normally faster, but it reads the source's whole width for each row that's
+// painted. A very wide buffer that's stretched tall would take seconds that way, so its rows are
+// narrowed once, ahead of time.
+type Order = rows_first(Shuffles?) | columns_first(List<u32>)
 
 // Space that's reused from row to row.
 pub data Scratch { mixed: List<u32> = [], stretched: List<u32> = [] }
@@ -16,7 +21,25 @@ pub fn Stretch.new(take buffer: Buffer, area: Area, part: Area) -> Stretch {
   (width, height) = (area.right - area.left, area.bottom - area.top)
   rows = Filter(buffer.height, height, part.top - area.top, part.bottom - part.top)
   columns = Filter(buffer.width, width, part.left - area.left, part.right - part.left)
-  Stretch { buffer, part, rows, shuffles: Shuffles.of(columns), columns }
+  order: Order = if buffer.width > 4 * width and buffer.height < height {
+    :columns_first(narrow(buffer, rows, columns))
+  } else {
+    :rows_first(Shuffles.of(columns))
+  }
+
+  Stretch { buffer, part, rows, columns, order }
+}
+
+// Returns the source rows that `rows` reads, with their columns mixed.
+fn narrow(buffer: Buffer, rows: Filter, columns: Filter) -> List<u32> {
+  (top, width) = (Int(rows.starts[0]), columns.starts.size)
+  height = rows.starts[rows.starts.size - 1] + rows.taps - top
+  var narrowed = List.filled(width * height, u32(0))
+  for y in 0..height {
+    mix_columns(buffer.row(top + y)[columns.starts[0]..], columns, 0, edit narrowed.chunk(y, width))
+  }
+
+  narrowed
 }
 
 // Passes `receive` the pixels from `left` up to `right` in the monitor's row `y`.
@@ -25,29 +48,41 @@ pub fn Stretch.row(self, y: Int, left: Int, right: Int, edit scratch: Scratch, r
 
   // Columns are mixed in whole blocks, so a few more may be made than were asked for.
   extra = (left - @part.left) % 8
-  (first, end) = (left - @part.left - extra, right - @part.left)
+  (row, first, end) = (y - @part.top, left - @part.left - extra, right - @part.left)
   padded_width = (end - first).round_up(8)
-  source_left = Int(@columns.starts[first])
-  source_width = Int(@columns.starts[end - 1]) + @columns.taps - source_left
-  scratch.mixed.grow_to(source_width + shuffle.reach, 0)
   scratch.stretched.grow_to(padded_width, 0)
 
-  row = y - @part.top
-  edit mixed = scratch.mixed[..source_width]
-  mix_rows(
-    @buffer.pixels_from(source_left, @rows.starts[row]),
-    @buffer.stride,
-    @rows.weights_of(row),
-    edit mixed,
-  )
-
-  if @shuffles is some(shuffles) {
-    shuffles.mix(scratch.mixed, first / 8, edit scratch.stretched[..padded_width])
-  } else {
-    mix_columns(scratch.mixed, @columns, first, edit scratch.stretched[..end - first])
+  match @order {
+    :rows_first(shuffles) => {
+      @mix_source_rows(row, first, end, edit scratch.mixed)
+      if shuffles is some(fast) {
+        fast.mix(scratch.mixed, first / 8, edit scratch.stretched[..padded_width])
+      } else {
+        mix_columns(scratch.mixed, @columns, first, edit scratch.stretched[..end - first])
+      }
+    }
+    :columns_first(narrowed) => {
+      width = @columns.starts.size
+      start = Int(@rows.starts[row] - @rows.starts[0]) * width + first
+      mix_rows(
+        narrowed[start..],
+        width,
+        @rows.weights_of(row),
+        edit scratch.stretched[..end - first],
+      )
+    }
   }
 
   receive(scratch.stretched[extra..end - first])
+}
+
+// Mixes as much of the source's width as the columns from `first` up to `end` need.
+fn Stretch.mix_source_rows(self, row: Size, first: Size, end: Size, edit mixed: List<u32>) {
+  left = Int(@columns.starts[first])
+  width = Int(@columns.starts[end - 1]) + @columns.taps - left
+  mixed.grow_to(width + shuffle.reach, 0)
+  source = @buffer.pixels_from(left, @rows.starts[row])
+  mix_rows(source, @buffer.stride, @rows.weights_of(row), edit mixed[..width])
 }
 
 // In pixels. The processor's own prefetching doesn't keep up when several rows are read at once.

@@ -32,7 +32,10 @@ test "it agrees with the model" (
 }
 
 test "it agrees with the model at each ratio from 1/29 to 5" {
-  for width in 1..=145 { expect_as_model((width, 3), (29, 2), width % 11, u32(width)) }
+  height = each(2, 5)
+  for width in 1..=145 {
+    expect_as_model((width, 3), (29, height), width % 11, u32(width))
+  }
 }
 
 test "a flat color stays that color, right to the edge" (

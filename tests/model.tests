@@ -40,6 +40,13 @@ pub fn stretched_row(
   left: Int,
   right: Int,
 ) -> List<u32> {
+  // Each pass rounds, so to agree exactly this has to take them in the package's order.
+  if rows[0].size > 4 * width and rows.size < height {
+    return List.filled_by(right - left, x => {
+      resample(rows.map(row => resample(row, left + x, width)), y, height)
+    })
+  }
+
   line = List.filled_by(rows[0].size, x => resample(rows.map(row => row[x]), y, height))
   List.filled_by(right - left, x => resample(line, left + x, width))
 }

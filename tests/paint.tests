@@ -122,6 +122,14 @@ test "a buffer of the advised size arrives bit for bit" {
   expect frame.filter(pixel => pixel != background) == pixels[..advice.width * advice.height]
 }
 
+test "a wide buffer can be squeezed into a tall window that's partly off the monitor" {
+  monitor = Monitor { width: 20, height: 20, scale: Scale(5, 4) }
+  buffer = Buffer(noise, 200, 9, :xrgb)
+  windows = [Window { id: 0, x: -5, y: -15, width: 24, height: 40, buffer }]
+  expected = model.paint(windows, monitor, background)
+  expect Scene(windows, background).paint_all([monitor]) == [expected]
+}
+
 test "no position, size or scale is too extreme" (at: [i32; 4], size: [Length; 2], scale: Scale) {
   monitor = Monitor { x: at[0], y: at[1], width: 9, height: 3, scale }
   buffer = Buffer(noise, 5, 4, :argb)

@@ -1,0 +1,64 @@
+// Paints at sizes that are too slow for the unit tests, and on real threads, which those don't use.
+
+import hairline { Buffer, Length, Monitor, Scale, Scene, Window }
+
+type Wrong { monitor: Monitor, what: Text }
+
+Wrong is Shown {
+  fn text(self) -> Text {
+    "{@what}, on a monitor of {@monitor.width} by {@monitor.height}"
+  }
+}
+
+const glass: u32 = 0x8040_4040
+const glass_on_black: u32 = 0xff40_4040
+
+// Covers the monitor with rows of small translucent windows. A gap or an overlap changes the color.
+fn check_tiles(monitor: Monitor) {
+  (width, height) = monitor.logical_size()
+  pixels = [glass; 16 * 16]
+  buffer = Buffer(pixels, 16, 16, :argb)
+  rows = List.filled_by(height.ceil_div(13), row => {
+    children = List.filled_by(width.ceil_div(13), column => {
+      Window { id: 0, x: i32(13 * column), width: 13, height: 13, buffer }
+    })
+
+    Window { id: 0, y: i32(13 * row), width, height: 13, children }
+  })
+
+  if Scene(rows).paint_all([monitor])[0].any(pixel => pixel != glass_on_black) {
+    fail Wrong { monitor, what: "tiles have a seam" }
+  }
+}
+
+fn paint_full_screen(monitor: Monitor, buffer: Buffer) -> List<u32> {
+  (width, height) = monitor.logical_size()
+  Scene([Window { id: 0, width, height, buffer }]).paint_all([monitor])[0]
+}
+
+fn check_copy(monitor: Monitor) {
+  pixels = List.filled_by(monitor.width * monitor.height, at => u32.wrap(at * 2_654_435_761))
+  if paint_full_screen(monitor, Buffer(pixels, monitor.width, monitor.height, :xrgb)) != pixels {
+    fail Wrong { monitor, what: "a matching buffer was changed" }
+  }
+}
+
+fn check_stretch(monitor: Monitor, width: Length, height: Length) {
+  pixels = List.filled(width * height, glass)
+  frame = paint_full_screen(monitor, Buffer(pixels, width, height, :argb))
+  if frame.any(pixel => pixel != glass_on_black) {
+    fail Wrong { monitor, what: "a flat buffer of {width} by {height} changed color" }
+  }
+}
+
+fn main() {
+  for (width, height) in [(3840, 2160), (65_535, 40), (40, 65_535)] {
+    monitor = Monitor { width, height, scale: Scale(5, 4) }
+    check_tiles(monitor)
+    check_copy(monitor)
+    check_stretch(monitor, 1, 1)
+    check_stretch(monitor, 1920, 1080)
+    check_stretch(monitor, 1, 1_000_000)
+    check_stretch(monitor, 1_000_000, 1)
+  }
+}
