@@ -18,6 +18,8 @@ pub fn advise(id: Int, rect: Rect, monitors: [Monitor]) -> Advice? {
       }
   }
 
+  claim if result is some(advice) { advice.width >= 1 and advice.height >= 1 }
+
   index = try main_monitor(rect, monitors)
   area = monitors[index].snap(rect)
 
