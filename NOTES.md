@@ -12,3 +12,14 @@
 4. A window that takes the advice is sharp on that monitor.
 5. A stretched window fills its place right to the edge, and a flat color stays that color.
 6. Nothing that a window does, such as being huge, far away or deeply nested, crashes the compositor.
+
+## Other rules
+- An edge goes to the nearest pixel edge, counted from its monitor's corner, and a half goes right or down.
+- A child is in front of its parent, and behind its parent's next sibling.
+- If monitors show equal parts of a window, the larger scale wins, and then the first in the list.
+- Each child is advised by its own rectangle, and a window that's on no monitor gets no advice.
+- Below a scale of 1, a thin window can snap to no pixels. It isn't painted, and is advised to have one.
+- A stretch is bilinear when it enlarges, and an average by area when it shrinks. Its weights are in 256ths, so fine patterns lose accuracy when they're shrunk by tens of times, and past 256 times some pixels are skipped.
+- Colors are mixed as they're stored, with no gamma correction. A sum that's too bright stops at 255.
+- The top byte of a frame's pixel means nothing. Monitors aren't rotated or flipped.
+- Positions and sizes have Wayland's 32 bits. A monitor's sides, and a scale's two terms, go up to 65,535.
