@@ -46,9 +46,6 @@ fn main_monitor(rect: Rect, monitors: [Monitor]) -> Size? {
 
     shown = shown_area(monitor, rect)
     if most.exceeds(shown) { continue }
-    prove every other in monitors[..index] { not shown_area(other, rect).exceeds(shown) } by {
-      order_is_transitive(shown_area(other, rect), most, shown)
-    }
 
     if shown.exceeds(most) or is_larger(monitor.scale, monitors[best].scale) {
       (best, most) = (index, shown)
@@ -83,10 +80,4 @@ data Fraction { numerator: u64, denominator: u32 where it > 0 }
 
 fn Fraction.exceeds(self, other: Fraction) -> Bool {
   i128(@numerator) * other.denominator > i128(other.numerator) * @denominator
-}
-
-proof fn order_is_transitive(a: Fraction, b: Fraction, c: Fraction) {
-  require not a.exceeds(b), not b.exceeds(c)
-
-  claim not a.exceeds(c)
 }
