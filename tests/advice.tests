@@ -1,4 +1,4 @@
-import hairline { Advice, Length, Monitor, Scale, Scene, Window }
+import hairline { Advice, Buffer, Length, Monitor, Scale, Scene, Window }
 
 // Each is 800 logical units square.
 const coarse = Monitor { width: 1000, height: 1000, scale: Scale(5, 4) }
@@ -19,6 +19,25 @@ test "a tie goes to the larger scale, and then to the first monitor" {
   expect advice_at(750, [coarse, dense])?.monitor == 1
   expect advice_at(750, [dense, coarse])?.monitor == 0
   expect advice_at(0, [coarse, Monitor { ..coarse, scale: Scale(150, 120) }])?.monitor == 0
+}
+
+test "a tie between 125 and 150 percent goes to 150" {
+  middling = Monitor { x: 800, width: 1200, height: 1200, scale: Scale(3, 2) }
+  expect advice_at(750, [coarse, middling])?.monitor == 1
+  expect advice_at(750, [middling, coarse])?.monitor == 0
+}
+
+test "any monitor in a long row can be the advised one" {
+  monitors = List.filled_by(40, index => Monitor { ..coarse, x: i32(800 * index) })
+  index = each(0..40)
+  expect advice_at(i32(800 * index - 10), monitors)?.monitor == index
+}
+
+test "a window gets the same advice once it has a buffer" {
+  pixels = [u32(0); 4]
+  window = Window { id: 7, x: 751, width: 100, height: 100, buffer: Buffer(pixels, 2, 2, :xrgb) }
+  expect Scene([window]).advise([coarse, dense])
+    == [Advice { id: 7, monitor: 1, scale: Scale(2, 1), width: 200, height: 200 }]
 }
 
 test "a window that no monitor shows gets no advice" {

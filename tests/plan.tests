@@ -38,6 +38,19 @@ test "a window that's off the monitor or has no buffer is left out, but its chil
   expect Scene(windows).plan(monitor).map(placed => placed.id) == [2, 4]
 }
 
+test "a monitor shows windows whose positions add up to more than 32 bits hold" {
+  far = i32(each(0x7fff_ffff, -0x8000_0000))
+  offset = i32(each(-4, 4))
+  child = Window { ..square(1, offset, 8), y: offset }
+  windows = [Window { id: 0, x: far, y: far, width: 1, height: 1, children: [child] }]
+  distant = Monitor { ..monitor, x: far, y: far }
+
+  edge = Int(offset) * 5 / 4
+  expect Scene(windows).plan(distant).map(placed => placed.area)
+    == [Area { left: edge, top: edge, right: edge + 10, bottom: edge + 10 }]
+  expect Scene(windows).advise([distant]).map(advice => advice.id) == [0, 1]
+}
+
 test "a very deep tree can go far beyond any monitor and come back" {
   var window = square(1, 8, 4)
   for offset in [i32(-0x7fff_ffff), 0x7fff_ffff] {
