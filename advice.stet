@@ -2,24 +2,52 @@
 
 must not panic
 
+part proofs/advice
+
 import ./geometry { Monitor, Rect, Scale }
 
 // `monitor` is a position in the list of monitors, and `width` and `height` are in pixels.
 pub data Advice { id: Int, monitor: Int, scale: Scale, width: Int, height: Int }
 
+// Whether it names the main monitor, with that monitor's scale and the size that's snapped there.
+pub spec fn Advice.suits(self, rect: Rect, monitors: [Monitor]) -> Bool {
+  monitor = monitors.get(@monitor) else return false
+  area = monitor.snap(rect)
+  is_main(@monitor, rect, monitors)
+    and @scale == monitor.scale
+    and @width == max(area.right - area.left, 1)
+    and @height == max(area.bottom - area.top, 1)
+}
+
+// Whether no monitor shows more of the rectangle than the chosen one. Of those that show as much,
+// none has a larger scale, and none before it has an equal one.
+spec fn is_main(chosen: Int, rect: Rect, monitors: [Monitor]) -> Bool {
+  main = monitors.get(chosen) else return false
+  every index, other in monitors {
+    not beats(other, main, rect) and (index >= chosen or beats(main, other, rect))
+  }
+}
+
+spec fn beats(a: Monitor, b: Monitor, rect: Rect) -> Bool {
+  (on_a, on_b) = (shown_area(a, rect), shown_area(b, rect))
+  lead = on_a.numerator * on_b.denominator - on_b.numerator * on_a.denominator
+  lead > 0
+    or (lead == 0
+      and a.scale.numerator * b.scale.denominator > b.scale.numerator * a.scale.denominator)
+}
+
 // Returns none if no monitor shows any of the window.
 pub fn advise(id: Int, rect: Rect, monitors: [Monitor]) -> Advice? {
   claim (result is none) == every monitor in monitors { shown_area(monitor, rect).numerator == 0 }
-  claim if result is some(advice) {
-    0 <= advice.monitor < monitors.size
-      and advice.scale == monitors[advice.monitor].scale
-      and every other in monitors {
-        not shown_area(other, rect).exceeds(shown_area(monitors[advice.monitor], rect))
-      }
-  }
-
+  claim if result is some(advice) { advice.id == id and advice.suits(rect, monitors) }
   claim if result is some(advice) { advice.width >= 1 and advice.height >= 1 }
 
+  // A window that has a pixel on any monitor is never left without advice.
+  claim if result is none {
+    every monitor in monitors { monitor.snap(rect).intersection(monitor.area()).is_empty() }
+  }
+
+  proof pixels_have_area(monitors, rect)
   index = try main_monitor(rect, monitors)
   area = monitors[index].snap(rect)
 
@@ -33,16 +61,21 @@ pub fn advise(id: Int, rect: Rect, monitors: [Monitor]) -> Advice? {
 // buffer looks better shrunk than enlarged, and then to the first in the list.
 fn main_monitor(rect: Rect, monitors: [Monitor]) -> Size? {
   claim (result is none) == every monitor in monitors { shown_area(monitor, rect).numerator == 0 }
-  claim if result is some(chosen) {
-    chosen < monitors.size and every other in monitors {
-      not shown_area(other, rect).exceeds(shown_area(monitors[chosen], rect))
-    }
-  }
+  claim if result is some(chosen) { is_main(chosen, rect, monitors) }
 
   var best: Size = 0, most = shown_area(try monitors.first(), rect)
   for index, monitor in monitors {
     invariant best < monitors.size and most == shown_area(monitors[best], rect)
     invariant every other in monitors[..index] { not shown_area(other, rect).exceeds(most) }
+    invariant best <= index
+    invariant every i in 0..index { not beats(monitors[i], monitors[best], rect) }
+    invariant every i in 0..best { beats(monitors[best], monitors[i], rect) }
+
+    prove every i in 0..index {
+      if beats(monitor, monitors[best], rect) { beats(monitor, monitors[i], rect) }
+    } by {
+      beating_carries_on(monitor, monitors[best], monitors[i], rect)
+    }
 
     shown = shown_area(monitor, rect)
     if most.exceeds(shown) { continue }
@@ -62,6 +95,12 @@ fn is_larger(a: Scale, b: Scale) -> Bool {
 // Returns the logical area of the part of the rectangle that's on the monitor. A monitor's far
 // edges needn't be at whole positions, so lengths here are multiplied by the scale's numerator.
 fn shown_area(monitor: Monitor, rect: Rect) -> Fraction {
+  // It's the number of cells that are in both, on a grid that's fine enough to have every edge.
+  claim result.numerator
+    == cells_shared(monitor.scale, rect.x - monitor.x, rect.width, monitor.width)
+      * cells_shared(monitor.scale, rect.y - monitor.y, rect.height, monitor.height)
+  claim result.denominator == monitor.scale.numerator * monitor.scale.numerator
+
   Scale { numerator, denominator } = monitor.scale
   (x, y) = (rect.x - monitor.x, rect.y - monitor.y)
   width = overlap(x * numerator, rect.width * numerator, u32(monitor.width * denominator))
@@ -69,9 +108,19 @@ fn shown_area(monitor: Monitor, rect: Rect) -> Fraction {
   Fraction { numerator: u64(width) * u64(height), denominator: u32(numerator * numerator) }
 }
 
+// Along one axis, a logical unit has `numerator` cells, and a pixel has `denominator`.
+spec fn cells_shared(scale: Scale, start: Int, length: Int, pixels: Int) -> Int {
+  count_within(start * scale.numerator, length * scale.numerator, pixels * scale.denominator)
+}
+
+spec fn count_within(start: Int, length: Int, limit: Int) -> Int {
+  range_list(0, limit).count(cell => start <= cell < start + length)
+}
+
 // Returns how much of start..start + length is within 0..limit.
 fn overlap(start: Int, length: Size, limit: u32) -> u32 {
   require -(1 << 60) <= start <= 1 << 60
+  claim result == count_within(start, length, limit) by { counting_by_ends(start, length, limit) }
 
   u32(max(min(start + length, Int(limit)) - max(start, 0), 0))
 }
