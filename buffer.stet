@@ -47,7 +47,11 @@ pub fn Buffer.row(self, y: Int) -> [u32] {
 }
 
 // The pixels from one onward, including any padding between rows.
-internal fn Buffer.pixels_from(self, x: Int, y: Int) -> [u32] { @pixels[y * @stride + x..] }
+internal fn Buffer.pixels_from(self, x: Int, y: Int) -> [u32] {
+  require 0 <= x < @width, 0 <= y < @height
+
+  @pixels[y * @stride + x..]
+}
 
 pub fn check_layout(size: Size, width: Length, height: Length, stride: Length) fails BadLayout {
   claim succeeds == (stride >= width and (height - 1) * stride + width <= size)

@@ -1,5 +1,7 @@
 // The tree of windows, and its flattening into a stack of rectangles on the desktop.
 
+must not panic
+
 import ./buffer { Buffer }
 import ./geometry { Coordinate, Length, Rect }
 
@@ -23,17 +25,59 @@ pub data Window {
 // One window, at its place on the desktop.
 pub data Layer { id: Int, rect: Rect, buffer: Buffer? }
 
-// Siblings that are still to be visited, and their parent's position on the desktop.
-type Siblings { windows: [Window], x: Int, y: Int }
+// A window and its exact position on the desktop, however far away that is.
+pub spec data Located { window: Window, x: Int, y: Int }
+
+// Every window in the trees, from back to front, if their parent is at (x, y).
+pub spec fn locate(windows: [Window], x: Int, y: Int) -> List<Located> {
+  windows.flat_map(window => subtree(window, x + window.x, y + window.y))
+}
+
+spec fn subtree(window: Window, x: Int, y: Int) -> List<Located> {
+  [Located { window, x, y }]
+    + window.children.flat_map(child => subtree(child, x + child.x, y + child.y))
+}
+
+pub spec fn Located.layer(self) -> Layer? {
+  if max(@x, -@x) > 1 << 40 or max(@y, -@y) > 1 << 40 { return none }
+
+  rect = Rect { x: @x, y: @y, width: @window.width, height: @window.height }
+  Layer { id: @window.id, rect, buffer: @window.buffer }
+}
+
+pub spec fn layers_of(all: [Located]) -> List<Layer> { all.filter_map(located => located.layer()) }
+
+// Siblings that are still to be visited, and their parent's position on the desktop. No tree that
+// fits in memory is deep enough to overflow an i128.
+type Siblings { windows: [Window], x: i128, y: i128 }
+
+spec fn unvisited(pending: [Siblings]) -> List<Located> {
+  next = pending.last() else return []
+  locate(next.windows, next.x, next.y) + unvisited(pending[..pending.size - 1])
+}
 
 // Returns the windows from back to front. Offsets are added up before anything is rounded, so
 // windows in different branches line up. Clients choose the depth, so this doesn't recurse.
 pub fn flatten(windows: [Window]) -> List<Layer> {
+  claim identical(result, layers_of(locate(windows, 0, 0)))
+  claim terminates
+
+  spec var visited: List<Located> = []
   var layers = List<Layer>()
   var pending: List<Siblings> = [Siblings { windows, x: 0, y: 0 }]
   while pending.pop() is some(siblings) {
+    invariant identical(visited + unvisited(pending), locate(windows, 0, 0))
+    invariant identical(layers, layers_of(visited))
+    invariant every depth, each in pending {
+      -depth * (1 << 31) <= min(each.x, each.y) and max(each.x, each.y) <= depth * (1 << 31)
+    }
+
+    decreases 2 * unvisited(pending).size + pending.size
+
     window = siblings.windows.first() else continue
     (x, y) = (siblings.x + window.x, siblings.y + window.y)
+    spec visited = visited + [Located { window, x, y }]
+    proof first_and_rest(siblings.windows, siblings.x, siblings.y)
 
     // No monitor can show a window that's out of this range, though its children may come back.
     if Coordinate.of(x) is some(left) and Coordinate.of(y) is some(top) {
@@ -46,4 +90,14 @@ pub fn flatten(windows: [Window]) -> List<Layer> {
   }
 
   layers
+}
+
+proof fn first_and_rest(windows: [Window], x: Int, y: Int) {
+  require windows.size > 0
+
+  spec first = Located { window: windows[0], x: x + windows[0].x, y: y + windows[0].y }
+  claim identical(
+    locate(windows, x, y),
+    [first] + locate(first.window.children, first.x, first.y) + locate(windows[1..], x, y),
+  )
 }
