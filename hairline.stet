@@ -32,6 +32,9 @@ pub type Scene { layers: List<tree.Layer>, background: u32 }
 // `windows` are the top-level windows, from back to front, and `background` is the color behind
 // them.
 pub fn Scene.new(windows: [Window], background: u32 = 0xff00_0000) -> Scene {
+  claim identical(result.layers, tree.layers_of(tree.locate(windows, 0, 0)))
+  claim result.background == background
+
   Scene { layers: tree.flatten(windows), background }
 }
 
@@ -62,6 +65,8 @@ pub fn Scene.paint_all(self, monitors: [Monitor]) -> List<List<u32>> {
 // Lists the buffers that reach the monitor, from back to front. A compositor that paints with a
 // GPU, or gives a buffer a plane of its own, can work from this.
 pub fn Scene.plan(self, monitor: Monitor) -> List<Placement> {
+  claim identical(result, @layers.filter_map(layer => placement.place(layer, monitor)))
+
   @layers.filter_map(layer => placement.place(layer, monitor))
 }
 

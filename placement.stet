@@ -22,6 +22,10 @@ pub fn place(layer: Layer, monitor: Monitor) -> Placement? {
     placed.area == snapped and (placed.method is :copied) == fits
   }
 
+  claim if result is some(placed) {
+    placed.id == layer.id and identical(layer.buffer, placed.buffer)
+  }
+
   buffer = try layer.buffer
   area = monitor.snap(layer.rect)
   if area.intersection(monitor.area()).is_empty() { return none }
