@@ -36,9 +36,13 @@ spec fn beats(a: Monitor, b: Monitor, rect: Rect) -> Bool {
       and a.scale.numerator * b.scale.denominator > b.scale.numerator * a.scale.denominator)
 }
 
+pub spec fn is_shown(monitor: Monitor, rect: Rect) -> Bool {
+  shown_area(monitor, rect).numerator > 0
+}
+
 // Returns none if no monitor shows any of the window.
 pub fn advise(id: Int, rect: Rect, monitors: [Monitor]) -> Advice? {
-  claim (result is none) == every monitor in monitors { shown_area(monitor, rect).numerator == 0 }
+  claim (result is none) == every monitor in monitors { not is_shown(monitor, rect) }
   claim if result is some(advice) { advice.id == id and advice.suits(rect, monitors) }
   claim if result is some(advice) { advice.width >= 1 and advice.height >= 1 }
 
@@ -60,7 +64,7 @@ pub fn advise(id: Int, rect: Rect, monitors: [Monitor]) -> Advice? {
 // Finds the monitor that shows most of the rectangle. A tie goes to the larger scale, since a
 // buffer looks better shrunk than enlarged, and then to the first in the list.
 fn main_monitor(rect: Rect, monitors: [Monitor]) -> Size? {
-  claim (result is none) == every monitor in monitors { shown_area(monitor, rect).numerator == 0 }
+  claim (result is none) == every monitor in monitors { not is_shown(monitor, rect) }
   claim if result is some(chosen) { is_main(chosen, rect, monitors) }
 
   var best: Size = 0, most = shown_area(try monitors.first(), rect)

@@ -84,3 +84,61 @@ proof fn all_get_their_pixels(all: [Located], monitor: Monitor, x: i32, y: i32) 
     }
   }
 }
+
+// Each window that's on a monitor gets one piece of advice, which suits it, and no other gets any.
+pub proof fn every_shown_window_is_advised(
+  windows: [Window],
+  background: u32,
+  monitors: [Monitor],
+) {
+  claim are_advised(
+    shown_on(monitors, locate(windows, 0, 0)),
+    Scene(windows, background).advise(monitors),
+    monitors,
+  )
+
+  all_are_advised(locate(windows, 0, 0), monitors)
+}
+
+spec fn are_advised(shown: [Located], given: [Advice], monitors: [Monitor]) -> Bool {
+  given.size == shown.size and every index, located in shown {
+    located.layer() is some(layer)
+      and given[index].id == layer.id
+      and given[index].suits(layer.rect, monitors)
+  }
+}
+
+spec fn shown_on(monitors: [Monitor], all: [Located]) -> List<Located> {
+  all.filter(located => any monitor in monitors { is_on(monitor, located) })
+}
+
+spec fn is_on(monitor: Monitor, located: Located) -> Bool {
+  Scale { numerator, denominator } = monitor.scale
+  (x, y) = (located.x - monitor.x, located.y - monitor.y)
+  x + located.window.width > 0
+    and x * numerator < monitor.width * denominator
+    and y + located.window.height > 0
+    and y * numerator < monitor.height * denominator
+}
+
+proof fn being_on_is_being_shown(monitor: Monitor, located: Located) {
+  claim is_on(monitor, located)
+    == (located.layer() is some(layer) and advice.is_shown(monitor, layer.rect))
+}
+
+proof fn all_are_advised(all: [Located], monitors: [Monitor]) {
+  claim are_advised(
+    shown_on(monitors, all),
+    layers_of(all).filter_map(layer => advise(layer.id, layer.rect, monitors)),
+    monitors,
+  )
+
+  if all.last() is some(last) {
+    all_are_advised(all[..all.size - 1], monitors)
+    prove every monitor in monitors {
+      is_on(monitor, last) == (last.layer() is some(layer) and advice.is_shown(monitor, layer.rect))
+    } by {
+      being_on_is_being_shown(monitor, last)
+    }
+  }
+}
