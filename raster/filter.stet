@@ -6,7 +6,9 @@
 // hangs over the source's end, the last pixel stands in, so a window's edge never fades into a
 // seam.
 
-import ../geometry { Length }
+must not panic
+
+import ../geometry { Length, ModeLength }
 
 // Each pixel's weights add up to this, so a weighted sum of channels fits in 16 bits.
 pub const full_weight = 256
@@ -15,12 +17,28 @@ pub const full_weight = 256
 pub type StretchedLength = Int where 1 <= it <= 1 << 47
 
 // Pixel i is made of `taps` source pixels in a row, beginning at `starts[i]`.
-pub type Filter { pub readonly taps: Size, pub readonly starts: List<u32>, weights: List<u16> }
+pub type Filter { pub readonly taps: Length, pub readonly starts: List<u32>, weights: List<u16> }
+  where 1 <= starts.size < 1 << 16 and weights.size == starts.size * taps
+  claim every pixel in 0..@starts.size { is_whole(@weights[pixel * @taps..(pixel + 1) * @taps]) }
+  claim every j in 0..@starts.size {
+    every i in 0..j { @starts[i] <= @starts[j] }
+  }
+
+// Whether mixing by these weights neither adds light nor loses any.
+pub spec fn is_whole(weights: [u16]) -> Bool { weights.sum() == 256 }
 
 // Makes the filter for just `count` of the stretched pixels, beginning at `first`, since a window
 // can be far larger than the monitor.
-pub fn Filter.new(source: Length, target: StretchedLength, first: Size, count: Size) -> Filter {
+pub fn Filter.new(
+  source: Length,
+  target: StretchedLength,
+  first: Size,
+  count: ModeLength,
+) -> Filter {
   require first + count <= target
+
+  claim result.starts.size == count
+  claim every start in result.starts { start + result.taps <= source }
 
   taps = taps_needed(source, target)
   var starts = List<u32>(), weights = List<u16>()
@@ -33,15 +51,30 @@ pub fn Filter.new(source: Length, target: StretchedLength, first: Size, count: S
   // The box begins `offset` units into the source pixel `index`.
   var index = Int(first_edge.floor_div(source_pixel))
   var offset = Int(first_edge.floor_mod(source_pixel))
-  for _ in 0..count {
+  for done in 0..count {
+    invariant starts.size == done and weights.size == done * taps
+    invariant 0 <= offset < source_pixel and index >= -1
+    invariant index * source_pixel + offset == first_edge + done * target_pixel
+    invariant every each in starts { each <= index.clamp(0, source - taps) }
+    invariant every j in 0..done {
+      every i in 0..j { starts[i] <= starts[j] }
+    }
+
+    invariant every pixel in 0..done { is_whole(weights[pixel * taps..(pixel + 1) * taps]) }
+
+    prove index < source
     start = index.clamp(0, source - taps)
     starts.push(u32(start))
 
     // Rounding the running total, and not each weight, makes the weights add up exactly.
+    spec earlier = weights
     var given = 0
     for tap in 1..taps {
-      covered = ((start + tap - index) * source_pixel - offset).clamp(0, box)
-      total = (covered * full_weight + box / 2) / box
+      invariant weights.size == earlier.size + tap - 1 and weights[..earlier.size] == earlier
+      invariant given == weights[earlier.size..].sum() and 0 <= given <= full_weight
+      invariant given <= share((start + tap - index) * source_pixel - offset, box)
+
+      total = share((start + tap - index) * source_pixel - offset, box)
       weights.push(u16(total - given))
       given = total
     }
@@ -54,12 +87,27 @@ pub fn Filter.new(source: Length, target: StretchedLength, first: Size, count: S
   Filter { taps, starts, weights }
 }
 
+// Returns the weight of the part of a box that's within `distance` of where it begins.
+inline fn share(distance: Int, box: Int) -> Int {
+  require 1 <= box <= 1 << 48
+
+  claim 0 <= result <= full_weight
+
+  (distance.clamp(0, box) * full_weight + box / 2) / box
+}
+
 pub fn Filter.weights_of(self, pixel: Size) -> [u16] {
+  require pixel < @starts.size
+
+  claim result.size == @taps and is_whole(result)
+
   @weights[pixel * @taps..(pixel + 1) * @taps]
 }
 
 // Returns the most source pixels that one box can touch.
-fn taps_needed(source: Length, target: StretchedLength) -> Size {
+fn taps_needed(source: Length, target: StretchedLength) -> Length {
+  claim result <= source
+
   if source < target { return min(source, 2) }
 
   // A box begins a multiple of gcd / target of the way into a source pixel.
