@@ -27,6 +27,17 @@ pub type Filter { pub readonly taps: Length, pub readonly starts: List<u32>, wei
 // Whether mixing by these weights neither adds light nor loses any.
 pub spec fn is_whole(weights: [u16]) -> Bool { weights.sum() == 256 }
 
+pub spec fn Filter.stays_within(self, source: Int) -> Bool {
+  every start in @starts { start + @taps <= source }
+}
+
+// How many source pixels are under the stretched ones from `first` up to `end`.
+pub spec fn Filter.source_length(self, first: Int, end: Int) -> Int {
+  require 0 <= first < end <= @starts.size
+
+  @starts[end - 1] + @taps - @starts[first]
+}
+
 // Makes the filter for just `count` of the stretched pixels, beginning at `first`, since a window
 // can be far larger than the monitor.
 pub fn Filter.new(
@@ -37,8 +48,7 @@ pub fn Filter.new(
 ) -> Filter {
   require first + count <= target
 
-  claim result.starts.size == count
-  claim every start in result.starts { start + result.taps <= source }
+  claim result.starts.size == count and result.stays_within(source)
 
   taps = taps_needed(source, target)
   var starts = List<u32>(), weights = List<u16>()

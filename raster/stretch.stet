@@ -3,10 +3,22 @@
 import ../buffer { Buffer }
 import ../geometry { Area, Length }
 import ./blocks { BlockSum, load, store }
-import ./filter { Filter }
+import ./filter { Filter, is_whole }
+import ./flat { are_alike, channel, keeps_color }
 import ./shuffle { Shuffles }
 
-pub type Stretch { buffer: Buffer, part: Area, rows: Filter, columns: Filter, order: Order }
+pub type Stretch {
+  pub readonly buffer: Buffer,
+  pub readonly part: Area,
+  rows: Filter,
+  columns: Filter,
+  order: Order,
+}
+  claim @rows.starts.size == @part.bottom - @part.top and @rows.stays_within(@buffer.height)
+  claim @columns.starts.size == @part.right - @part.left and @columns.stays_within(@buffer.width)
+  claim if @order is :columns_first(narrowed) {
+    narrowed.size == @rows.source_length(0, @rows.starts.size) * @columns.starts.size
+  }
 
 // Mixing rows first is normally faster, but it reads the source's whole width for each row that's
 // painted. A very wide buffer that's stretched tall would take seconds that way, so its rows are
@@ -18,6 +30,8 @@ pub data Scratch { mixed: List<u32> = [], stretched: List<u32> = [] }
 
 // Prepares to stretch the buffer over `area`, of which only `part` will be asked for.
 pub fn Stretch.new(take buffer: Buffer, area: Area, part: Area) -> Stretch {
+  claim identical(result.buffer, buffer) and result.part == part
+
   (width, height) = (area.right - area.left, area.bottom - area.top)
   rows = Filter(buffer.height, height, part.top - area.top, part.bottom - part.top)
   columns = Filter(buffer.width, width, part.left - area.left, part.right - part.left)
@@ -32,6 +46,9 @@ pub fn Stretch.new(take buffer: Buffer, area: Area, part: Area) -> Stretch {
 
 // Returns the source rows that `rows` reads, with their columns mixed.
 fn narrow(buffer: Buffer, rows: Filter, columns: Filter) -> List<u32> {
+  proved require rows.stays_within(buffer.height), columns.stays_within(buffer.width)
+  claim result.size == rows.source_length(0, rows.starts.size) * columns.starts.size
+
   (top, width) = (Int(rows.starts[0]), columns.starts.size)
   height = rows.starts[rows.starts.size - 1] + rows.taps - top
   var narrowed = List.filled(width * height, u32(0))
@@ -78,6 +95,9 @@ pub fn Stretch.row(self, y: Int, left: Int, right: Int, edit scratch: Scratch, r
 
 // Mixes as much of the source's width as the columns from `first` up to `end` need.
 fn Stretch.mix_source_rows(self, row: Size, first: Size, end: Size, edit mixed: List<u32>) {
+  proved require row < @rows.starts.size, first < end <= @columns.starts.size
+  claim mixed.size >= @columns.source_length(first, end) + shuffle.reach
+
   left = Int(@columns.starts[first])
   width = Int(@columns.starts[end - 1]) + @columns.taps - left
   mixed.grow_to(width + shuffle.reach, 0)
@@ -89,10 +109,24 @@ fn Stretch.mix_source_rows(self, row: Size, first: Size, end: Size, edit mixed: 
 const prefetch_distance = 256
 
 simd fn mix_rows(pixels: [u32], stride: Length, weights: [u16], edit mixed: [u32]) {
+  proved require is_whole(weights), (weights.size - 1) * stride + mixed.size <= pixels.size
+  claim every column, pixel in mixed { keeps_color(pixels, column, stride, weights.size, pixel) }
+
   var x: Size = 0
   while x + 8 <= mixed.size {
+    invariant x <= mixed.size
+    invariant every done in 0..x { keeps_color(pixels, done, stride, weights.size, mixed[done]) }
+
     var sum = BlockSum {}, at = x
-    for weight in weights {
+    for tap, weight in weights {
+      invariant at == x + tap * stride
+      invariant every k in 0..8 {
+        if are_alike(pixels, x + k, stride, weights.size) {
+          sum.has_only(k, pixels[x + k], weights[..tap].sum())
+        }
+      }
+
+      prove weights[..tap].sum() + weight <= 256
       pixels.prefetch(at + prefetch_distance)
       sum.add(load(pixels, at), [weight; 16])
       at += stride
@@ -102,11 +136,21 @@ simd fn mix_rows(pixels: [u32], stride: Length, weights: [u16], edit mixed: [u32
     x += 8
   }
 
-  for rest in x..mixed.size { mixed[rest] = mix_pixel(pixels[rest..], stride, weights) }
+  for rest in x..mixed.size {
+    invariant every done in 0..rest { keeps_color(pixels, done, stride, weights.size, mixed[done]) }
+
+    mixed[rest] = mix_pixel(pixels[rest..], stride, weights)
+  }
 }
 
 // `mixed` begins at the first source pixel of the column `first`.
 fn mix_columns(mixed: [u32], columns: Filter, first: Size, edit stretched: [u32]) {
+  proved require 0 < stretched.size <= columns.starts.size - first
+  proved require columns.source_length(first, first + stretched.size) <= mixed.size
+  claim every x, pixel in stretched {
+    keeps_color(mixed, columns.starts[first + x] - columns.starts[first], 1, columns.taps, pixel)
+  }
+
   for x in 0..stretched.size {
     start = columns.starts[first + x] - columns.starts[first]
     stretched[x] = mix_pixel(mixed[start..], 1, columns.weights_of(first + x))
@@ -116,11 +160,33 @@ fn mix_columns(mixed: [u32], columns: Filter, first: Size, edit stretched: [u32]
 // Returns the weighted mean of pixels that are `step` apart. Each channel has 16 bits of the sum,
 // which starts at a half so that it rounds. The weights add up to 256, so nothing wraps.
 inline fn mix_pixel(pixels: [u32], step: Length, weights: [u16]) -> u32 {
+  proved require is_whole(weights), (weights.size - 1) * step < pixels.size
+  claim keeps_color(pixels, 0, step, weights.size, result)
+
   var sum: u64 = 0x0080_0080_0080_0080
   for tap, weight in weights {
-    pixel = u64(pixels[tap * step])
-    sum = sum +% ((pixel | (pixel << 24)) & 0x00ff_00ff_00ff_00ff) *% u64(weight)
+    invariant if are_alike(pixels, 0, step, weights.size) {
+      sum == 0x0080_0080_0080_0080 + widen(pixels[0]) * weights[..tap].sum()
+    }
+
+    prove weights[..tap].sum() + weight <= 256
+    sum = sum +% widen(pixels[tap * step]) *% u64(weight)
   }
 
+  proof high_bytes_undoes_widen(pixels[0])
+  high_bytes(sum)
+}
+
+inline fn widen(pixel: u32) -> u64 {
+  claim result <= 0x00ff_00ff_00ff_00ff
+
+  (u64(pixel) | (u64(pixel) << 24)) & 0x00ff_00ff_00ff_00ff
+}
+
+proof fn high_bytes_undoes_widen(pixel: u32) {
+  claim high_bytes(0x0080_0080_0080_0080 + widen(pixel) * 256) == pixel by bits
+}
+
+inline fn high_bytes(sum: u64) -> u32 {
   u32.wrap(((sum >> 8) & 0x00ff_00ff) | ((sum >> 32) & 0xff00_ff00))
 }
