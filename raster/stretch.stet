@@ -16,6 +16,7 @@ pub type Stretch {
 }
   claim @rows.starts.size == @part.bottom - @part.top and @rows.stays_within(@buffer.height)
   claim @columns.starts.size == @part.right - @part.left and @columns.stays_within(@buffer.width)
+  claim if @order is :rows_first(some(shuffles)) { identical(shuffles.filter, @columns) }
   claim if @order is :columns_first(narrowed) {
     narrowed.size == @rows.source_length(0, @rows.starts.size) * @columns.starts.size
   }
