@@ -35,13 +35,40 @@ pub fn Buffer.new(
   format: Format,
   stride: Length? = none,
 ) -> Buffer fails BadLayout {
+  spec step = stride else width
+
+  claim succeeds == (step >= width and (height - 1) * step + width <= pixels.size)
+  claim if succeeds {
+    (result.width, result.height, result.format) == (width, height, format)
+  }
+
+  claim if succeeds {
+    every y in 0..height {
+      every x in 0..width { result.pixel(x, y) == pixels[y * step + x] }
+    }
+  }
+
   row_step = stride else width
   check_layout(pixels.size, width, height, row_step)
   Buffer { pixels, stride: row_step, width, height, format }
 }
 
+pub spec fn Buffer.pixel(self, x: Int, y: Int) -> u32 {
+  require 0 <= x < @width, 0 <= y < @height
+
+  @pixels[y * @stride + x]
+}
+
+pub spec fn Buffer.is_flat(self) -> Bool {
+  every y in 0..@height {
+    every x in 0..@width { @pixel(x, y) == @pixel(0, 0) }
+  }
+}
+
 pub fn Buffer.row(self, y: Int) -> [u32] {
   require 0 <= y < @height
+
+  claim result.size == @width and every x, pixel in result { pixel == @pixel(x, y) }
 
   @pixels[y * @stride..y * @stride + @width]
 }

@@ -4,7 +4,7 @@ import ../buffer { Buffer }
 import ../geometry { Area, Length }
 import ./blocks { BlockSum, load, store }
 import ./filter { Filter, is_whole }
-import ./flat { are_alike, channel, keeps_color }
+import ./flat { are_alike, keep_color_of, keeps_color }
 import ./shuffle { Shuffles }
 
 pub type Stretch {
@@ -19,6 +19,7 @@ pub type Stretch {
   claim if @order is :rows_first(some(shuffles)) { identical(shuffles.filter, @columns) }
   claim if @order is :columns_first(narrowed) {
     narrowed.size == @rows.source_length(0, @rows.starts.size) * @columns.starts.size
+      and keep_color_of(@buffer, narrowed)
   }
 
 // Mixing rows first is normally faster, but it reads the source's whole width for each row that's
@@ -49,11 +50,14 @@ pub fn Stretch.new(take buffer: Buffer, area: Area, part: Area) -> Stretch {
 fn narrow(buffer: Buffer, rows: Filter, columns: Filter) -> List<u32> {
   proved require rows.stays_within(buffer.height), columns.stays_within(buffer.width)
   claim result.size == rows.source_length(0, rows.starts.size) * columns.starts.size
+  claim keep_color_of(buffer, result)
 
   (top, width) = (Int(rows.starts[0]), columns.starts.size)
   height = rows.starts[rows.starts.size - 1] + rows.taps - top
   var narrowed = List.filled(width * height, u32(0))
   for y in 0..height {
+    invariant keep_color_of(buffer, narrowed[..y * width])
+
     mix_columns(buffer.row(top + y)[columns.starts[0]..], columns, 0, edit narrowed.chunk(y, width))
   }
 
@@ -61,12 +65,29 @@ fn narrow(buffer: Buffer, rows: Filter, columns: Filter) -> List<u32> {
 }
 
 // Passes `receive` the pixels from `left` up to `right` in the monitor's row `y`.
-pub fn Stretch.row(self, y: Int, left: Int, right: Int, edit scratch: Scratch, receive: fn([u32])) {
+pub inline fn Stretch.row(
+  self,
+  y: Int,
+  left: Int,
+  right: Int,
+  edit scratch: Scratch,
+  receive: fn([u32]),
+) {
   require @part.has(left, y), left < right <= @part.right
 
   // Columns are mixed in whole blocks, so a few more may be made than were asked for.
   extra = (left - @part.left) % 8
   (row, first, end) = (y - @part.top, left - @part.left - extra, right - @part.left)
+  @mix_row(row, first, end, edit scratch)
+  receive(scratch.stretched[extra..end - first])
+}
+
+// Puts the columns from `first` up to `end` at the start of `scratch.stretched`.
+fn Stretch.mix_row(self, row: Size, first: Size, end: Size, edit scratch: Scratch) {
+  proved require row < @rows.starts.size, first < end <= @columns.starts.size, first % 8 == 0
+  claim scratch.stretched.size >= end - first
+    and keep_color_of(@buffer, scratch.stretched[..end - first])
+
   padded_width = (end - first).round_up(8)
   scratch.stretched.grow_to(padded_width, 0)
 
@@ -82,6 +103,7 @@ pub fn Stretch.row(self, y: Int, left: Int, right: Int, edit scratch: Scratch, r
     :columns_first(narrowed) => {
       width = @columns.starts.size
       start = Int(@rows.starts[row] - @rows.starts[0]) * width + first
+      prove every tap in 0..@rows.taps { start + tap * width + end - first <= narrowed.size }
       mix_rows(
         narrowed[start..],
         width,
@@ -90,19 +112,30 @@ pub fn Stretch.row(self, y: Int, left: Int, right: Int, edit scratch: Scratch, r
       )
     }
   }
-
-  receive(scratch.stretched[extra..end - first])
 }
 
 // Mixes as much of the source's width as the columns from `first` up to `end` need.
 fn Stretch.mix_source_rows(self, row: Size, first: Size, end: Size, edit mixed: List<u32>) {
   proved require row < @rows.starts.size, first < end <= @columns.starts.size
   claim mixed.size >= @columns.source_length(first, end) + shuffle.reach
+  claim keep_color_of(@buffer, mixed[..@columns.source_length(first, end)])
 
   left = Int(@columns.starts[first])
   width = Int(@columns.starts[end - 1]) + @columns.taps - left
   mixed.grow_to(width + shuffle.reach, 0)
   source = @buffer.pixels_from(left, @rows.starts[row])
+  prove if @buffer.is_flat() {
+    every x in 0..width {
+      every tap in 0..@rows.taps { source.get(x + tap * @buffer.stride) == @buffer.pixel(0, 0) }
+    }
+  } by {
+    prove every x in 0..width {
+      every tap in 0..@rows.taps {
+        source.get(x + tap * @buffer.stride) == @buffer.pixel(left + x, @rows.starts[row] + tap)
+      }
+    }
+  }
+
   mix_rows(source, @buffer.stride, @rows.weights_of(row), edit mixed[..width])
 }
 
