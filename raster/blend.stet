@@ -1,41 +1,99 @@
 // Lays premultiplied pixels over what's behind them.
 
-import ./blocks { load, store, to_lanes }
+must not panic
+
+import ./blocks { load, pixel_in, store, to_lanes }
+import ./flat { channel }
 
 pub simd fn blend_row(front: [u32], edit back: [u32]) {
   require front.size == back.size
 
+  claim every x, pixel in back { pixel == blend_pixel(front[x], (old back)[x]) }
+
   var at: Size = 0
   while at + 8 <= front.size {
+    invariant at <= front.size
+    invariant every i, pixel in back {
+      pixel == if i < at { blend_pixel(front[i], (old back)[i]) } else { (old back)[i] }
+    }
+
     block = load(front, at)
     var clear = [u32(0); 8]
     for k in 0..8 { clear[k] = (~block[k] >> 24) | ((~block[k] >> 24) << 16) }
 
     (over, through) = (to_lanes(block), to_lanes(clear))
+    prove every k in 0..8 {
+      through[2 * k] == ~block[k] >> 24 and through[2 * k + 1] == ~block[k] >> 24
+    }
+
     var lanes = to_lanes(load(back, at))
     for k in 0..16 { lanes[k] = blend_lane(over[k], lanes[k], through[k]) }
+    prove every k in 0..8 {
+      pixel_in(lanes, k) == blend_pixel(front[at + k], back[at + k])
+    }
+
     store(edit back, at, lanes)
     at += 8
   }
 
-  for x in at..front.size { back[x] = blend_pixel(front[x], back[x]) }
+  for x in at..front.size {
+    invariant every i, pixel in back {
+      pixel == if i < x { blend_pixel(front[i], (old back)[i]) } else { (old back)[i] }
+    }
+
+    back[x] = blend_pixel(front[x], back[x])
+  }
 }
 
-fn blend_pixel(front: u32, back: u32) -> u32 {
+pub fn blend_pixel(front: u32, back: u32) -> u32 {
+  claim every c in 0..4 {
+    channel(result, c)
+      == blend_channel(channel(front, c), channel(back, c), 255 - channel(front, 3))
+  }
+
+  // An opaque pixel arrives untouched, and a clear one leaves no trace.
+  claim if front >= 0xff00_0000 { result == front }
+  claim if front == 0 { result == back }
+
   through = u16(~front >> 24)
   low = blend_lane(u16.wrap(front), u16.wrap(back), through)
   high = blend_lane(u16(front >> 16), u16(back >> 16), through)
-  u32(low) | (u32(high) << 16)
+  blended = u32(low) | (u32(high) << 16)
+  prove through == 255 - channel(front, 3)
+  prove u16.wrap(blended) == low and u16(blended >> 16) == high
+  proof {
+    channels_by_lanes(front)
+    channels_by_lanes(back)
+    channels_by_lanes(blended)
+  }
+
+  blended
+}
+
+proof fn channels_by_lanes(pixel: u32) {
+  claim channel(pixel, 0) == u16.wrap(pixel) % 256, channel(pixel, 1) == u16.wrap(pixel) / 256
+  claim channel(pixel, 2) == u16(pixel >> 16) % 256, channel(pixel, 3) == u16(pixel >> 16) / 256
+}
+
+spec fn blend_channel(front: Int, back: Int, through: Int) -> Int {
+  min(front + (back * through + 127) / 255, 255)
 }
 
 // Blends two channels. They saturate, as a client can send a color that's brighter than its alpha.
 inline fn blend_lane(front: u16, back: u16, through: u16) -> u16 {
+  proved require through <= 255
+  claim result % 256 == blend_channel(front % 256, back % 256, through)
+  claim result / 256 == blend_channel(front / 256, back / 256, through)
+
   low = min((front & 255) + dim(back & 255, through), 255)
   high = min((front >> 8) + dim(back >> 8, through), 255)
   low | (high << 8)
 }
 
-// Returns channel * through / 255, to the nearest. Both are at most 255, so nothing wraps.
-inline fn dim(channel: u16, through: u16) -> u16 {
-  u16((u32(channel *% through +% 128) * 257) >> 16)
+// Returns level * through / 255, to the nearest. Both are at most 255, so nothing wraps.
+inline fn dim(level: u16, through: u16) -> u16 {
+  proved require level <= 255, through <= 255
+  claim result == (level * through + 127) / 255
+
+  u16((u32(level *% through +% 128) * 257) >> 16)
 }
