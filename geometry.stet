@@ -45,6 +45,15 @@ pub fn Area.is_empty(self) -> Bool { @right <= @left or @bottom <= @top }
 
 pub fn Area.has(self, x: Int, y: Int) -> Bool { @left <= x < @right and @top <= y < @bottom }
 
+pub spec fn Area.encloses(self, other: Area) -> Bool {
+  @left <= other.left and other.right <= @right and @top <= other.top and other.bottom <= @bottom
+}
+
+// Whether it has some pixels, and the largest monitor has all of them.
+pub spec fn Area.is_on_screen(self) -> Bool {
+  0 <= @left < @right < 1 << 16 and 0 <= @top < @bottom < 1 << 16
+}
+
 pub fn Area.intersection(self, other: Area) -> Area {
   Area {
     left: max(@left, other.left),

@@ -15,6 +15,8 @@ const band_height = 32
 
 // Paints `region`, which has to be within the frame. `plan` goes from back to front.
 pub fn paint(plan: [Placement], background: u32, region: Area, edit frame: [u32], stride: Length) {
+  proved require region.is_empty() or region.is_on_screen()
+
   if region.is_empty() { return }
 
   bands = visible_bands(plan, region)
@@ -37,6 +39,8 @@ pub fn paint(plan: [Placement], background: u32, region: Area, edit frame: [u32]
 }
 
 fn visible_bands(plan: [Placement], region: Area) -> List<List<Strip>> {
+  proved require region.is_on_screen()
+
   shapes = plan.map(placed => Shape { area: placed.area, is_opaque: placed.buffer.format is :xrgb })
   parallel.filled_by((region.bottom - region.top).ceil_div(band_height), band => {
     top = region.top + band * band_height

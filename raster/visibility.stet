@@ -1,33 +1,154 @@
 // Finds which parts of which windows can be seen, so that nothing behind an opaque one is painted.
 
+must not panic
+
 import ../geometry { Area }
 
 pub data Shape { area: Area, is_opaque: Bool }
 
 // The columns from `left` up to `right`.
-pub data Run { left: u16, right: u16 }
+pub type Run { pub readonly left: u16, pub readonly right: u16 }
+  claim @left < @right
+
+pub spec fn Run.has(self, x: Int) -> Bool { @left <= x < @right }
 
 // `shape` is a position in the list of shapes.
 pub data Span { shape: Size, run: Run }
 
 // Rows that all show the same spans. `spans` goes from front to back, and `gaps` is where no opaque
 // shape hides the background, from left to right.
-pub data Strip { top: Int, bottom: Int, spans: List<Span>, gaps: List<Run> }
+pub type Strip {
+  pub top: Int,
+  pub bottom: Int,
+  pub spans: List<Span>,
+  pub readonly gaps: List<Run>,
+}
+  claim are_in_order(@gaps)
+
+spec fn are_in_order(runs: [Run]) -> Bool {
+  every j in 0..runs.size {
+    every i in 0..j { runs[i].right <= runs[j].left }
+  }
+}
+
+pub spec fn any_has(runs: [Run], x: Int) -> Bool {
+  any run in runs { run.has(x) }
+}
+
+pub fn Strip.area_of(self, run: Run) -> Area {
+  Area { left: run.left, top: @top, right: run.right, bottom: @bottom }
+}
+
+// What's seen at one pixel: some shapes from front to back, and whether anything shows behind them.
+pub spec data Sight { shapes: List<Int>, is_open: Bool }
+
+spec fn Sight.then(self, index: Int, is_there: Bool, is_opaque: Bool) -> Sight {
+  if @is_open and is_there {
+    Sight { shapes: @shapes + [index], is_open: not is_opaque }
+  } else {
+    self
+  }
+}
+
+// What's seen of the shapes from `first` onward.
+pub spec fn sight(shapes: [Shape], first: Int, x: Int, y: Int) -> Sight {
+  decreases shapes.size - first
+
+  shape = shapes.get(first) else return Sight { shapes: [], is_open: true }
+  sight(shapes, first + 1, x, y).then(first, shape.area.has(x, y), shape.is_opaque)
+}
+
+// The same, for numbered shapes that go from front to back.
+spec fn sight_of(nearby: [(Size, Shape)], x: Int, y: Int) -> Sight {
+  (index, shape) = nearby.last() else return Sight { shapes: [], is_open: true }
+  sight_of(nearby[..nearby.size - 1], x, y).then(index, shape.area.has(x, y), shape.is_opaque)
+}
+
+proof fn closed_stays_closed(nearby: [(Size, Shape)], count: Int, x: u16, y: u16) {
+  require 0 <= count <= nearby.size
+  claim if not sight_of(nearby[..count], x, y).is_open {
+    sight_of(nearby, x, y) == sight_of(nearby[..count], x, y)
+  }
+}
+
+pub spec fn Strip.sight(self, x: Int) -> Sight {
+  Sight { shapes: shapes_at(@spans, x), is_open: any_has(@gaps, x) }
+}
+
+pub spec fn shapes_at(spans: [Span], x: Int) -> List<Int> {
+  spans.filter(span => span.run.has(x)).map(span => Int(span.shape))
+}
+
+// Whether each gap is within the band, and each span is within its shape too.
+pub spec fn Strip.fits(self, shapes: [Shape], band: Area) -> Bool {
+  (every x: u16 {
+    if @sight(x).is_open { band.left <= x < band.right }
+  })
+    and every span in @spans {
+      shapes.get(span.shape) is some(shape)
+        and shape.area.intersection(band).encloses(@area_of(span.run))
+    }
+}
+
+pub spec fn Strip.shows(self, shapes: [Shape], band: Area) -> Bool {
+  every y in @top..@bottom {
+    every x in band.left..band.right { @sight(x) == sight(shapes, 0, x, y) }
+  }
+}
+
+// Whether the strips have each of the rows from `top` up to `bottom` once, in order.
+pub spec fn are_stacked(found: [Strip], top: Int, bottom: Int) -> Bool {
+  end_of(found, top) == bottom and every index, strip in found {
+    strip.top == end_of(found[..index], top) and top <= strip.top < strip.bottom <= bottom
+  }
+}
+
+pub spec fn end_of(found: [Strip], top: Int) -> Int { found.last()?.bottom else top }
 
 // Divides a part of a monitor into strips. `shapes` goes from back to front.
 pub fn strips(shapes: [Shape], band: Area) -> List<Strip> {
+  proved require band.is_on_screen()
+  claim are_stacked(result, band.top, band.bottom)
+  claim every strip in result { strip.fits(shapes, band) and strip.shows(shapes, band) }
+
   var nearby = List<(Size, Shape)>()
   for index, shape in reverse shapes {
+    invariant every (at, near) in nearby {
+      at < shapes.size
+        and near.area == shapes[at].area.intersection(band)
+        and not near.area.is_empty()
+    }
+
+    invariant every y in band.top..band.bottom {
+      every x in band.left..band.right { sight_of(nearby, x, y) == sight(shapes, index, x, y) }
+    }
+
     area = shape.area.intersection(band)
     if not area.is_empty() { nearby.push((index, Shape { ..shape, area })) }
   }
 
   var found = List<Strip>(), top = band.top
   while top < band.bottom {
+    invariant band.top <= top <= band.bottom and are_stacked(found, band.top, top)
+    invariant every done in found { done.fits(shapes, band) and done.shows(shapes, band) }
+
     var strip = Strip { top, bottom: band.bottom, spans: [], gaps: [columns_of(band)] }
-    for (index, shape) in nearby {
+    for count, (index, shape) in nearby {
+      invariant strip.top == top and top < strip.bottom <= band.bottom and strip.fits(shapes, band)
+      invariant every y in top..strip.bottom {
+        every x in band.left..band.right { strip.sight(x) == sight_of(nearby[..count], x, y) }
+      }
+
       strip.put_behind(index, shape)
-      if strip.gaps.is_empty() { break }
+      if strip.gaps.is_empty() {
+        prove every y in top..strip.bottom {
+          every x in band.left..band.right { strip.sight(x) == sight_of(nearby, x, y) }
+        } by {
+          closed_stays_closed(nearby, count + 1, u16(x), u16(y))
+        }
+
+        break
+      }
     }
 
     top = strip.bottom
@@ -37,10 +158,16 @@ pub fn strips(shapes: [Shape], band: Area) -> List<Strip> {
   found
 }
 
-fn columns_of(area: Area) -> Run { Run { left: u16(area.left), right: u16(area.right) } }
+fn columns_of(area: Area) -> Run {
+  proved require area.is_on_screen()
+
+  Run { left: u16(area.left), right: u16(area.right) }
+}
 
 // Adds what shows of a shape through the gaps, and ends the strip where the shape begins or ends.
 inline fn Strip.put_behind(edit self, index: Size, shape: Shape) {
+  proved require shape.area.is_on_screen()
+
   if shape.area.top > @top {
     @bottom = min(@bottom, shape.area.top)
   } else if shape.area.bottom > @top {
@@ -50,9 +177,28 @@ inline fn Strip.put_behind(edit self, index: Size, shape: Shape) {
 }
 
 fn Strip.show_through_gaps(edit self, shape: Size, run: Run, is_opaque: Bool) {
+  claim every x: Int {
+    @sight(x) == (old self).sight(x).then(shape, run.has(x), is_opaque)
+  }
+
+  claim every at, span in @spans {
+    if at < old @spans.size {
+      span == (old @spans)[at]
+    } else {
+      span.shape == shape and run.left <= span.run.left and span.run.right <= run.right
+    }
+  }
+
   first = @gaps.partition_point(gap => gap.right <= run.left)
   var end = first
   while end < @gaps.size and @gaps[end].left < run.right {
+    invariant first <= end <= @gaps.size and every i in first..end { @gaps[i].left < run.right }
+    invariant @spans.size >= old @spans.size
+    invariant every x: Int {
+      is_added = run.has(x) and any i in 0..end { @gaps[i].has(x) }
+      shapes_at(@spans, x) == shapes_at(old @spans, x) + if is_added { [Int(shape)] } else { [] }
+    }
+
     gap = @gaps[end]
     @spans.push(Span {
       shape,
@@ -62,10 +208,38 @@ fn Strip.show_through_gaps(edit self, shape: Size, run: Run, is_opaque: Bool) {
     end += 1
   }
 
-  if not is_opaque or first == end { return }
+  if is_opaque and first < end { cut_out(edit @gaps, first, end, run) }
+}
 
-  (left, right) = (@gaps[first].left, @gaps[end - 1].right)
-  @gaps.remove_range(first, end)
-  if run.right < right { @gaps.insert(first, Run { left: run.right, right }) }
-  if left < run.left { @gaps.insert(first, Run { left, right: run.left }) }
+// Takes a run out of the gaps, where those from `first` up to `end` are the ones that it overlaps.
+inline fn cut_out(edit gaps: List<Run>, first: Size, end: Size, run: Run) {
+  proved require are_in_order(gaps), first < end <= gaps.size
+  proved require every at, gap in gaps {
+    (at < first) == (gap.right <= run.left) and (at < end) == (gap.left < run.right)
+  }
+
+  claim are_in_order(gaps)
+  claim every x: Int {
+    any_has(gaps, x) == (any_has(old gaps, x) and not run.has(x))
+  }
+
+  spec (before, cut, after) = (gaps[..first], gaps[first..end], gaps[end..])
+  (left, right) = (gaps[first].left, gaps[end - 1].right)
+  gaps.remove_range(first, end)
+  if run.right < right { gaps.insert(first, Run { left: run.right, right }) }
+  if left < run.left { gaps.insert(first, Run { left, right: run.left }) }
+
+  spec kept = gaps[first..gaps.size - after.size]
+  prove gaps == before + kept + after and old gaps == before + cut + after
+  prove every x: Int { any_has(kept, x) == (any_has(cut, x) and not run.has(x)) }
+  proof {
+    has_by_parts(before, kept, after)
+    has_by_parts(before, cut, after)
+  }
+}
+
+proof fn has_by_parts(a: [Run], b: [Run], c: [Run]) {
+  claim every x: Int {
+    any_has(a + b + c, x) == (any_has(a, x) or any_has(b, x) or any_has(c, x))
+  }
 }
