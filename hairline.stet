@@ -2,6 +2,9 @@
 
 pub module
 
+must not panic
+must terminate
+
 import ./advice
 import ./buffer
 import ./geometry
@@ -66,6 +69,7 @@ pub fn Scene.paint_all(self, monitors: [Monitor]) -> List<List<u32>> {
 // GPU, or gives a buffer a plane of its own, can work from this.
 pub fn Scene.plan(self, monitor: Monitor) -> List<Placement> {
   claim identical(result, @layers.filter_map(layer => placement.place(layer, monitor)))
+  claim every placed in result { placed.is_valid() }
 
   @layers.filter_map(layer => placement.place(layer, monitor))
 }

@@ -3,19 +3,26 @@
 // The frame is divided into bands, which the cores share. Each row is finished before the next is
 // begun, so it's still in the cache when translucent windows are blended into it.
 
+part proofs/paint
+
 import parallel
 import ../buffer { Format }
 import ../geometry { Area, Length }
 import ../placement { Placement }
 import ./blend { blend_row }
 import ./stretch { Scratch, Stretch }
-import ./visibility { Run, Shape, Strip, strips }
+import ./visibility { Run, Shape, Strip, are_stacked, strips }
 
 const band_height = 32
 
 // Paints `region`, which has to be within the frame. `plan` goes from back to front.
 pub fn paint(plan: [Placement], background: u32, region: Area, edit frame: [u32], stride: Length) {
-  proved require region.is_empty() or region.is_on_screen()
+  proved require every placed in plan { placed.is_valid() }
+  proved require if not region.is_empty() {
+    region.is_on_screen()
+      and region.right <= stride
+      and (region.bottom - 1) * stride + region.right <= frame.size
+  }
 
   if region.is_empty() { return }
 
@@ -23,56 +30,106 @@ pub fn paint(plan: [Placement], background: u32, region: Area, edit frame: [u32]
   stretches = prepare_stretches(plan, bands)
   edit rows = frame[region.top * stride..(region.bottom - 1) * stride + region.right]
   rows.parallel_chunks(band_height * stride, (start, edit pixels) => {
-    var scratch = Scratch {}, at = 0
-    for strip in bands[start / (band_height * stride)] {
-      for y in strip.top..strip.bottom {
-        edit row = pixels[at..at + region.right]
-        for gap in strip.gaps { row[gap.left..gap.right].fill(background) }
-        for span in reverse strip.spans {
-          paint_run(plan[span.shape], stretches[span.shape], y, span.run, edit row, edit scratch)
-        }
-
-        at += stride
-      }
-    }
+    band = bands[start / (band_height * stride)]
+    paint_band(plan, stretches, background, band, edit pixels, stride)
   })
 }
 
-fn visible_bands(plan: [Placement], region: Area) -> List<List<Strip>> {
+// Some rows of the region, and what can be seen in them.
+data Band { area: Area, strips: List<Strip> }
+
+fn visible_bands(plan: [Placement], region: Area) -> List<Band> {
   proved require region.is_on_screen()
+  claim result.size == (region.bottom - region.top).ceil_div(band_height)
+  claim every index, band in result { band.area == band_of(region, index) and band.shows(plan) }
 
   shapes = plan.map(placed => Shape { area: placed.area, is_opaque: placed.buffer.format is :xrgb })
-  parallel.filled_by((region.bottom - region.top).ceil_div(band_height), band => {
-    top = region.top + band * band_height
-    strips(shapes, Area { ..region, top, bottom: min(top + band_height, region.bottom) })
+  parallel.filled_by((region.bottom - region.top).ceil_div(band_height), index => {
+    top = region.top + index * band_height
+    area = Area { ..region, top, bottom: min(top + band_height, region.bottom) }
+    Band { area, strips: strips(shapes, area) }
   })
 }
 
 // Returns an item for each placement, which is none if it's copied or can't be seen.
-fn prepare_stretches(plan: [Placement], bands: [List<Strip>]) -> List<Stretch?> {
-  var bounds = List<Area?>.filled(plan.size, none)
-  for band in bands {
-    for strip in band {
-      for span in strip.spans {
-        seen = Area {
-          left: span.run.left,
-          top: strip.top,
-          right: span.run.right,
-          bottom: strip.bottom,
-        }
+fn prepare_stretches(plan: [Placement], bands: [Band]) -> List<Stretch?> {
+  proved require every placed in plan { placed.is_valid() },
+    every band in bands { band.shows(plan) }
+  claim every band in bands {
+    every strip in band.strips { are_ready(plan, result, strip) }
+  }
 
-        bounds[span.shape] = enclosing(bounds[span.shape] else seen, seen)
+  bounds = visible_bounds(plan, bands)
+  stretches = parallel.filled_by(plan.size, index => prepare_stretch(plan[index], bounds[index]))
+  prove every index, bound in bounds {
+    if bound is some(seen) { is_ready(plan[index], stretches[index], seen) }
+  }
+
+  stretches
+}
+
+inline fn prepare_stretch(placed: Placement, bound: Area?) -> Stretch? {
+  proved require placed.is_valid()
+  proved require if bound is some(seen) { seen.is_on_screen() and placed.area.encloses(seen) }
+  claim if bound is some(seen) { is_ready(placed, result, seen) }
+
+  match placed.method {
+    :copied => none
+    :stretched => bound.map(seen => Stretch(placed.buffer, placed.area, seen))
+  }
+}
+
+// Returns an area for each placement, around all of it that can be seen.
+fn visible_bounds(plan: [Placement], bands: [Band]) -> List<Area?> {
+  proved require every band in bands { band.shows(plan) }
+  claim are_inside(result, plan)
+  claim every band in bands {
+    every strip in band.strips { enclose(result, strip, strip.spans.size) }
+  }
+
+  var bounds = List<Area?>.filled(plan.size, none)
+  for bands_done, band in bands {
+    invariant are_inside(bounds, plan)
+    invariant every b in 0..bands_done {
+      every strip in bands[b].strips { enclose(bounds, strip, strip.spans.size) }
+    }
+
+    for strips_done, strip in band.strips {
+      invariant are_inside(bounds, plan)
+      invariant every b in 0..bands_done {
+        every done in bands[b].strips { enclose(bounds, done, done.spans.size) }
       }
+
+      invariant every done in band.strips[..strips_done] { enclose(bounds, done, done.spans.size) }
+
+      widen_bounds(edit bounds, strip, proof_only(plan), proof_only(band.area))
     }
   }
 
-  parallel.filled_by(plan.size, index => {
-    placed = plan[index]
-    match placed.method {
-      :copied => none
-      :stretched => bounds[index].map(seen => Stretch(placed.buffer, placed.area, seen))
-    }
-  })
+  bounds
+}
+
+inline fn widen_bounds(
+  edit bounds: [Area?],
+  strip: Strip,
+  plan: ProofOnly<[Placement]>,
+  band: ProofOnly<Area>,
+) {
+  proved require are_inside(bounds, plan),
+    band.is_on_screen(),
+    strip.top < strip.bottom,
+    strip.fits(shapes_of(plan), band)
+  claim are_inside(bounds, plan) and enclose(bounds, strip, strip.spans.size)
+  claim have_grown(old bounds, bounds)
+
+  for count, span in strip.spans {
+    invariant are_inside(bounds, plan)
+      and enclose(bounds, strip, count)
+      and have_grown(old bounds, bounds)
+
+    seen = strip.area_of(span.run)
+    bounds[span.shape] = enclosing(bounds[span.shape] else seen, seen)
+  }
 }
 
 fn enclosing(a: Area, b: Area) -> Area {
@@ -84,6 +141,60 @@ fn enclosing(a: Area, b: Area) -> Area {
   }
 }
 
+// `pixels` begins at the band's first row.
+fn paint_band(
+  plan: [Placement],
+  stretches: [Stretch?],
+  background: u32,
+  band: Band,
+  edit pixels: [u32],
+  stride: Length,
+) {
+  proved require band.shows(plan), every strip in band.strips { are_ready(plan, stretches, strip) }
+  proved require (band.area.bottom - band.area.top - 1) * stride + band.area.right <= pixels.size
+
+  var scratch = Scratch {}
+  for strip in band.strips {
+    for y in strip.top..strip.bottom {
+      at = (y - band.area.top) * stride
+      edit row = pixels[at..at + band.area.right]
+      paint_row(
+        plan,
+        stretches,
+        background,
+        proof_only(band.area),
+        strip,
+        y,
+        edit row,
+        edit scratch,
+      )
+    }
+  }
+}
+
+inline fn paint_row(
+  plan: [Placement],
+  stretches: [Stretch?],
+  background: u32,
+  band: ProofOnly<Area>,
+  strip: Strip,
+  y: Int,
+  edit row: [u32],
+  edit scratch: Scratch,
+) {
+  proved require strip.fits(shapes_of(plan), band), are_ready(plan, stretches, strip)
+  proved require strip.top <= y < strip.bottom, row.size == band.right
+
+  for gap in strip.gaps {
+    prove gap.has(gap.right - 1) and strip.sight(gap.right - 1).is_open
+    row[gap.left..gap.right].fill(background)
+  }
+
+  for span in reverse strip.spans {
+    paint_run(plan[span.shape], stretches[span.shape], y, span.run, edit row, edit scratch)
+  }
+}
+
 fn paint_run(
   placed: Placement,
   stretch: Stretch?,
@@ -92,6 +203,11 @@ fn paint_run(
   edit row: [u32],
   edit scratch: Scratch,
 ) {
+  spec part = Area { left: run.left, top: y, right: run.right, bottom: y + 1 }
+
+  proved require 0 <= y < 1 << 16, run.right <= row.size
+  proved require placed.area.encloses(part), is_ready(placed, stretch, part)
+
   Placement { area, buffer, .. } = placed
   edit target = row[run.left..run.right]
   if stretch is some(prepared) {
@@ -112,6 +228,8 @@ fn paint_run(
 }
 
 fn lay(source: [u32], format: Format, edit target: [u32]) {
+  proved require source.size == target.size
+
   match format {
     :xrgb => target.copy_from(source)
     :argb => blend_row(source, edit target)

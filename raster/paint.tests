@@ -10,7 +10,7 @@ fn stretched_over(left: Int, right: Int, format: Format) -> Placement {
 
 // Lists what gets painted as (placement, left, right), from front to back. The background is -1.
 fn work_for(plan: [Placement]) -> List<(Int, u16, u16)> {
-  strip = visible_bands(plan, screen)[0][0]
+  strip = visible_bands(plan, screen)[0].strips[0]
   strip.spans.map(span => (Int(span.shape), span.run.left, span.run.right))
     + strip.gaps.map(gap => (-1, gap.left, gap.right))
 }

@@ -32,6 +32,8 @@ pub data Scratch { mixed: List<u32> = [], stretched: List<u32> = [] }
 
 // Prepares to stretch the buffer over `area`, of which only `part` will be asked for.
 pub fn Stretch.new(take buffer: Buffer, area: Area, part: Area) -> Stretch {
+  proved require part.is_on_screen() and area.encloses(part)
+  proved require max(area.right - area.left, area.bottom - area.top) <= 1 << 47
   claim identical(result.buffer, buffer) and result.part == part
 
   (width, height) = (area.right - area.left, area.bottom - area.top)
