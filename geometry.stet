@@ -45,6 +45,11 @@ pub fn Area.is_empty(self) -> Bool { @right <= @left or @bottom <= @top }
 
 pub fn Area.has(self, x: Int, y: Int) -> Bool { @left <= x < @right and @top <= y < @bottom }
 
+// The same, for a proof's numbers, which have no limit.
+pub spec fn Area.covers(self, x: Int, y: Int) -> Bool {
+  @left <= x < @right and @top <= y < @bottom
+}
+
 pub spec fn Area.encloses(self, other: Area) -> Bool {
   @left <= other.left and other.right <= @right and @top <= other.top and other.bottom <= @bottom
 }

@@ -55,16 +55,16 @@ pub spec fn sight(shapes: [Shape], first: Int, x: Int, y: Int) -> Sight {
   decreases shapes.size - first
 
   shape = shapes.get(first) else return Sight { shapes: [], is_open: true }
-  sight(shapes, first + 1, x, y).then(first, shape.area.has(x, y), shape.is_opaque)
+  sight(shapes, first + 1, x, y).then(first, shape.area.covers(x, y), shape.is_opaque)
 }
 
 // The same, for numbered shapes that go from front to back.
 spec fn sight_of(nearby: [(Size, Shape)], x: Int, y: Int) -> Sight {
   (index, shape) = nearby.last() else return Sight { shapes: [], is_open: true }
-  sight_of(nearby[..nearby.size - 1], x, y).then(index, shape.area.has(x, y), shape.is_opaque)
+  sight_of(nearby[..nearby.size - 1], x, y).then(index, shape.area.covers(x, y), shape.is_opaque)
 }
 
-proof fn closed_stays_closed(nearby: [(Size, Shape)], count: Int, x: u16, y: u16) {
+proof fn closed_stays_closed(nearby: [(Size, Shape)], count: Int, x: Int, y: Int) {
   require 0 <= count <= nearby.size
   claim if not sight_of(nearby[..count], x, y).is_open {
     sight_of(nearby, x, y) == sight_of(nearby[..count], x, y)
@@ -144,7 +144,7 @@ pub fn strips(shapes: [Shape], band: Area) -> List<Strip> {
         prove every y in top..strip.bottom {
           every x in band.left..band.right { strip.sight(x) == sight_of(nearby, x, y) }
         } by {
-          closed_stays_closed(nearby, count + 1, u16(x), u16(y))
+          closed_stays_closed(nearby, count + 1, x, y)
         }
 
         break
