@@ -9,9 +9,12 @@ import parallel
 import ../buffer { Format }
 import ../geometry { Area, Length }
 import ../placement { Placement }
-import ./blend { blend_row }
+import ./blend { blend_pixel, blend_row }
+import ./picture { allows, color_at, laid_over }
 import ./stretch { Scratch, Stretch }
-import ./visibility { Run, Shape, Strip, are_stacked, strips }
+import ./visibility {
+  Run, Shape, Span, Strip, any_has, are_stacked, end_of, shapes_at, sight, strips,
+}
 
 const band_height = 32
 
@@ -184,14 +187,38 @@ inline fn paint_row(
 ) {
   proved require strip.fits(shapes_of(plan), band), are_ready(plan, stretches, strip)
   proved require strip.top <= y < strip.bottom, row.size == band.right
+  proved require band.is_on_screen(), strip.shows(shapes_of(plan), band)
+  claim every x, pixel in row {
+    if x >= band.left {
+      allows(color_at(plan, background, x, y), pixel)
+    } else {
+      pixel == (old row)[x]
+    }
+  }
 
-  for gap in strip.gaps {
+  for count, gap in strip.gaps {
+    invariant every x, pixel in row {
+      pixel == if any_has(strip.gaps[..count], x) { background } else { (old row)[x] }
+    }
+
     prove gap.has(gap.right - 1) and strip.sight(gap.right - 1).is_open
     row[gap.left..gap.right].fill(background)
   }
 
-  for span in reverse strip.spans {
+  for first, span in reverse strip.spans {
+    invariant every x in 0..band.left { row[x] == (old row)[x] }
+    invariant every x, pixel in row {
+      behind: u32? = if any_has(strip.gaps, x) { background } else { none }
+      allows(stacked(plan, shapes_at(strip.spans[first..], x), behind, x, y), pixel)
+    }
+
+    proof one_more_span(strip.spans, first)
     paint_run(plan[span.shape], stretches[span.shape], y, span.run, edit row, edit scratch)
+  }
+
+  prove every x in band.left..band.right { allows(color_at(plan, background, x, y), row[x]) } by {
+    prove strip.sight(x) == sight(shapes_of(plan), 0, x, y)
+    hidden_shapes_dont_matter(plan, background, 0, x, y)
   }
 }
 
@@ -207,6 +234,13 @@ fn paint_run(
 
   proved require 0 <= y < 1 << 16, run.right <= row.size
   proved require placed.area.encloses(part), is_ready(placed, stretch, part)
+  claim every x, pixel in row {
+    if run.has(x) {
+      allows(laid_over(placed, (old row)[x], x, y), pixel)
+    } else {
+      pixel == (old row)[x]
+    }
+  }
 
   Placement { area, buffer, .. } = placed
   edit target = row[run.left..run.right]
@@ -229,6 +263,14 @@ fn paint_run(
 
 fn lay(source: [u32], format: Format, edit target: [u32]) {
   proved require source.size == target.size
+  claim every x, pixel in target {
+    pixel
+      == if format is :xrgb or source[x] >= 0xff00_0000 {
+        source[x]
+      } else {
+        blend_pixel(source[x], (old target)[x])
+      }
+  }
 
   match format {
     :xrgb => target.copy_from(source)

@@ -13,7 +13,7 @@ pub type Stretch {
   rows: Filter,
   columns: Filter,
   order: Order,
-}
+} where 0 <= part.left and part.right < 1 << 16 and 0 <= part.top and part.bottom < 1 << 16
   claim @rows.starts.size == @part.bottom - @part.top and @rows.stays_within(@buffer.height)
   claim @columns.starts.size == @part.right - @part.left and @columns.stays_within(@buffer.width)
   claim if @order is :rows_first(some(shuffles)) { identical(shuffles.filter, @columns) }

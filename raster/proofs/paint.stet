@@ -56,3 +56,61 @@ spec fn have_grown(before: [Area?], after: [Area?]) -> Bool {
     if bound is some(was) { after[index] is some(now) and now.encloses(was) }
   }
 }
+
+// The color of some of the placements, which go from front to back, over `behind`.
+spec fn stacked(plan: [Placement], indexes: [Int], behind: u32?, x: Int, y: Int) -> u32? {
+  front = indexes.first() else return behind
+  laid_over(try plan.get(front), stacked(plan, indexes[1..], behind, x, y), x, y)
+}
+
+proof fn one_more_span(spans: [Span], at: Int) {
+  require 0 <= at < spans.size
+  claim every x: Int {
+    shapes_at(spans[at..], x)
+      == (if spans[at].run.has(x) { [Int(spans[at].shape)] } else { [] })
+        + shapes_at(spans[at + 1..], x)
+  }
+
+  prove spans[at..] == [spans[at]] + spans[at + 1..]
+}
+
+proof fn one_more_behind(
+  plan: [Placement],
+  indexes: [Int],
+  back: Int,
+  behind: u32?,
+  x: Int,
+  y: Int,
+) {
+  require 0 <= back < plan.size
+  claim stacked(plan, indexes + [back], behind, x, y)
+    == stacked(plan, indexes, laid_over(plan[back], behind, x, y), x, y)
+
+  if indexes.size > 0 {
+    one_more_behind(plan, indexes[1..], back, behind, x, y)
+    prove (indexes + [back])[1..] == indexes[1..] + [back]
+  }
+}
+
+// Painting just what's seen of the placements from `first` onward is as good as painting them all.
+proof fn hidden_shapes_dont_matter(plan: [Placement], background: u32, first: Int, x: Int, y: Int) {
+  spec seen = sight(shapes_of(plan), first, x, y)
+
+  require 0 <= first <= plan.size
+  decreases plan.size - first
+
+  claim color_at(plan, background, x, y) == stacked(
+    plan,
+    seen.shapes,
+    if seen.is_open { color_at(plan[..first], background, x, y) } else { none },
+    x,
+    y,
+  )
+
+  if first < plan.size {
+    hidden_shapes_dont_matter(plan, background, first + 1, x, y)
+    in_front = sight(shapes_of(plan), first + 1, x, y).shapes
+    one_more_behind(plan, in_front, first, none, x, y)
+    one_more_behind(plan, in_front, first, color_at(plan[..first], background, x, y), x, y)
+  }
+}

@@ -1,0 +1,31 @@
+// What a painted frame has to look like, in the words that the painter's claims use.
+//
+// A color here is none where a stretched buffer of several colors shows, since only tests say what
+// the filter makes of those.
+
+import ../placement { Placement }
+import ./blend { blend_pixel }
+
+// A pixel's color, if every placement is painted in full, from back to front.
+pub spec fn color_at(plan: [Placement], background: u32, x: Int, y: Int) -> u32? {
+  front = plan.last() else return background
+  behind = color_at(plan[..plan.size - 1], background, x, y)
+  if front.area.covers(x, y) { laid_over(front, behind, x, y) } else { behind }
+}
+
+pub spec fn laid_over(placed: Placement, behind: u32?, x: Int, y: Int) -> u32? {
+  color = try own_color(placed, x, y)
+  if placed.buffer.format is :xrgb or color >= 0xff00_0000 { return color }
+
+  blend_pixel(color, try behind)
+}
+
+// A buffer that matches its area gives each pixel its own, and a flat one has its color everywhere.
+pub spec fn own_color(placed: Placement, x: Int, y: Int) -> u32? {
+  Placement { area, buffer, .. } = placed
+  if placed.matches() and area.covers(x, y) { return buffer.pixel(x - area.left, y - area.top) }
+
+  if buffer.is_flat() { buffer.pixel(0, 0) } else { none }
+}
+
+pub spec fn allows(color: u32?, pixel: u32) -> Bool { color is none or color == pixel }
