@@ -10,6 +10,7 @@ import ./buffer
 import ./geometry
 import ./placement
 import ./raster/paint as raster
+import ./raster/picture { is_frame_of, is_painted }
 import ./tree
 
 pub type Area = geometry.Area
@@ -50,6 +51,17 @@ pub fn Scene.paint(
   stride: Length? = none,
   damage: Area? = none,
 ) fails BadLayout {
+  spec step = stride else monitor.width
+  spec painted = monitor.area().intersection(damage else monitor.area())
+
+  claim succeeds
+    == (step >= monitor.width and (monitor.height - 1) * step + monitor.width <= frame.size)
+  claim if succeeds {
+    is_painted(@plan(monitor), @background, painted, 0, step, old frame, frame)
+  }
+
+  claim if fails { frame == old frame }
+
   row_step = stride else monitor.width
   buffer.check_layout(frame.size, monitor.width, monitor.height, row_step)
   region = monitor.area().intersection(damage else monitor.area())
@@ -58,6 +70,11 @@ pub fn Scene.paint(
 
 // Returns a new frame for each monitor. To reuse frames, which is faster, call `paint`.
 pub fn Scene.paint_all(self, monitors: [Monitor]) -> List<List<u32>> {
+  claim result.size == monitors.size
+  claim every index, monitor in monitors {
+    is_frame_of(@plan(monitor), @background, monitor, result[index])
+  }
+
   monitors.map(monitor => {
     var frame = List.filled(monitor.width * monitor.height, u32(0))
     raster.paint(@plan(monitor), @background, monitor.area(), edit frame, monitor.width)

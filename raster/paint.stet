@@ -10,7 +10,7 @@ import ../buffer { Format }
 import ../geometry { Area, Length }
 import ../placement { Placement }
 import ./blend { blend_pixel, blend_row }
-import ./picture { allows, color_at, laid_over }
+import ./picture { allows, color_at, is_painted, laid_over }
 import ./stretch { Scratch, Stretch }
 import ./visibility {
   Run, Shape, Span, Strip, any_has, are_stacked, end_of, shapes_at, sight, strips,
@@ -27,15 +27,35 @@ pub fn paint(plan: [Placement], background: u32, region: Area, edit frame: [u32]
       and (region.bottom - 1) * stride + region.right <= frame.size
   }
 
+  claim is_painted(plan, background, region, 0, stride, old frame, frame)
+
   if region.is_empty() { return }
 
   bands = visible_bands(plan, region)
   stretches = prepare_stretches(plan, bands)
   edit rows = frame[region.top * stride..(region.bottom - 1) * stride + region.right]
+  spec unpainted = rows
   rows.parallel_chunks(band_height * stride, (start, edit pixels) => {
+    invariant is_painted(
+      plan,
+      background,
+      region,
+      region.top,
+      stride,
+      unpainted[..min(start, rows.size)],
+      rows[..min(start, rows.size)],
+    )
+    invariant every at in start..rows.size { rows[at] == unpainted[at] }
+
     band = bands[start / (band_height * stride)]
+    prove start == (band.area.top - region.top) * stride
+    proof skipping_rows(band.area.top - region.top, stride)
+    spec before = pixels
     paint_band(plan, stretches, background, band, edit pixels, stride)
+    prove is_painted(plan, background, region, band.area.top, stride, before, pixels)
   })
+
+  proof skipping_rows(region.top, stride)
 }
 
 // Some rows of the region, and what can be seen in them.
@@ -154,11 +174,23 @@ fn paint_band(
   stride: Length,
 ) {
   proved require band.shows(plan), every strip in band.strips { are_ready(plan, stretches, strip) }
+  proved require band.area.right <= stride
   proved require (band.area.bottom - band.area.top - 1) * stride + band.area.right <= pixels.size
 
+  claim is_painted(plan, background, band.area, band.area.top, stride, old pixels, pixels)
+
   var scratch = Scratch {}
-  for strip in band.strips {
+  for count, strip in band.strips {
+    spec done = Area { ..band.area, bottom: end_of(band.strips[..count], band.area.top) }
+
+    invariant is_painted(plan, background, done, band.area.top, stride, old pixels, pixels)
+
     for y in strip.top..strip.bottom {
+      spec above = Area { ..band.area, bottom: y }
+
+      invariant is_painted(plan, background, above, band.area.top, stride, old pixels, pixels)
+
+      proof one_row(y - band.area.top, stride, pixels.size)
       at = (y - band.area.top) * stride
       edit row = pixels[at..at + band.area.right]
       paint_row(

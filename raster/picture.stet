@@ -3,6 +3,7 @@
 // A color here is none where a stretched buffer of several colors shows, since only tests say what
 // the filter makes of those.
 
+import ../geometry { Area, Monitor }
 import ../placement { Placement }
 import ./blend { blend_pixel }
 
@@ -29,3 +30,37 @@ pub spec fn own_color(placed: Placement, x: Int, y: Int) -> u32? {
 }
 
 pub spec fn allows(color: u32?, pixel: u32) -> Bool { color is none or color == pixel }
+
+// Whether each pixel in `region` has its color, and all the others are as they were. The pixels
+// begin at the monitor's row `top`.
+pub spec fn is_painted(
+  plan: [Placement],
+  background: u32,
+  region: Area,
+  top: Int,
+  stride: Int,
+  before: [u32],
+  after: [u32],
+) -> Bool {
+  require stride > 0
+
+  after.size == before.size and every at, pixel in after {
+    (x, y) = (at % stride, top + at / stride)
+    if region.covers(x, y) {
+      allows(color_at(plan, background, x, y), pixel)
+    } else {
+      pixel == before[at]
+    }
+  }
+}
+
+pub spec fn is_frame_of(
+  plan: [Placement],
+  background: u32,
+  monitor: Monitor,
+  frame: [u32],
+) -> Bool {
+  frame.size == monitor.width * monitor.height and every at, pixel in frame {
+    allows(color_at(plan, background, at % monitor.width, at / monitor.width), pixel)
+  }
+}

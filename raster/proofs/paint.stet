@@ -114,3 +114,24 @@ proof fn hidden_shapes_dont_matter(plan: [Placement], background: u32, first: In
     one_more_behind(plan, in_front, first, color_at(plan[..first], background, x, y), x, y)
   }
 }
+
+proof fn one_row(row: Int, stride: Int, size: Int) {
+  require row >= 0, stride > 0
+  claim every at in 0..size {
+    if 0 <= at - row * stride < stride {
+      at / stride == row and at % stride == at - row * stride
+    } else {
+      at / stride != row
+    }
+  }
+}
+
+proof fn skipping_rows(rows: Int, stride: Int) {
+  require rows >= 0, stride > 0
+  claim every at: Size {
+    if at >= rows * stride {
+      (at - rows * stride) / stride == at / stride - rows
+        and (at - rows * stride) % stride == at % stride
+    }
+  }
+}
