@@ -60,6 +60,10 @@ pub spec fn Area.is_on_screen(self) -> Bool {
 }
 
 pub fn Area.intersection(self, other: Area) -> Area {
+  claim every x: Int {
+    every y: Int { result.has(x, y) == (@covers(x, y) and other.covers(x, y)) }
+  }
+
   Area {
     left: max(@left, other.left),
     top: max(@top, other.top),

@@ -1,9 +1,12 @@
 // The rules that compare several calls.
 
+part proofs/scene
+
 import ./advice { Advice, advise }
 import ./geometry { Monitor, Rect, Scale }
 import ./hairline { Scene }
 import ./placement { Placement, place }
+import ./raster/picture { color_at, own_color }
 import ./tree { Layer, Located, Window, layers_of, locate }
 
 pub proof fn neighbors_share_an_edge(monitor: Monitor, a: Rect, b: Rect) {
@@ -47,7 +50,7 @@ pub proof fn nested_windows_get_their_pixels(
 
   claim identical(
     planned_at(Scene(windows, background).plan(monitor), x, y),
-    logically_at(locate(windows, 0, 0), monitor, x, y),
+    logically_at(locate(windows, 0, 0), monitor, x, y).map(located => located.window.id),
   )
 
   all_get_their_pixels(locate(windows, 0, 0), monitor, x, y)
@@ -57,32 +60,14 @@ spec fn planned_at(plan: [Placement], x: Int, y: Int) -> List<Int> {
   plan.filter(placed => placed.area.has(x, y)).map(placed => placed.id)
 }
 
-spec fn logically_at(all: [Located], monitor: Monitor, x: Int, y: Int) -> List<Int> {
-  all
-    .filter(located => located.window.buffer is not none and has_center(located, monitor, x, y))
-    .map(located => located.window.id)
+// The windows that have a buffer, and hold the pixel's center.
+spec fn logically_at(all: [Located], monitor: Monitor, x: Int, y: Int) -> List<Located> {
+  all.filter(located => located.window.buffer is not none and has_center(located, monitor, x, y))
 }
 
 spec fn has_center(located: Located, monitor: Monitor, x: Int, y: Int) -> Bool {
   holds_center(monitor.scale, located.x - monitor.x, located.window.width, x)
     and holds_center(monitor.scale, located.y - monitor.y, located.window.height, y)
-}
-
-proof fn all_get_their_pixels(all: [Located], monitor: Monitor, x: i32, y: i32) {
-  require monitor.area().has(x, y)
-  claim identical(
-    planned_at(layers_of(all).filter_map(layer => place(layer, monitor)), x, y),
-    logically_at(all, monitor, x, y),
-  )
-
-  if all.last() is some(last) {
-    all_get_their_pixels(all[..all.size - 1], monitor, x, y)
-    if last.layer() is some(layer) {
-      a_pixel_goes_by_its_center(monitor, layer.rect, x, y)
-    } else {
-      prove not has_center(last, monitor, x, y)
-    }
-  }
 }
 
 // Each window that's on a monitor gets one piece of advice, which suits it, and no other gets any.
@@ -121,24 +106,38 @@ spec fn is_on(monitor: Monitor, located: Located) -> Bool {
     and y * numerator < monitor.height * denominator
 }
 
-proof fn being_on_is_being_shown(monitor: Monitor, located: Located) {
-  claim is_on(monitor, located)
-    == (located.layer() is some(layer) and advice.is_shown(monitor, layer.rect))
-}
+// What a finished frame has at a pixel, given the front window of those that its center is in.
+pub proof fn the_front_window_arrives_untouched(
+  windows: [Window],
+  background: u32,
+  monitor: Monitor,
+  x: i32,
+  y: i32,
+) {
+  spec front = logically_at(locate(windows, 0, 0), monitor, x, y).last()
+  spec painted = Scene(windows, background).paint_all([monitor])[0][y * monitor.width + x]
 
-proof fn all_are_advised(all: [Located], monitors: [Monitor]) {
-  claim are_advised(
-    shown_on(monitors, all),
-    layers_of(all).filter_map(layer => advise(layer.id, layer.rect, monitors)),
-    monitors,
-  )
+  require monitor.area().has(x, y)
 
-  if all.last() is some(last) {
-    all_are_advised(all[..all.size - 1], monitors)
-    prove every monitor in monitors {
-      is_on(monitor, last) == (last.layer() is some(layer) and advice.is_shown(monitor, layer.rect))
-    } by {
-      being_on_is_being_shown(monitor, last)
+  claim if front is none { painted == background }
+
+  // An opaque pixel of a buffer that has its snapped size is there bit for bit.
+  claim if front is some(located)
+      and located.layer() is some(layer)
+      and layer.buffer is some(drawn) {
+    area = monitor.snap(layer.rect)
+    if drawn.width == area.right - area.left and drawn.height == area.bottom - area.top {
+      own = drawn.pixel(x - area.left, y - area.top)
+      if drawn.format is :xrgb or own >= 0xff00_0000 { painted == own }
     }
   }
+
+  // So is an opaque, flat color, whatever its buffer's size, and even at the window's edge.
+  claim if front is some(located) and located.window.buffer is some(drawn) and drawn.is_flat() {
+    own = drawn.pixel(0, 0)
+    if drawn.format is :xrgb or own >= 0xff00_0000 { painted == own }
+  }
+
+  the_front_window_has_the_color(locate(windows, 0, 0), background, monitor, x, y)
+  prove (y * monitor.width + x) % monitor.width == x, (y * monitor.width + x) / monitor.width == y
 }

@@ -1,0 +1,73 @@
+part of proved
+
+proof fn all_get_their_pixels(all: [Located], monitor: Monitor, x: i32, y: i32) {
+  require monitor.area().has(x, y)
+  claim identical(
+    planned_at(layers_of(all).filter_map(layer => place(layer, monitor)), x, y),
+    logically_at(all, monitor, x, y).map(located => located.window.id),
+  )
+
+  if all.last() is some(last) {
+    all_get_their_pixels(all[..all.size - 1], monitor, x, y)
+    one_gets_its_pixels(last, monitor, x, y)
+  }
+}
+
+proof fn being_on_is_being_shown(monitor: Monitor, located: Located) {
+  claim is_on(monitor, located)
+    == (located.layer() is some(layer) and advice.is_shown(monitor, layer.rect))
+}
+
+proof fn all_are_advised(all: [Located], monitors: [Monitor]) {
+  claim are_advised(
+    shown_on(monitors, all),
+    layers_of(all).filter_map(layer => advise(layer.id, layer.rect, monitors)),
+    monitors,
+  )
+
+  if all.last() is some(last) {
+    all_are_advised(all[..all.size - 1], monitors)
+    prove every monitor in monitors {
+      is_on(monitor, last) == (last.layer() is some(layer) and advice.is_shown(monitor, layer.rect))
+    } by {
+      being_on_is_being_shown(monitor, last)
+    }
+  }
+}
+
+proof fn the_front_window_has_the_color(
+  all: [Located],
+  background: u32,
+  monitor: Monitor,
+  x: i32,
+  y: i32,
+) {
+  spec color = color_at(layers_of(all).filter_map(layer => place(layer, monitor)), background, x, y)
+
+  require monitor.area().has(x, y)
+
+  claim if logically_at(all, monitor, x, y).last() is some(front) {
+    front.layer() is some(layer)
+      and place(layer, monitor) is some(placed)
+      and placed.area.has(x, y)
+      and (if own_color(placed, x, y) is some(own)
+          and (placed.buffer.format is :xrgb or own >= 0xff00_0000) {
+            color == own
+          })
+  } else {
+    color == background
+  }
+
+  if all.last() is some(last) {
+    the_front_window_has_the_color(all[..all.size - 1], background, monitor, x, y)
+    one_gets_its_pixels(last, monitor, x, y)
+  }
+}
+
+proof fn one_gets_its_pixels(located: Located, monitor: Monitor, x: i32, y: i32) {
+  require monitor.area().has(x, y)
+  claim has_center(located, monitor, x, y)
+    == (located.layer() is some(layer) and monitor.snap(layer.rect).has(x, y))
+
+  if located.layer() is some(layer) { a_pixel_goes_by_its_center(monitor, layer.rect, x, y) }
+}
