@@ -14,7 +14,7 @@ fn stretched(buffer: Buffer, width: Int, height: Int, left: Int = 0) -> List<Lis
   rows
 }
 
-fn expect_as_model(source: (Width, Height), target: (Width, Height), left: Int, seed: u32) {
+fn expect_as_model(source: (Length, Length), target: (Length, Length), left: Int, seed: u32) {
   pixels = model.noise(source.0 * source.1, seed)
   rows = pixels.chunks(source.0).map(row => copy row)
   expected =
@@ -36,6 +36,12 @@ test "it agrees with the model at each ratio from 1/29 to 5" {
   for width in 1..=145 {
     expect_as_model((width, 3), (29, height), width % 11, u32(width))
   }
+}
+
+test "it agrees with the model when a long buffer is shrunk by hundreds of times" {
+  short = each(1, 3)
+  expect_as_model((5003, 2), (11, short), each(0, 9), 1)
+  expect_as_model((2, 5003), (short, 11), 0, 2)
 }
 
 test "a flat color stays that color, right to the edge" (

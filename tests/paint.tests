@@ -138,6 +138,16 @@ test "no position, size or scale is too extreme" (at: [i32; 4], size: [Length; 2
     == [model.paint(windows, monitor, background)]
 }
 
+test "a monitor can show any part of a huge window" {
+  side = each(100_000, 0x7fff_ffff)
+  scale = each(Scale(5, 4), Scale(65_535, 1), Scale(1, 1000))
+  (x, y) = (i32(side / 7 * each(0, 3, 7)), i32(side / 7 * each(2, 7)))
+  monitor = Monitor { x: x - 4, y: y - 1, width: 9, height: 3, scale }
+  windows = [Window { id: 0, width: side, height: side, buffer: Buffer(noise, 5, 4, :xrgb) }]
+  expect Scene(windows, background).paint_all([monitor])
+    == [model.paint(windows, monitor, background)]
+}
+
 test "any damage is accepted" (damage: Area) {
   var frame = [u32(0)]
   Scene([], background)
