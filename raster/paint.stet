@@ -18,8 +18,20 @@ import ./visibility {
 
 const band_height = 32
 
+// How many spans a band keeps while it waits to be painted. A few thousand windows can cut each
+// other into a billion spans, which wouldn't fit in memory. The rows past this limit are worked out
+// as they're painted, which is slower. A 4K frame of 100,000 small windows stays under it.
+const spans_kept = 1 << 16
+
 // Paints `region`, which has to be within the frame. `plan` goes from back to front.
-pub fn paint(plan: [Placement], background: u32, region: Area, edit frame: [u32], stride: Length) {
+pub fn paint(
+  plan: [Placement],
+  background: u32,
+  region: Area,
+  edit frame: [u32],
+  stride: Length,
+  max_spans: Size = spans_kept,
+) {
   proved require every placed in plan { placed.is_valid() }
   proved require if not region.is_empty() {
     region.is_on_screen()
@@ -31,7 +43,7 @@ pub fn paint(plan: [Placement], background: u32, region: Area, edit frame: [u32]
 
   if region.is_empty() { return }
 
-  bands = visible_bands(plan, region)
+  bands = visible_bands(plan, region, max_spans)
   stretches = prepare_stretches(plan, bands)
   edit rows = frame[region.top * stride..(region.bottom - 1) * stride + region.right]
   spec unpainted = rows
@@ -61,16 +73,24 @@ pub fn paint(plan: [Placement], background: u32, region: Area, edit frame: [u32]
 // Some rows of the region, and what can be seen in them.
 data Band { area: Area, strips: List<Strip> }
 
-fn visible_bands(plan: [Placement], region: Area) -> List<Band> {
+// Returns the rows that have no strips, because there wasn't room. Normally there are none.
+fn Band.rest(self) -> Area { Area { ..@area, top: @strips.last()?.bottom else @area.top } }
+
+fn to_shapes(plan: [Placement]) -> List<Shape> {
+  plan.map(placed => Shape { area: placed.area, is_opaque: placed.buffer.format is :xrgb })
+}
+
+fn visible_bands(plan: [Placement], region: Area, max_spans: Size) -> List<Band> {
   proved require region.is_on_screen()
   claim result.size == (region.bottom - region.top).ceil_div(band_height)
   claim every index, band in result { band.area == band_of(region, index) and band.shows(plan) }
+  claim every band in result { band.strips.sum(strip => strip.spans.size) <= max_spans }
 
-  shapes = plan.map(placed => Shape { area: placed.area, is_opaque: placed.buffer.format is :xrgb })
+  shapes = to_shapes(plan)
   parallel.filled_by((region.bottom - region.top).ceil_div(band_height), index => {
     top = region.top + index * band_height
     area = Area { ..region, top, bottom: min(top + band_height, region.bottom) }
-    Band { area, strips: strips(shapes, area) }
+    Band { area, strips: strips(shapes, area, max_spans) }
   })
 }
 
@@ -78,9 +98,7 @@ fn visible_bands(plan: [Placement], region: Area) -> List<Band> {
 fn prepare_stretches(plan: [Placement], bands: [Band]) -> List<Stretch?> {
   proved require every placed in plan { placed.is_valid() },
     every band in bands { band.shows(plan) }
-  claim every band in bands {
-    every strip in band.strips { are_ready(plan, result, strip) }
-  }
+  claim every band in bands { band.is_ready(plan, result) }
 
   bounds = visible_bounds(plan, bands)
   stretches = parallel.filled_by(plan.size, index => prepare_stretch(plan[index], bounds[index]))
@@ -106,33 +124,51 @@ inline fn prepare_stretch(placed: Placement, bound: Area?) -> Stretch? {
 fn visible_bounds(plan: [Placement], bands: [Band]) -> List<Area?> {
   proved require every band in bands { band.shows(plan) }
   claim are_inside(result, plan)
-  claim every band in bands {
-    every strip in band.strips { enclose(result, strip, strip.spans.size) }
-  }
+  claim every band in bands { band.is_within(result, plan) }
 
   var bounds = List<Area?>.filled(plan.size, none)
-  for bands_done, band in bands {
+  for count, band in bands {
     invariant are_inside(bounds, plan)
-    invariant every b in 0..bands_done {
-      every strip in bands[b].strips { enclose(bounds, strip, strip.spans.size) }
-    }
+    invariant every done in 0..count { bands[done].is_within(bounds, plan) }
 
-    for strips_done, strip in band.strips {
-      invariant are_inside(bounds, plan)
-      invariant every b in 0..bands_done {
-        every done in bands[b].strips { enclose(bounds, done, done.spans.size) }
-      }
-
-      invariant every done in band.strips[..strips_done] { enclose(bounds, done, done.spans.size) }
-
-      widen_bounds(edit bounds, strip, proof_only(plan), proof_only(band.area))
-    }
+    include_band(edit bounds, band, plan)
   }
 
   bounds
 }
 
-inline fn widen_bounds(
+fn include_band(edit bounds: [Area?], band: Band, plan: [Placement]) {
+  proved require are_inside(bounds, plan), band.shows(plan)
+  claim are_inside(bounds, plan), have_grown(old bounds, bounds), band.is_within(bounds, plan)
+
+  rest = band.rest()
+  if not rest.is_empty() { include_area(edit bounds, rest, plan) }
+
+  for count, strip in band.strips {
+    invariant are_inside(bounds, plan), have_grown(old bounds, bounds)
+    invariant enclose_all(bounds, plan, rest, plan.size)
+    invariant every done in band.strips[..count] { enclose(bounds, done, done.spans.size) }
+
+    include_strip(edit bounds, strip, proof_only(plan), proof_only(band.area))
+  }
+}
+
+// Includes every placement's part of the area, since it isn't known yet which of them are hidden.
+fn include_area(edit bounds: [Area?], area: Area, plan: [Placement]) {
+  proved require are_inside(bounds, plan), area.is_on_screen()
+  claim are_inside(bounds, plan), have_grown(old bounds, bounds)
+  claim enclose_all(bounds, plan, area, plan.size)
+
+  for index, placed in plan {
+    invariant are_inside(bounds, plan), have_grown(old bounds, bounds)
+    invariant enclose_all(bounds, plan, area, index)
+
+    part = placed.area.intersection(area)
+    if not part.is_empty() { bounds[index] = enclosing(bounds[index] else part, part) }
+  }
+}
+
+inline fn include_strip(
   edit bounds: [Area?],
   strip: Strip,
   plan: ProofOnly<[Placement]>,
@@ -173,7 +209,7 @@ fn paint_band(
   edit pixels: [u32],
   stride: Length,
 ) {
-  proved require band.shows(plan), every strip in band.strips { are_ready(plan, stretches, strip) }
+  proved require band.shows(plan), band.is_ready(plan, stretches)
   proved require band.area.right <= stride
   proved require (band.area.bottom - band.area.top - 1) * stride + band.area.right <= pixels.size
 
@@ -185,25 +221,51 @@ fn paint_band(
 
     invariant is_painted(plan, background, done, band.area.top, stride, old pixels, pixels)
 
-    for y in strip.top..strip.bottom {
-      spec above = Area { ..band.area, bottom: y }
+    paint_strip(plan, stretches, background, band.area, strip, edit pixels, stride, edit scratch)
+  }
 
-      invariant is_painted(plan, background, above, band.area.top, stride, old pixels, pixels)
+  rest = band.rest()
+  if rest.is_empty() { return }
 
-      proof one_row(y - band.area.top, stride, pixels.size)
-      at = (y - band.area.top) * stride
-      edit row = pixels[at..at + band.area.right]
-      paint_row(
-        plan,
-        stretches,
-        background,
-        proof_only(band.area),
-        strip,
-        y,
-        edit row,
-        edit scratch,
-      )
-    }
+  shapes = to_shapes(plan)
+  for y in rest.top..rest.bottom {
+    spec done = Area { ..band.area, bottom: y }
+
+    invariant is_painted(plan, background, done, band.area.top, stride, old pixels, pixels)
+
+    row = strips(shapes, Area { ..rest, top: y, bottom: y + 1 })
+    prove row.size > 0 and row[0].top == y and row[0].bottom == y + 1
+    paint_strip(plan, stretches, background, band.area, row[0], edit pixels, stride, edit scratch)
+  }
+}
+
+fn paint_strip(
+  plan: [Placement],
+  stretches: [Stretch?],
+  background: u32,
+  band: Area,
+  strip: Strip,
+  edit pixels: [u32],
+  stride: Length,
+  edit scratch: Scratch,
+) {
+  spec painted = Area { ..band, top: strip.top, bottom: strip.bottom }
+
+  proved require strip.fits(shapes_of(plan), band), are_ready(plan, stretches, strip)
+  proved require band.is_on_screen(), band.encloses(painted), strip.shows(shapes_of(plan), band)
+  proved require band.right <= stride,
+    (band.bottom - band.top - 1) * stride + band.right <= pixels.size
+  claim is_painted(plan, background, painted, band.top, stride, old pixels, pixels)
+
+  for y in strip.top..strip.bottom {
+    spec done = Area { ..painted, bottom: y }
+
+    invariant is_painted(plan, background, done, band.top, stride, old pixels, pixels)
+
+    proof one_row(y - band.top, stride, pixels.size)
+    at = (y - band.top) * stride
+    edit row = pixels[at..at + band.right]
+    paint_row(plan, stretches, background, proof_only(band), strip, y, edit row, edit scratch)
   }
 }
 

@@ -1,4 +1,5 @@
 import ../buffer { Buffer }
+import ../tests/model
 
 const pixel: [u32] = [0]
 const screen = Area { left: 0, top: 0, right: 10, bottom: 2 }
@@ -10,7 +11,7 @@ fn stretched_over(left: Int, right: Int, format: Format) -> Placement {
 
 // Lists what gets painted as (placement, left, right), from front to back. The background is -1.
 fn work_for(plan: [Placement]) -> List<(Int, u16, u16)> {
-  strip = visible_bands(plan, screen)[0].strips[0]
+  strip = visible_bands(plan, screen, spans_kept)[0].strips[0]
   strip.spans.map(span => (Int(span.shape), span.run.left, span.run.right))
     + strip.gaps.map(gap => (-1, gap.left, gap.right))
 }
@@ -27,6 +28,35 @@ test "everything behind an argb buffer is painted" {
 
 test "no filter is made for a buffer that's hidden" {
   plan = [stretched_over(2, 6, :xrgb), stretched_over(0, 8, :xrgb)]
-  stretches = prepare_stretches(plan, visible_bands(plan, screen))
+  stretches = prepare_stretches(plan, visible_bands(plan, screen, spans_kept))
   expect stretches.map(stretch => stretch is not none) == [false, true]
+}
+
+const noise = model.noise(1700, 1)
+
+type Edge = Int where -3 <= it <= 36
+type Side = Int where 1 <= it <= 40
+
+test "a frame is the same however few spans are kept" (
+  drawn: [(Edge, Edge, Side, Side, Format, Bool)],
+  max_spans: u8,
+) {
+  plan = drawn.map(((left, top, width, height, format, fits)) => {
+    area = Area { left, top, right: left + width, bottom: top + height }
+    buffer = Buffer(noise, if fits { width } else { 41 }, height, format)
+    Placement { id: 0, area, method: if fits { :copied } else { :stretched }, buffer }
+  })
+
+  region = Area { left: 1, top: 2, right: 20, bottom: 40 }
+  var usual = List.filled(21 * 40, u32(7)), crowded = List.filled(21 * 40, u32(7))
+  paint(plan, 1, region, edit usual, 21)
+  paint(plan, 1, region, edit crowded, 21, max_spans)
+  expect crowded == usual
+}
+
+test "a band keeps just the strips that fit its limit" {
+  low = Placement { ..stretched_over(4, 8, :argb), area: Area { ..screen, top: 1 } }
+  plan = [stretched_over(0, 6, :xrgb), low]
+  first_left_out = [0, 1, 2, 3].map(limit => visible_bands(plan, screen, limit)[0].rest().top)
+  expect first_left_out == [0, 1, 1, 2]
 }

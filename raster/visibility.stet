@@ -96,19 +96,27 @@ pub spec fn Strip.shows(self, shapes: [Shape], band: Area) -> Bool {
   }
 }
 
-// Whether the strips have each of the rows from `top` up to `bottom` once, in order.
-pub spec fn are_stacked(found: [Strip], top: Int, bottom: Int) -> Bool {
-  end_of(found, top) == bottom and every index, strip in found {
-    strip.top == end_of(found[..index], top) and top <= strip.top < strip.bottom <= bottom
+// Whether the first strip begins at `top`, and each other one begins where the last ended.
+pub spec fn are_stacked(found: [Strip], top: Int) -> Bool {
+  every index, strip in found {
+    strip.top == end_of(found[..index], top)
+      and top <= strip.top < strip.bottom <= end_of(found, top)
   }
 }
 
 pub spec fn end_of(found: [Strip], top: Int) -> Int { found.last()?.bottom else top }
 
-// Divides a part of a monitor into strips. `shapes` goes from back to front.
-pub fn strips(shapes: [Shape], band: Area) -> List<Strip> {
+// Divides a part of a monitor into strips. `shapes` goes from back to front. With `max_spans`, it
+// leaves out the rows from the first strip that would go over that.
+pub fn strips(shapes: [Shape], band: Area, max_spans: Size? = none) -> List<Strip> {
   proved require band.is_on_screen()
-  claim are_stacked(result, band.top, band.bottom)
+  claim are_stacked(result, band.top) and end_of(result, band.top) <= band.bottom
+  claim if max_spans is some(limit) {
+    result.sum(strip => strip.spans.size) <= limit
+  } else {
+    end_of(result, band.top) == band.bottom
+  }
+
   claim every strip in result { strip.fits(shapes, band) and strip.shows(shapes, band) }
 
   var nearby = List<(Size, Shape)>()
@@ -127,9 +135,16 @@ pub fn strips(shapes: [Shape], band: Area) -> List<Strip> {
     if not area.is_empty() { nearby.push((index, Shape { ..shape, area })) }
   }
 
-  var found = List<Strip>(), top = band.top
+  var found = List<Strip>(), top = band.top, room = max_spans
   while top < band.bottom {
-    invariant band.top <= top <= band.bottom and are_stacked(found, band.top, top)
+    invariant band.top <= top <= band.bottom
+      and top == end_of(found, band.top)
+      and are_stacked(found, band.top)
+    invariant (room is none) == (max_spans is none)
+    invariant if room is some(left) {
+      left + found.sum(done => done.spans.size) == (max_spans else 0)
+    }
+
     invariant every done in found { done.fits(shapes, band) and done.shows(shapes, band) }
 
     var strip = Strip { top, bottom: band.bottom, spans: [], gaps: [columns_of(band)] }
@@ -151,6 +166,7 @@ pub fn strips(shapes: [Shape], band: Area) -> List<Strip> {
       }
     }
 
+    if room is some(left) { room = Size.of(left - strip.spans.size) else break }
     top = strip.bottom
     found.push(strip)
   }

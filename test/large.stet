@@ -51,7 +51,25 @@ fn check_stretch(monitor: Monitor, width: Length, height: Length) {
   }
 }
 
+// Thin bars cut a translucent window into stripes, and dots make each row differ from the last, so
+// there are too many spans for a band to keep.
+fn check_crowd() {
+  (width, height) = (8000, 200)
+  monitor = Monitor { width, height, scale: Scale(1, 1) }
+  pixels = [glass, 1]
+  bar = Window { id: 0, width: 1, height, buffer: Buffer(pixels[1..], 1, 1, :xrgb) }
+  windows = [Window { id: 0, width, height, buffer: Buffer(pixels, 1, 1, :argb) }]
+    + List.filled_by(width / 2, x => Window { ..bar, x: i32(2 * x) })
+    + List.filled_by(height / 2, y => Window { ..bar, y: i32(2 * y), height: 1 })
+
+  expected = List.filled_by(width * height, at => if at % 2 == 0 { u32(1) } else { glass_on_black })
+  if Scene(windows).paint_all([monitor]) != [expected] {
+    fail Wrong { monitor, what: "a crowd of windows was painted wrongly" }
+  }
+}
+
 fn main() {
+  check_crowd()
   for (width, height) in [(3840, 2160), (65_535, 40), (40, 65_535)] {
     monitor = Monitor { width, height, scale: Scale(5, 4) }
     check_tiles(monitor)

@@ -2,7 +2,8 @@ part of paint
 
 spec fn Band.shows(self, plan: [Placement]) -> Bool {
   @area.is_on_screen()
-    and are_stacked(@strips, @area.top, @area.bottom)
+    and are_stacked(@strips, @area.top)
+    and end_of(@strips, @area.top) <= @area.bottom
     and every strip in @strips {
       strip.fits(shapes_of(plan), @area) and strip.shows(shapes_of(plan), @area)
     }
@@ -35,6 +36,15 @@ spec fn are_ready(plan: [Placement], stretches: [Stretch?], strip: Strip) -> Boo
   }
 }
 
+spec fn Band.is_ready(self, plan: [Placement], stretches: [Stretch?]) -> Bool {
+  stretches.size == plan.size
+    and (every strip in @strips { are_ready(plan, stretches, strip) })
+    and every index, placed in plan {
+      part = placed.area.intersection(@rest())
+      part.is_empty() or is_ready(placed, stretches[index], part)
+    }
+}
+
 spec fn are_inside(bounds: [Area?], plan: [Placement]) -> Bool {
   bounds.size == plan.size and every index, bound in bounds {
     if bound is some(area) { area.is_on_screen() and plan[index].area.encloses(area) }
@@ -49,6 +59,19 @@ spec fn enclose(bounds: [Area?], strip: Strip, count: Int) -> Bool {
         and bounds[span.shape] is some(area)
         and area.encloses(strip.area_of(span.run)))
   }
+}
+
+// Whether the first `count` bounds have all of their placements' parts of the area.
+spec fn enclose_all(bounds: [Area?], plan: [Placement], area: Area, count: Int) -> Bool {
+  bounds.size == plan.size and every index, placed in plan {
+    part = placed.area.intersection(area)
+    index >= count or part.is_empty() or (bounds[index] is some(bound) and bound.encloses(part))
+  }
+}
+
+spec fn Band.is_within(self, bounds: [Area?], plan: [Placement]) -> Bool {
+  enclose_all(bounds, plan, @rest(), plan.size)
+    and every strip in @strips { enclose(bounds, strip, strip.spans.size) }
 }
 
 spec fn have_grown(before: [Area?], after: [Area?]) -> Bool {
