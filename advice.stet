@@ -70,8 +70,6 @@ fn main_monitor(rect: Rect, monitors: [Monitor]) -> Size? {
   var best: Size = 0, most = shown_area(try monitors.first(), rect)
   for index, monitor in monitors {
     invariant best < monitors.size and most == shown_area(monitors[best], rect)
-    invariant every other in monitors[..index] { not shown_area(other, rect).exceeds(most) }
-    invariant best <= index
     invariant every i in 0..index { not beats(monitors[i], monitors[best], rect) }
     invariant every i in 0..best { beats(monitors[best], monitors[i], rect) }
 

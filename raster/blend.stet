@@ -12,7 +12,6 @@ pub simd fn blend_row(front: [u32], edit back: [u32]) {
 
   var at: Size = 0
   while at + 8 <= front.size {
-    invariant at <= front.size
     invariant every i, pixel in back {
       pixel == if i < at { blend_pixel(front[i], (old back)[i]) } else { (old back)[i] }
     }
@@ -22,10 +21,6 @@ pub simd fn blend_row(front: [u32], edit back: [u32]) {
     for k in 0..8 { clear[k] = (~block[k] >> 24) | ((~block[k] >> 24) << 16) }
 
     (over, through) = (to_lanes(block), to_lanes(clear))
-    prove every k in 0..8 {
-      through[2 * k] == ~block[k] >> 24 and through[2 * k + 1] == ~block[k] >> 24
-    }
-
     var lanes = to_lanes(load(back, at))
     for k in 0..16 { lanes[k] = blend_lane(over[k], lanes[k], through[k]) }
     prove every k in 0..8 {
@@ -36,13 +31,7 @@ pub simd fn blend_row(front: [u32], edit back: [u32]) {
     at += 8
   }
 
-  for x in at..front.size {
-    invariant every i, pixel in back {
-      pixel == if i < x { blend_pixel(front[i], (old back)[i]) } else { (old back)[i] }
-    }
-
-    back[x] = blend_pixel(front[x], back[x])
-  }
+  for x in at..front.size { back[x] = blend_pixel(front[x], back[x]) }
 }
 
 pub fn blend_pixel(front: u32, back: u32) -> u32 {
@@ -60,7 +49,8 @@ pub fn blend_pixel(front: u32, back: u32) -> u32 {
   high = blend_lane(u16(front >> 16), u16(back >> 16), through)
   blended = u32(low) | (u32(high) << 16)
   prove through == 255 - channel(front, 3)
-  prove u16.wrap(blended) == low and u16(blended >> 16) == high
+
+  // Each lane has two of a pixel's channels, so `blend_lane`'s claims cover all four.
   proof {
     channels_by_lanes(front)
     channels_by_lanes(back)

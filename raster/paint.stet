@@ -48,14 +48,17 @@ pub fn paint(
   edit rows = frame[region.top * stride..(region.bottom - 1) * stride + region.right]
   spec unpainted = rows
   rows.parallel_chunks(band_height * stride, (start, edit pixels) => {
+    spec end = min(start, rows.size)
+
+    // The bands above this one are finished, and the others haven't been touched.
     invariant is_painted(
       plan,
       background,
       region,
       region.top,
       stride,
-      unpainted[..min(start, rows.size)],
-      rows[..min(start, rows.size)],
+      unpainted[..end],
+      rows[..end],
     )
     invariant every at in start..rows.size { rows[at] == unpainted[at] }
 
@@ -66,8 +69,6 @@ pub fn paint(
     paint_band(plan, stretches, background, band, edit pixels, stride)
     prove is_painted(plan, background, region, band.area.top, stride, before, pixels)
   })
-
-  proof skipping_rows(region.top, stride)
 }
 
 // Some rows of the region, and what can be seen in them.
@@ -101,12 +102,7 @@ fn prepare_stretches(plan: [Placement], bands: [Band]) -> List<Stretch?> {
   claim every band in bands { band.is_ready(plan, result) }
 
   bounds = visible_bounds(plan, bands)
-  stretches = parallel.filled_by(plan.size, index => prepare_stretch(plan[index], bounds[index]))
-  prove every index, bound in bounds {
-    if bound is some(seen) { is_ready(plan[index], stretches[index], seen) }
-  }
-
-  stretches
+  parallel.filled_by(plan.size, index => prepare_stretch(plan[index], bounds[index]))
 }
 
 inline fn prepare_stretch(placed: Placement, bound: Area?) -> Stretch? {
@@ -127,13 +123,7 @@ fn visible_bounds(plan: [Placement], bands: [Band]) -> List<Area?> {
   claim every band in bands { band.is_within(result, plan) }
 
   var bounds = List<Area?>.filled(plan.size, none)
-  for count, band in bands {
-    invariant are_inside(bounds, plan)
-    invariant every done in 0..count { bands[done].is_within(bounds, plan) }
-
-    include_band(edit bounds, band, plan)
-  }
-
+  for band in bands { include_band(edit bounds, band, plan) }
   bounds
 }
 
@@ -144,11 +134,7 @@ fn include_band(edit bounds: [Area?], band: Band, plan: [Placement]) {
   rest = band.rest()
   if not rest.is_empty() { include_area(edit bounds, rest, plan) }
 
-  for count, strip in band.strips {
-    invariant are_inside(bounds, plan), have_grown(old bounds, bounds)
-    invariant enclose_all(bounds, plan, rest, plan.size)
-    invariant every done in band.strips[..count] { enclose(bounds, done, done.spans.size) }
-
+  for strip in band.strips {
     include_strip(edit bounds, strip, proof_only(plan), proof_only(band.area))
   }
 }
@@ -160,9 +146,6 @@ fn include_area(edit bounds: [Area?], area: Area, plan: [Placement]) {
   claim enclose_all(bounds, plan, area, plan.size)
 
   for index, placed in plan {
-    invariant are_inside(bounds, plan), have_grown(old bounds, bounds)
-    invariant enclose_all(bounds, plan, area, index)
-
     part = placed.area.intersection(area)
     if not part.is_empty() { bounds[index] = enclosing(bounds[index] else part, part) }
   }
@@ -181,11 +164,7 @@ inline fn include_strip(
   claim are_inside(bounds, plan) and enclose(bounds, strip, strip.spans.size)
   claim have_grown(old bounds, bounds)
 
-  for count, span in strip.spans {
-    invariant are_inside(bounds, plan)
-      and enclose(bounds, strip, count)
-      and have_grown(old bounds, bounds)
-
+  for span in strip.spans {
     seen = strip.area_of(span.run)
     bounds[span.shape] = enclosing(bounds[span.shape] else seen, seen)
   }

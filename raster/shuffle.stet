@@ -169,12 +169,6 @@ inline fn Shuffles.mix_from<vectors>(
         prove has_weights(@weights, @filter, left + k, taps)
       }
 
-      prove every k in 0..count {
-        weights = @filter.weights_of(left + k)
-        weights[..tap].sum() + weights[tap] == weights[..tap + 1].sum()
-          and weights[..tap + 1].sum() <= 256
-      }
-
       sum.add(pick<vectors>(source, start + tap, offsets), @weights[(first + block) * taps + tap])
     }
 

@@ -105,7 +105,6 @@ fn Stretch.mix_row(self, row: Size, first: Size, end: Size, edit scratch: Scratc
     :columns_first(narrowed) => {
       width = @columns.starts.size
       start = Int(@rows.starts[row] - @rows.starts[0]) * width + first
-      prove every tap in 0..@rows.taps { start + tap * width + end - first <= narrowed.size }
       mix_rows(
         narrowed[start..],
         width,
@@ -150,7 +149,6 @@ simd fn mix_rows(pixels: [u32], stride: Length, weights: [u16], edit mixed: [u32
 
   var x: Size = 0
   while x + 8 <= mixed.size {
-    invariant x <= mixed.size
     invariant every done in 0..x { keeps_color(pixels, done, stride, weights.size, mixed[done]) }
 
     var sum = BlockSum {}, at = x
@@ -172,11 +170,7 @@ simd fn mix_rows(pixels: [u32], stride: Length, weights: [u16], edit mixed: [u32
     x += 8
   }
 
-  for rest in x..mixed.size {
-    invariant every done in 0..rest { keeps_color(pixels, done, stride, weights.size, mixed[done]) }
-
-    mixed[rest] = mix_pixel(pixels[rest..], stride, weights)
-  }
+  for rest in x..mixed.size { mixed[rest] = mix_pixel(pixels[rest..], stride, weights) }
 }
 
 // `mixed` begins at the first source pixel of the column `first`.

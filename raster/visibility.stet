@@ -208,8 +208,6 @@ fn Strip.show_through_gaps(edit self, shape: Size, run: Run, is_opaque: Bool) {
   first = @gaps.partition_point(gap => gap.right <= run.left)
   var end = first
   while end < @gaps.size and @gaps[end].left < run.right {
-    invariant first <= end <= @gaps.size and every i in first..end { @gaps[i].left < run.right }
-    invariant @spans.size >= old @spans.size
     invariant every x: Int {
       is_added = run.has(x) and any i in 0..end { @gaps[i].has(x) }
       shapes_at(@spans, x) == shapes_at(old @spans, x) + if is_added { [Int(shape)] } else { [] }
@@ -247,15 +245,7 @@ inline fn cut_out(edit gaps: List<Run>, first: Size, end: Size, run: Run) {
 
   spec kept = gaps[first..gaps.size - after.size]
   prove gaps == before + kept + after and old gaps == before + cut + after
-  prove every x: Int { any_has(kept, x) == (any_has(cut, x) and not run.has(x)) }
-  proof {
-    has_by_parts(before, kept, after)
-    has_by_parts(before, cut, after)
-  }
-}
 
-proof fn has_by_parts(a: [Run], b: [Run], c: [Run]) {
-  claim every x: Int {
-    any_has(a + b + c, x) == (any_has(a, x) or any_has(b, x) or any_has(c, x))
-  }
+  // Only the overlapped gaps changed, and what's kept of them is what sticks out of the run.
+  prove every x: Int { any_has(kept, x) == (any_has(cut, x) and not run.has(x)) }
 }

@@ -93,8 +93,6 @@ proof fn one_more_span(spans: [Span], at: Int) {
       == (if spans[at].run.has(x) { [Int(spans[at].shape)] } else { [] })
         + shapes_at(spans[at + 1..], x)
   }
-
-  prove spans[at..] == [spans[at]] + spans[at + 1..]
 }
 
 proof fn one_more_behind(
@@ -109,10 +107,7 @@ proof fn one_more_behind(
   claim stacked(plan, indexes + [back], behind, x, y)
     == stacked(plan, indexes, laid_over(plan[back], behind, x, y), x, y)
 
-  if indexes.size > 0 {
-    one_more_behind(plan, indexes[1..], back, behind, x, y)
-    prove (indexes + [back])[1..] == indexes[1..] + [back]
-  }
+  if indexes.size > 0 { one_more_behind(plan, indexes[1..], back, behind, x, y) }
 }
 
 // Painting just what's seen of the placements from `first` onward is as good as painting them all.
