@@ -41,16 +41,24 @@ A `Window` has a logical position and size, and may have a `buffer` and `childre
 - **If a stretched buffer changes, damage its whole area,** since the filter spreads each pixel to its neighbors.
 
 ## What's proved
-- Rectangles that share a logical edge share a pixel edge, at every scale and position. A pixel goes to just the rectangles that its center is in, so a tiling has no gap or overlap. Adding up the positions of nested windows is only tested, to a depth of 200,000.
-- A copy is chosen exactly when the buffer has its snapped size. That the painter then copies it bit for bit is only tested.
-- A window is advised of the scale of a monitor that shows at least as much of it as any other, and goes without advice only if none shows it. Measuring how much a monitor shows is only tested, against counting points.
-- A copy is chosen for a buffer of the advised size, on the advised monitor.
+These hold for every tree of windows, monitor and scale. The claims are in proved.stet and hairline.stet.
+
+- **Windows that touch have no gap or overlap.** `plan` gives a pixel to just the windows with buffers that its center is in, from back to front, however they're nested and wherever their parents are. Rectangles that share a logical edge share a pixel edge.
+- **A buffer that has its snapped size isn't filtered.** It's `:copied` exactly then, and `paint` and `paint_all` put each of its pixels in its place. An opaque pixel that's in front arrives bit for bit, and a translucent one is blended once over what's behind it.
+- **A stretched buffer of one color has that color right to its edge.** Each pixel's filter weights add up to 256. One color means all 32 bits, even in `:xrgb`.
+- **`advise` covers just the windows that are on a monitor.** It names the monitor that shows the most logical area, with ties going to the larger scale and then to the first in the list. It gives that monitor's scale, and the size that's copied there.
+- **`paint` writes nothing outside the damage,** or in the padding between rows. Where there's no window, it writes the background.
+- **`Buffer` and `paint` fail with `BadLayout` exactly when the pixels don't fit** their stated size and stride. A frame that's refused is left alone.
+- **No call panics, overflows the stack or runs forever.**
 - `logical_size` is the smallest size that reaches a monitor's last row and column.
-- Snapping, placing or advising one window can't overflow or panic.
 
-Painting is only tested. It's compared, pixel for pixel, with a plain version in tests/model.tests, and is tried with extreme positions, sizes and scales. Its indexes are checked at run time.
+`stet add` proves again that nothing panics, which takes about a minute. It then reports one guard and one loop as unproved. Both are the question of whether the tree walk ends, which a claim settles and `stet prove deps` confirms.
 
-`Buffer` and `paint` fail with `BadLayout` if the pixels don't fit their stated size. A number outside its type's range panics, so test a client's sizes with `Length.of(n)`.
+### Where the proofs stop
+- **The colors of any other stretched buffer are only tested,** and so is whatever is blended over them. Frames are compared, pixel for pixel, with a plain version in tests/model.tests, including at extreme positions, sizes and scales.
+- **Time and memory aren't proved.** Both grow with the number of windows, and a stretched window that shows across a 4K monitor takes about 100 KB while it's painted. So limit how many windows a client may make. The list of what can be seen is proved to leave out all that's behind an `:xrgb` buffer, but no claim says that the painter does no other work.
+- **A number's range is checked at run time,** in your code, when you make a `Window`, a `Monitor` or a `Scale`, or pass a size. One that's out of range panics, so test a client's sizes with `Length.of(n)`. Test an advised size too, since a huge window's can be too large for a buffer.
+- The proofs take the claims of Stet's standard library as given, including that a parallel loop has a plain loop's result. test/large.stet paints on real threads.
 
 ## Speed
 These are rough times for a whole 4K frame at 125 percent, on a Xeon with AVX2. To get your own, run `stet build bench/main.stet -o tmp/bench && tmp/bench`.

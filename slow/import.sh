@@ -11,10 +11,10 @@ cd "$folder"
 stet new compositor tool empty > /dev/null
 cd compositor
 stet add "$package" desktop/hairline
-stet prove deps
+stet prove deps --fresh
 
 rm -f src/main.tests
 sed -n '/^```stet/,/^```$/p' "$package/README.md" | grep -v '^```' > src/main.stet
-stet prove
+stet prove --fresh
 test "$(stet run src/main.stet)" = "127 by 100, at 5/4
 ff000000 ff3366cc"
