@@ -88,7 +88,7 @@ pub inline fn Stretch.row(
 fn Stretch.mix_row(self, row: Size, first: Size, end: Size, edit scratch: Scratch) {
   proved require row < @rows.starts.size, first < end <= @columns.starts.size, first % 8 == 0
   claim scratch.stretched.size >= end - first
-    and keep_color_of(@buffer, scratch.stretched[..end - first])
+  claim keep_color_of(@buffer, scratch.stretched[..end - first])
 
   padded_width = (end - first).round_up(8)
   scratch.stretched.grow_to(padded_width, 0)
