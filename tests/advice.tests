@@ -46,6 +46,17 @@ test "a window that no monitor shows gets no advice" {
   expect advice_at(each(-99, 799), [coarse])?.monitor == 0
 }
 
+test "a monitor that has no pixel of a window loses to one that has some" {
+  // The left one's pixels run out at 2194, where the right one begins, though it's 2194.29 wide.
+  left = Monitor { width: 3840, height: 2160, scale: Scale(7, 4) }
+  right = Monitor { x: 2194, width: 1920, height: 1080, scale: Scale(5, 4) }
+  expect left.logical_size().0 == right.x
+
+  hanging_off = Window { id: 7, x: right.x, y: 862, width: 48, height: 400 }
+  expect Scene([hanging_off]).advise([left, right])
+    == [Advice { id: 7, monitor: 1, scale: Scale(5, 4), width: 60, height: 500 }]
+}
+
 test "the size depends on where the window is" {
   expect advice_at(0, [coarse], side: 101)?.width == 126
   expect advice_at(1, [coarse], side: 101)?.width == 127
