@@ -46,9 +46,12 @@ pub fn advise(id: Int, rect: Rect, monitors: [Monitor]) -> Advice? {
   claim if result is some(advice) { advice.id == id and advice.suits(rect, monitors) }
   claim if result is some(advice) { advice.width >= 1 and advice.height >= 1 }
 
-  // A window that has a pixel on any monitor is never left without advice.
-  claim if result is none {
-    every monitor in monitors { monitor.snap(rect).intersection(monitor.area()).is_empty() }
+  // A window that has a pixel on any monitor is advised, and for a monitor where it has one.
+  claim every monitor in monitors {
+    monitor.snap(rect).intersection(monitor.area()).is_empty()
+      or (result is some(advice)
+        and monitors.get(advice.monitor) is some(main)
+        and not main.snap(rect).intersection(main.area()).is_empty())
   }
 
   proof pixels_have_area(monitors, rect)
