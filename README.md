@@ -46,7 +46,7 @@ These hold for every tree of windows, monitor and scale. The claims are in prove
 - **Windows that touch have no gap or overlap.** `plan` gives a pixel to just the windows with buffers that its center is in, from back to front, however they're nested and wherever their parents are. Rectangles that share a logical edge share a pixel edge.
 - **A buffer that has its snapped size isn't filtered.** It's `:copied` exactly then, and `paint` and `paint_all` put each of its pixels in its place. An opaque pixel that's in front arrives bit for bit, and a translucent one is blended once over what's behind it.
 - **A stretched buffer of one color has that color right to its edge.** Each pixel's filter weights add up to 256. One color means all 32 bits, even in `:xrgb`.
-- **`advise` covers just the windows that are on a monitor.** It names the monitor that shows the most logical area, with ties going to the larger scale and then to the first in the list. It gives that monitor's scale, and the size that's copied there.
+- **`advise` covers just the windows that are on a monitor.** Of the monitors that have a pixel of the window, or of them all if none has, it names the one with the most logical area of it. Ties go to the larger scale, and then to the first in the list. It gives that monitor's scale, and the size that's copied there.
 - **`paint` writes nothing outside the damage,** or in the padding between rows. Where there's no window, it writes the background.
 - **`Buffer` and `paint` fail with `BadLayout` exactly when the pixels don't fit** their stated size and stride. A frame that's refused is left alone.
 - **No call panics, overflows the stack or runs forever.**

@@ -29,6 +29,8 @@ spec fn is_main(chosen: Int, rect: Rect, monitors: [Monitor]) -> Bool {
 }
 
 spec fn beats(a: Monitor, b: Monitor, rect: Rect) -> Bool {
+  if has_pixels(a, rect) != has_pixels(b, rect) { return has_pixels(a, rect) }
+
   (on_a, on_b) = (shown_area(a, rect), shown_area(b, rect))
   lead = on_a.numerator * on_b.denominator - on_b.numerator * on_a.denominator
   lead > 0
@@ -70,9 +72,11 @@ fn main_monitor(rect: Rect, monitors: [Monitor]) -> Size? {
   claim (result is none) == every monitor in monitors { not is_shown(monitor, rect) }
   claim if result is some(chosen) { is_main(chosen, rect, monitors) }
 
-  var best: Size = 0, most = shown_area(try monitors.first(), rect)
+  if monitors.is_empty() { return none }
+
+  var best: Size = 0
   for index, monitor in monitors {
-    invariant best < monitors.size and most == shown_area(monitors[best], rect)
+    invariant best < monitors.size
     invariant every i in 0..index { not beats(monitors[i], monitors[best], rect) }
     invariant every i in 0..best { beats(monitors[best], monitors[i], rect) }
 
@@ -82,15 +86,25 @@ fn main_monitor(rect: Rect, monitors: [Monitor]) -> Size? {
       beating_carries_on(monitor, monitors[best], monitors[i], rect)
     }
 
-    shown = shown_area(monitor, rect)
-    if most.exceeds(shown) { continue }
-
-    if shown.exceeds(most) or is_larger(monitor.scale, monitors[best].scale) {
-      (best, most) = (index, shown)
-    }
+    if is_better(monitor, monitors[best], rect) { best = index }
   }
 
-  if most.numerator == 0 { none } else { best }
+  proof pixels_have_area(monitors, rect)
+  if shown_area(monitors[best], rect).numerator == 0 { none } else { best }
+}
+
+fn is_better(a: Monitor, b: Monitor, rect: Rect) -> Bool {
+  claim result == beats(a, b, rect)
+
+  // A long sliver can have a large area and still snap to no pixels, and then it isn't seen.
+  if has_pixels(a, rect) != has_pixels(b, rect) { return has_pixels(a, rect) }
+
+  (on_a, on_b) = (shown_area(a, rect), shown_area(b, rect))
+  on_a.exceeds(on_b) or (not on_b.exceeds(on_a) and is_larger(a.scale, b.scale))
+}
+
+fn has_pixels(monitor: Monitor, rect: Rect) -> Bool {
+  not monitor.snap(rect).intersection(monitor.area()).is_empty()
 }
 
 fn is_larger(a: Scale, b: Scale) -> Bool {

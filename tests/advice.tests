@@ -1,4 +1,5 @@
 import hairline { Advice, Buffer, Length, Monitor, Scale, Scene, Window }
+import ./model
 
 // Each is 800 logical units square.
 const coarse = Monitor { width: 1000, height: 1000, scale: Scale(5, 4) }
@@ -95,6 +96,11 @@ fn points_shown(window: Window, monitor: Monitor) -> Int {
   count
 }
 
+fn is_seen(window: Window, monitor: Monitor) -> Bool {
+  pixels = [u32(1)]
+  model.paint([Window { ..window, buffer: Buffer(pixels, 1, 1, :xrgb) }], monitor, 0).has(1)
+}
+
 test "the advice agrees with counting points" (
   place: SmallRect,
   screens: [(SmallRect, Term, Term); 3],
@@ -110,7 +116,7 @@ test "the advice agrees with counting points" (
     }
   })
 
-  counts = monitors.map(monitor => points_shown(window, monitor))
+  ranks = monitors.map(monitor => (is_seen(window, monitor), points_shown(window, monitor)))
   advised = Scene([window]).advise(monitors).first()
-  expect advised.map(given => counts[given.monitor]) == counts.filter(count => count > 0).max()
+  expect advised.map(given => ranks[given.monitor]) == ranks.filter(rank => rank.1 > 0).max()
 }
