@@ -1,26 +1,44 @@
 // Checks that windows which cost a client little can't make painting take a lot of memory.
 
-import hairline { Buffer, Monitor, Scale, Scene, Window }
+import hairline { Buffer, Length, Monitor, Scale, Scene, Window }
 import unix
 
 const monitor = Monitor { width: 3840, height: 2160, scale: Scale(1, 1) }
+const buffer_sizes = [(2, 2), (4000, 2000), (4_000_000, 1), (1, 4_000_000)]
+const window_sizes = [(1, 1), (3840, 1), (1, 2160), (900, 2160), (3840, 2160)]
 
 // For the whole process, whose frame and buffer take 64 MB.
 const max_megabytes = 400
 
-type TooLarge { megabytes: Int }
+type TooLarge { what: Text, megabytes: Int }
+
+TooLarge is Shown {
+  fn text(self) -> Text { "{@what} took {@megabytes} MB" }
+}
 
 fn peak_megabytes() -> Int {
   :ok(_, _, bytes) = Process.resource_usage() else panic("a process can measure itself")
   bytes >> 20
 }
 
-fn main() {
-  pixels = List.filled(8_000_000, u32(0x8040_4040))
-  window = Window { id: 0, width: 900, height: 2160, buffer: Buffer(pixels, 4000, 2000, :argb) }
-  var frame = List.filled(monitor.width * monitor.height, u32(0))
-  Scene(List.filled(200, window)).paint(monitor, edit frame)
+// Shows one translucent buffer in as many windows as can be painted in about a second.
+fn check_pile(buffer: Buffer, width: Length, height: Length, edit frame: [u32]) {
+  count = min(600_000_000 / (buffer.width * buffer.height + max(width, 50) * height), 20_000)
+  Scene(List.filled(count, Window { id: 0, width, height, buffer })).paint(monitor, edit frame)
 
   megabytes = peak_megabytes()
-  if megabytes > max_megabytes { fail TooLarge { megabytes } }
+  if megabytes > max_megabytes {
+    what =
+      "{count} windows of {width} by {height}, with buffers of {buffer.width} by {buffer.height}"
+    fail TooLarge { what, megabytes }
+  }
+}
+
+fn main() {
+  pixels = List.filled(8_000_000, u32(0x8040_4040))
+  var frame = List.filled(monitor.width * monitor.height, u32(0))
+  for drawn in buffer_sizes {
+    buffer = Buffer(pixels, drawn.0, drawn.1, :argb)
+    for (width, height) in window_sizes { check_pile(buffer, width, height, edit frame) }
+  }
 }
