@@ -4,7 +4,7 @@
 - Is "most of it" counted in pixels or in logical area? I chose logical area, since counting pixels would let a dense monitor win with the smaller part of a window. But a monitor where the window snaps to no pixels loses to any that has some. A part that's behind another window still counts, so raising a window doesn't change anyone's advice.
 - Is a child cut off at its parent's edge? I chose no, as in Wayland, so a menu can hang out of its window.
 - Can a logical position be a fraction? I chose whole numbers, as in Wayland.
-- Should the package limit the number of windows? The spec gives no limit, so I left that to the compositor. Without one, a client could still break rule 6 by using up memory, since 100,000 stretched, translucent windows that fill a 4K monitor would take about 10 GB.
+- Should the package limit the number of windows? The spec gives no limit, so I left that to the compositor. Without one, a client can stall it, since each translucent window that fills a 4K monitor adds a millisecond or two to a frame.
 
 ## Rules that must always hold
 1. Windows that touch logically touch on screen, with no gap or overlap, however they're nested.

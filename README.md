@@ -50,13 +50,14 @@ These hold for every tree of windows, monitor and scale. The claims are in prove
 - **`paint` writes nothing outside the damage,** or in the padding between rows. Where there's no window, it writes the background.
 - **`Buffer` and `paint` fail with `BadLayout` exactly when the pixels don't fit** their stated size and stride. A frame that's refused is left alone.
 - **No call panics, overflows the stack or runs forever.**
+- **The stretches that are prepared together hold at most 64 MB,** unless there's just one, which grows with its buffer. Any more are painted in later passes. This counts the items in their lists, and not spare room.
 - `logical_size` is the smallest size that reaches a monitor's last row and column.
 
 `stet add` proves again that nothing panics, which takes about a minute. It then reports one guard and one loop as unproved. Both are the question of whether the tree walk ends, which a claim settles and `stet prove deps` confirms.
 
 ### Where the proofs stop
 - **The colors of any other stretched buffer are only tested,** and so is whatever is blended over them. Frames are compared, pixel for pixel, with a plain version in tests/model.tests, including at extreme positions, sizes and scales.
-- **Time and memory aren't proved.** Both grow with the number of windows, and a stretched window that shows across a 4K monitor takes about 100 KB while it's painted. So limit how many windows a client may make. The list of what can be seen is proved to leave out all that's behind an `:xrgb` buffer, but no claim says that the painter does no other work.
+- **Time and total memory aren't proved.** Both grow with the number of windows, so limit how many a client may make. A shrunk buffer is read in full for each window that shows it, even a window of one pixel. test/memory.stet measures the memory that piles of windows take. The list of what can be seen is proved to leave out all that's behind an `:xrgb` buffer, but no claim says that the painter does no other work.
 - **A number's range is checked at run time,** in your code, when you make a `Window`, a `Monitor` or a `Scale`, or pass a size. One that's out of range panics, so test a client's sizes with `Length.of(n)`. Test an advised size too, since a huge window's can be too large for a buffer.
 - The proofs take the claims of Stet's standard library as given, including that a parallel loop has a plain loop's result. test/large.stet paints on real threads.
 

@@ -27,6 +27,8 @@ pub type Filter { pub readonly taps: Length, pub readonly starts: List<u32>, wei
 // Whether mixing by these weights neither adds light nor loses any.
 pub spec fn is_whole(weights: [u16]) -> Bool { weights.sum() == 256 }
 
+pub spec fn Filter.bytes(self) -> Int { 4 * @starts.size + 2 * @weights.size }
+
 pub spec fn Filter.stays_within(self, source: Int) -> Bool {
   every start in @starts { start + @taps <= source }
 }
@@ -49,6 +51,8 @@ pub fn Filter.new(
   require first + count <= target
 
   claim result.starts.size == count and result.stays_within(source)
+  claim result.taps == taps_needed(source, target)
+  claim if source < target { result.source_length(0, count) <= count + 1 }
 
   taps = taps_needed(source, target)
   var starts = List<u32>(), weights = List<u16>()
@@ -66,6 +70,7 @@ pub fn Filter.new(
     invariant 0 <= offset < source_pixel and index >= -1
     invariant index * source_pixel + offset == first_edge + done * target_pixel
     invariant every each in starts { each <= index.clamp(0, source - taps) }
+    invariant if source < target and done > 0 { index <= starts[0] + done }
     invariant every j in 0..done {
       every i in 0..j { starts[i] <= starts[j] }
     }
@@ -115,7 +120,7 @@ pub fn Filter.weights_of(self, pixel: Size) -> [u16] {
 }
 
 // Returns the most source pixels that one box can touch.
-fn taps_needed(source: Length, target: StretchedLength) -> Length {
+pub fn taps_needed(source: Length, target: StretchedLength) -> Length {
   claim result <= source
 
   if source < target { return min(source, 2) }

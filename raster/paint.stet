@@ -3,7 +3,7 @@
 // The frame is divided into bands, which the cores share. Each row is finished before the next is
 // begun, so it's still in the cache when translucent windows are blended into it.
 
-part proofs/paint
+part proofs/paint, proofs/passes
 
 import parallel
 import ../buffer { Format }
@@ -11,7 +11,7 @@ import ../geometry { Area, Length }
 import ../placement { Placement }
 import ./blend { blend_pixel, blend_row }
 import ./picture { allows, color_at, is_painted, laid_over }
-import ./stretch { Scratch, Stretch }
+import ./stretch { Scratch, Stretch, bytes_to_stretch }
 import ./visibility {
   Run, Shape, Span, Strip, any_has, are_stacked, end_of, shapes_at, sight, strips,
 }
@@ -23,6 +23,10 @@ const band_height = 32
 // as they're painted, which is slower. A 4K frame of 100,000 small windows stays under it.
 const spans_kept = 1 << 16
 
+// How many bytes of stretches are kept at once. One can take megabytes, and any number of windows
+// can share a buffer. Past this limit a frame is painted in several passes, which is slower.
+const stretch_bytes_kept = 64 << 20
+
 // Paints `region`, which has to be within the frame. `plan` goes from back to front.
 pub fn paint(
   plan: [Placement],
@@ -31,6 +35,7 @@ pub fn paint(
   edit frame: [u32],
   stride: Length,
   max_spans: Size = spans_kept,
+  max_bytes: Size = stretch_bytes_kept,
 ) {
   proved require every placed in plan { placed.is_valid() }
   proved require if not region.is_empty() {
@@ -44,14 +49,57 @@ pub fn paint(
   if region.is_empty() { return }
 
   bands = visible_bands(plan, region, max_spans)
-  stretches = prepare_stretches(plan, bands)
+  bounds = visible_bounds(plan, bands)
+  var done: Size = 0
+  loop {
+    invariant done == 0 or done < plan.size
+    invariant frame.size == old frame.size
+    invariant if done == 0 {
+      frame == old frame
+    } else {
+      is_painted_up_to(done, plan, background, region, stride, old frame, frame)
+    }
+
+    decreases plan.size - done
+
+    pass = prepare_pass(plan, bounds, done, max_bytes)
+    spec before = frame
+    paint_pass(plan, pass, background, region, bands, edit frame, stride)
+    proof one_more_pass(plan, pass, background, region, stride, old frame, before, frame)
+    done = pass.end()
+    if done == plan.size { break }
+  }
+
+  proof all_passes(plan, background, region, stride, old frame, frame)
+}
+
+fn paint_pass(
+  plan: [Placement],
+  pass: Pass,
+  background: u32,
+  region: Area,
+  bands: [Band],
+  edit frame: [u32],
+  stride: Length,
+) {
+  proved require region.is_on_screen(), region.right <= stride
+  proved require (region.bottom - 1) * stride + region.right <= frame.size
+  proved require bands.size == (region.bottom - region.top).ceil_div(band_height)
+  proved require every index, band in bands {
+    band.area == band_of(region, index) and band.shows(plan)
+  }
+
+  proved require every band in bands { band.is_ready(plan, pass) }
+
+  claim pass.is_painted(plan, background, region, 0, stride, old frame, frame)
+
   edit rows = frame[region.top * stride..(region.bottom - 1) * stride + region.right]
   spec unpainted = rows
   rows.parallel_chunks(band_height * stride, (start, edit pixels) => {
     spec end = min(start, rows.size)
 
     // The bands above this one are finished, and the others haven't been touched.
-    invariant is_painted(
+    invariant pass.is_painted(
       plan,
       background,
       region,
@@ -66,8 +114,8 @@ pub fn paint(
     prove start == (band.area.top - region.top) * stride
     proof skipping_rows(band.area.top - region.top, stride)
     spec before = pixels
-    paint_band(plan, stretches, background, band, edit pixels, stride)
-    prove is_painted(plan, background, region, band.area.top, stride, before, pixels)
+    paint_band(plan, pass, background, band, edit pixels, stride)
+    prove pass.is_painted(plan, background, region, band.area.top, stride, before, pixels)
   })
 }
 
@@ -95,20 +143,61 @@ fn visible_bands(plan: [Placement], region: Area, max_spans: Size) -> List<Band>
   })
 }
 
-// Returns an item for each placement, which is none if it's copied or can't be seen.
-fn prepare_stretches(plan: [Placement], bands: [Band]) -> List<Stretch?> {
-  proved require every placed in plan { placed.is_valid() },
-    every band in bands { band.shows(plan) }
-  claim every band in bands { band.is_ready(plan, result) }
+// Placements that are painted together, from `first` onward. Each has an item in `stretches`, which
+// is none if it's copied or can't be seen. Normally one pass has them all.
+data Pass { first: Size, stretches: List<Stretch?> }
 
-  bounds = visible_bounds(plan, bands)
-  parallel.filled_by(plan.size, index => prepare_stretch(plan[index], bounds[index]))
+fn Pass.end(self) -> Int { @first + @stretches.size }
+
+fn Pass.has(self, index: Int) -> Bool { @first <= index < @end() }
+
+// Takes as many placements as fit in `max_bytes`, or just one if that's too large by itself.
+fn prepare_pass(plan: [Placement], bounds: [Area?], first: Size, max_bytes: Size) -> Pass {
+  proved require every placed in plan { placed.is_valid() }
+  proved require are_inside(bounds, plan), first <= plan.size
+  claim result.first == first and min(first + 1, plan.size) <= result.end() <= plan.size
+  claim every index in first..result.end() {
+    if bounds[index] is some(seen) { is_ready(plan[index], result.stretches[index - first], seen) }
+  }
+
+  claim result.stretches.size == 1 or result.stretches.sum(made => bytes_of(made)) <= max_bytes
+
+  spec var counted: List<Int> = []
+  var end = first, room: Int = max_bytes
+  while end < plan.size and room >= 0 {
+    invariant first <= end <= plan.size and counted.size == end - first
+    invariant room == max_bytes - counted.sum() and (room >= 0 or end == first + 1)
+    invariant every at, bytes in counted {
+      bytes == bytes_needed(plan[first + at], bounds[first + at])
+    }
+
+    needed = bytes_needed(plan[end], bounds[end])
+    if needed > room and end > first { break }
+
+    spec counted = counted + [needed]
+    room -= needed
+    end += 1
+  }
+
+  stretches =
+    parallel.filled_by(end - first, at => prepare_stretch(plan[first + at], bounds[first + at]))
+  proof within_their_counts(stretches, counted)
+  Pass { first, stretches }
+}
+
+fn bytes_needed(placed: Placement, bound: Area?) -> Size {
+  proved require placed.is_valid()
+  proved require if bound is some(seen) { seen.is_on_screen() and placed.area.encloses(seen) }
+
+  seen = bound else return 0
+  if placed.method is :copied { 0 } else { bytes_to_stretch(placed.buffer, placed.area, seen) }
 }
 
 inline fn prepare_stretch(placed: Placement, bound: Area?) -> Stretch? {
   proved require placed.is_valid()
   proved require if bound is some(seen) { seen.is_on_screen() and placed.area.encloses(seen) }
   claim if bound is some(seen) { is_ready(placed, result, seen) }
+  claim bytes_of(result) <= bytes_needed(placed, bound)
 
   match placed.method {
     :copied => none
@@ -182,25 +271,25 @@ fn enclosing(a: Area, b: Area) -> Area {
 // `pixels` begins at the band's first row.
 fn paint_band(
   plan: [Placement],
-  stretches: [Stretch?],
+  pass: Pass,
   background: u32,
   band: Band,
   edit pixels: [u32],
   stride: Length,
 ) {
-  proved require band.shows(plan), band.is_ready(plan, stretches)
+  proved require band.shows(plan), band.is_ready(plan, pass)
   proved require band.area.right <= stride
   proved require (band.area.bottom - band.area.top - 1) * stride + band.area.right <= pixels.size
 
-  claim is_painted(plan, background, band.area, band.area.top, stride, old pixels, pixels)
+  claim pass.is_painted(plan, background, band.area, band.area.top, stride, old pixels, pixels)
 
   var scratch = Scratch {}
   for count, strip in band.strips {
     spec done = Area { ..band.area, bottom: end_of(band.strips[..count], band.area.top) }
 
-    invariant is_painted(plan, background, done, band.area.top, stride, old pixels, pixels)
+    invariant pass.is_painted(plan, background, done, band.area.top, stride, old pixels, pixels)
 
-    paint_strip(plan, stretches, background, band.area, strip, edit pixels, stride, edit scratch)
+    paint_strip(plan, pass, background, band.area, strip, edit pixels, stride, edit scratch)
   }
 
   rest = band.rest()
@@ -210,17 +299,17 @@ fn paint_band(
   for y in rest.top..rest.bottom {
     spec done = Area { ..band.area, bottom: y }
 
-    invariant is_painted(plan, background, done, band.area.top, stride, old pixels, pixels)
+    invariant pass.is_painted(plan, background, done, band.area.top, stride, old pixels, pixels)
 
     row = strips(shapes, Area { ..rest, top: y, bottom: y + 1 })
     prove row.size > 0 and row[0].top == y and row[0].bottom == y + 1
-    paint_strip(plan, stretches, background, band.area, row[0], edit pixels, stride, edit scratch)
+    paint_strip(plan, pass, background, band.area, row[0], edit pixels, stride, edit scratch)
   }
 }
 
 fn paint_strip(
   plan: [Placement],
-  stretches: [Stretch?],
+  pass: Pass,
   background: u32,
   band: Area,
   strip: Strip,
@@ -230,27 +319,27 @@ fn paint_strip(
 ) {
   spec painted = Area { ..band, top: strip.top, bottom: strip.bottom }
 
-  proved require strip.fits(shapes_of(plan), band), are_ready(plan, stretches, strip)
+  proved require strip.fits(shapes_of(plan), band), are_ready(plan, pass, strip)
   proved require band.is_on_screen(), band.encloses(painted), strip.shows(shapes_of(plan), band)
   proved require band.right <= stride,
     (band.bottom - band.top - 1) * stride + band.right <= pixels.size
-  claim is_painted(plan, background, painted, band.top, stride, old pixels, pixels)
+  claim pass.is_painted(plan, background, painted, band.top, stride, old pixels, pixels)
 
   for y in strip.top..strip.bottom {
     spec done = Area { ..painted, bottom: y }
 
-    invariant is_painted(plan, background, done, band.top, stride, old pixels, pixels)
+    invariant pass.is_painted(plan, background, done, band.top, stride, old pixels, pixels)
 
     proof one_row(y - band.top, stride, pixels.size)
     at = (y - band.top) * stride
     edit row = pixels[at..at + band.right]
-    paint_row(plan, stretches, background, proof_only(band), strip, y, edit row, edit scratch)
+    paint_row(plan, pass, background, proof_only(band), strip, y, edit row, edit scratch)
   }
 }
 
 inline fn paint_row(
   plan: [Placement],
-  stretches: [Stretch?],
+  pass: Pass,
   background: u32,
   band: ProofOnly<Area>,
   strip: Strip,
@@ -258,41 +347,44 @@ inline fn paint_row(
   edit row: [u32],
   edit scratch: Scratch,
 ) {
-  proved require strip.fits(shapes_of(plan), band), are_ready(plan, stretches, strip)
+  proved require strip.fits(shapes_of(plan), band), are_ready(plan, pass, strip)
   proved require strip.top <= y < strip.bottom, row.size == band.right
   proved require band.is_on_screen(), strip.shows(shapes_of(plan), band)
   claim every x, pixel in row {
     if x >= band.left {
-      allows(color_at(plan, background, x, y), pixel)
+      allows(pass.color_at(plan, background, (old row)[x], x, y), pixel)
     } else {
       pixel == (old row)[x]
     }
   }
 
-  for count, gap in strip.gaps {
-    invariant every x, pixel in row {
-      pixel == if any_has(strip.gaps[..count], x) { background } else { (old row)[x] }
-    }
+  if pass.first == 0 {
+    for count, gap in strip.gaps {
+      invariant every x, pixel in row {
+        pixel == if any_has(strip.gaps[..count], x) { background } else { (old row)[x] }
+      }
 
-    prove gap.has(gap.right - 1) and strip.sight(gap.right - 1).is_open
-    row[gap.left..gap.right].fill(background)
+      prove gap.has(gap.right - 1) and strip.sight(gap.right - 1).is_open
+      row[gap.left..gap.right].fill(background)
+    }
   }
 
   for first, span in reverse strip.spans {
     invariant every x in 0..band.left { row[x] == (old row)[x] }
     invariant every x, pixel in row {
-      behind: u32? = if any_has(strip.gaps, x) { background } else { none }
-      allows(stacked(plan, shapes_at(strip.spans[first..], x), behind, x, y), pixel)
+      behind = if pass.first == 0 and any_has(strip.gaps, x) { background } else { (old row)[x] }
+      laid = between(shapes_at(strip.spans[first..], x), pass.first, pass.end())
+      allows(stacked(plan, laid, behind, x, y), pixel)
     }
 
-    proof one_more_span(strip.spans, first)
-    paint_run(plan[span.shape], stretches[span.shape], y, span.run, edit row, edit scratch)
+    proof one_more_span(strip.spans, first, pass)
+    if not pass.has(span.shape) { continue }
+
+    stretch = pass.stretches[span.shape - pass.first]
+    paint_run(plan[span.shape], stretch, y, span.run, edit row, edit scratch)
   }
 
-  prove every x in band.left..band.right { allows(color_at(plan, background, x, y), row[x]) } by {
-    prove strip.sight(x) == sight(shapes_of(plan), 0, x, y)
-    hidden_shapes_dont_matter(plan, background, 0, x, y)
-  }
+  prove every x in band.left..band.right { strip.sight(x) == sight(shapes_of(plan), 0, x, y) }
 }
 
 fn paint_run(

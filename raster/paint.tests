@@ -28,8 +28,17 @@ test "everything behind an argb buffer is painted" {
 
 test "no filter is made for a buffer that's hidden" {
   plan = [stretched_over(2, 6, :xrgb), stretched_over(0, 8, :xrgb)]
-  stretches = prepare_stretches(plan, visible_bands(plan, screen, spans_kept))
+  bounds = visible_bounds(plan, visible_bands(plan, screen, spans_kept))
+  stretches = prepare_pass(plan, bounds, 0, stretch_bytes_kept).stretches
   expect stretches.map(stretch => stretch is not none) == [false, true]
+}
+
+test "a pass takes all the stretches that fit its limit, and at least one" {
+  plan = List.filled(5, stretched_over(0, 8, :argb))
+  bounds = visible_bounds(plan, visible_bands(plan, screen, spans_kept))
+  one = bytes_needed(plan[0], bounds[0])
+  ends = [0, 3 * one - 1, 3 * one, 9 * one].map(limit => prepare_pass(plan, bounds, 1, limit).end())
+  expect ends == [2, 3, 4, 5]
 }
 
 const noise = model.noise(1700, 1)
@@ -37,9 +46,10 @@ const noise = model.noise(1700, 1)
 type Edge = Int where -3 <= it <= 36
 type Side = Int where 1 <= it <= 40
 
-test "a frame is the same however few spans are kept" (
+test "a frame is the same however few spans and stretches are kept" (
   drawn: [(Edge, Edge, Side, Side, Format, Bool)],
   max_spans: u8,
+  max_bytes: u16,
 ) {
   plan = drawn.map(((left, top, width, height, format, fits)) => {
     area = Area { left, top, right: left + width, bottom: top + height }
@@ -50,7 +60,7 @@ test "a frame is the same however few spans are kept" (
   region = Area { left: 1, top: 2, right: 20, bottom: 40 }
   var usual = List.filled(21 * 40, u32(7)), crowded = List.filled(21 * 40, u32(7))
   paint(plan, 1, region, edit usual, 21)
-  paint(plan, 1, region, edit crowded, 21, max_spans)
+  paint(plan, 1, region, edit crowded, 21, max_spans, each(0, Int(max_bytes), stretch_bytes_kept))
   expect crowded == usual
 }
 

@@ -35,6 +35,8 @@ pub type Shuffles {
   }
   claim every pixel in 0..@filter.starts.size { has_weights(@weights, @filter, pixel, @taps) }
 
+pub spec fn Shuffles.bytes(self) -> Int { 4 * @starts.size + 32 * (@offsets.size + @weights.size) }
+
 // Whether the first `count` of a pixel's weights are in both of its lanes.
 spec fn has_weights(weights: [Lanes], filter: Filter, pixel: Size, count: Int) -> Bool {
   require pixel < filter.starts.size, count <= filter.taps

@@ -3,7 +3,7 @@
 import ../buffer { Buffer }
 import ../geometry { Area, Length }
 import ./blocks { BlockSum, load, store }
-import ./filter { Filter, is_whole }
+import ./filter { Filter, StretchedLength, is_whole, taps_needed }
 import ./flat { are_alike, keep_color_of, keeps_color }
 import ./shuffle { Shuffles }
 
@@ -27,6 +27,14 @@ pub type Stretch {
 // narrowed once, ahead of time.
 type Order = rows_first(Shuffles?) | columns_first(List<u32>)
 
+// The size of all the items in its lists.
+pub spec fn Stretch.bytes(self) -> Int {
+  @rows.bytes() + @columns.bytes() + match @order {
+    :rows_first(shuffles) => if shuffles is some(fast) { fast.bytes() } else { 0 }
+    :columns_first(narrowed) => 4 * narrowed.size
+  }
+}
+
 // Space that's reused from row to row.
 pub data Scratch { mixed: List<u32> = [], stretched: List<u32> = [] }
 
@@ -35,17 +43,36 @@ pub fn Stretch.new(take buffer: Buffer, area: Area, part: Area) -> Stretch {
   proved require part.is_on_screen() and area.encloses(part)
   proved require max(area.right - area.left, area.bottom - area.top) <= 1 << 47
   claim identical(result.buffer, buffer) and result.part == part
+  claim result.bytes() <= bytes_to_stretch(buffer, area, part)
 
   (width, height) = (area.right - area.left, area.bottom - area.top)
   rows = Filter(buffer.height, height, part.top - area.top, part.bottom - part.top)
   columns = Filter(buffer.width, width, part.left - area.left, part.right - part.left)
-  order: Order = if buffer.width > 4 * width and buffer.height < height {
+  order: Order = if mixes_columns_first(buffer, width, height) {
     :columns_first(narrow(buffer, rows, columns))
   } else {
     :rows_first(Shuffles.of(columns))
   }
 
   Stretch { buffer, part, rows, columns, order }
+}
+
+fn mixes_columns_first(buffer: Buffer, width: StretchedLength, height: StretchedLength) -> Bool {
+  buffer.width > 4 * width and buffer.height < height
+}
+
+// Returns the most that `Stretch(buffer, area, part)` would hold.
+pub fn bytes_to_stretch(buffer: Buffer, area: Area, part: Area) -> Size {
+  proved require part.is_on_screen() and area.encloses(part)
+  proved require max(area.right - area.left, area.bottom - area.top) <= 1 << 47
+
+  (width, height) = (area.right - area.left, area.bottom - area.top)
+  (columns, rows) = (part.right - part.left, part.bottom - part.top)
+  (column_taps, row_taps) = (taps_needed(buffer.width, width), taps_needed(buffer.height, height))
+  filters = columns * (4 + 2 * column_taps) + rows * (4 + 2 * row_taps)
+  narrowed = 4 * columns * min(rows + 1, buffer.height)
+  shuffles = columns.ceil_div(8) * (36 + 32 * min(column_taps, shuffle.reach))
+  filters + if mixes_columns_first(buffer, width, height) { narrowed } else { shuffles }
 }
 
 // Returns the source rows that `rows` reads, with their columns mixed.

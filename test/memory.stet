@@ -23,7 +23,8 @@ fn peak_megabytes() -> Int {
 
 // Shows one translucent buffer in as many windows as can be painted in about a second.
 fn check_pile(buffer: Buffer, width: Length, height: Length, edit frame: [u32]) {
-  count = min(600_000_000 / (buffer.width * buffer.height + max(width, 50) * height), 20_000)
+  work = (buffer.width + 1) * (buffer.height + 1) + max(width, 50) * height
+  count = min(600_000_000 / work, 20_000)
   Scene(List.filled(count, Window { id: 0, width, height, buffer })).paint(monitor, edit frame)
 
   megabytes = peak_megabytes()

@@ -29,20 +29,39 @@ spec fn is_ready(placed: Placement, stretch: Stretch?, part: Area) -> Bool {
     and prepared.part.encloses(part)
 }
 
-spec fn are_ready(plan: [Placement], stretches: [Stretch?], strip: Strip) -> Bool {
-  stretches.size == plan.size and every span in strip.spans {
+spec fn are_ready(plan: [Placement], pass: Pass, strip: Strip) -> Bool {
+  every span in strip.spans {
     span.shape < plan.size
-      and is_ready(plan[span.shape], stretches[span.shape], strip.area_of(span.run))
+      and (not pass.has(span.shape)
+        or is_ready(
+          plan[span.shape],
+          pass.stretches[span.shape - pass.first],
+          strip.area_of(span.run),
+        ))
   }
 }
 
-spec fn Band.is_ready(self, plan: [Placement], stretches: [Stretch?]) -> Bool {
-  stretches.size == plan.size
-    and (every strip in @strips { are_ready(plan, stretches, strip) })
-    and every index, placed in plan {
-      part = placed.area.intersection(@rest())
-      part.is_empty() or is_ready(placed, stretches[index], part)
-    }
+spec fn Band.is_ready(self, plan: [Placement], pass: Pass) -> Bool {
+  (every strip in @strips { are_ready(plan, pass, strip) }) and every index, placed in plan {
+    part = placed.area.intersection(@rest())
+    part.is_empty()
+      or not pass.has(index)
+      or is_ready(placed, pass.stretches[index - pass.first], part)
+  }
+}
+
+spec fn bytes_of(stretch: Stretch?) -> Int {
+  if stretch is some(made) { made.bytes() } else { 0 }
+}
+
+proof fn within_their_counts(stretches: [Stretch?], counts: [Int]) {
+  require stretches.size == counts.size
+  require every at, made in stretches { bytes_of(made) <= counts[at] }
+  claim stretches.sum(made => bytes_of(made)) <= counts.sum()
+
+  if counts.size > 0 {
+    within_their_counts(stretches[..counts.size - 1], counts[..counts.size - 1])
+  }
 }
 
 spec fn are_inside(bounds: [Area?], plan: [Placement]) -> Bool {
@@ -84,15 +103,6 @@ spec fn have_grown(before: [Area?], after: [Area?]) -> Bool {
 spec fn stacked(plan: [Placement], indexes: [Int], behind: u32?, x: Int, y: Int) -> u32? {
   front = indexes.first() else return behind
   laid_over(try plan.get(front), stacked(plan, indexes[1..], behind, x, y), x, y)
-}
-
-proof fn one_more_span(spans: [Span], at: Int) {
-  require 0 <= at < spans.size
-  claim every x: Int {
-    shapes_at(spans[at..], x)
-      == (if spans[at].run.has(x) { [Int(spans[at].shape)] } else { [] })
-        + shapes_at(spans[at + 1..], x)
-  }
 }
 
 proof fn one_more_behind(
