@@ -16,28 +16,34 @@ TooLarge is Shown {
   fn text(self) -> Text { "{@what} took {@megabytes} MB" }
 }
 
-fn peak_megabytes() -> Int {
-  :ok(_, _, bytes) = Process.resource_usage() else panic("a process can measure itself")
-  bytes >> 20
+fn check_painting(windows: [Window], edit frame: [u32], what: Str) {
+  Scene(windows).paint(monitor, edit frame)
+  :ok(_, _, peak) = Process.resource_usage() else panic("a process can measure itself")
+  megabytes = peak >> 20
+  if megabytes > max_megabytes { fail TooLarge { what, megabytes } }
 }
 
 // Shows one translucent buffer in as many windows as can be painted in about a second.
 fn check_pile(buffer: Buffer, width: Length, height: Length, edit frame: [u32]) {
   work = (buffer.width + 1) * (buffer.height + 1) + max(width, 50) * height
   count = min(600_000_000 / work, 20_000)
-  Scene(List.filled(count, Window { id: 0, width, height, buffer })).paint(monitor, edit frame)
+  what =
+    "{count} windows of {width} by {height}, from a buffer of {buffer.width} by {buffer.height}"
+  check_painting(List.filled(count, Window { id: 0, width, height, buffer }), edit frame, what)
+}
 
-  megabytes = peak_megabytes()
-  if megabytes > max_megabytes {
-    what =
-      "{count} windows of {width} by {height}, with buffers of {buffer.width} by {buffer.height}"
-    fail TooLarge { what, megabytes }
-  }
+// Thin bars cut each of a pile of translucent windows into stripes.
+fn check_stripes(pixels: [u32], edit frame: [u32]) {
+  glass = Window { id: 0, width: 3840, height: 1, buffer: Buffer(pixels, 3840, 1, :argb) }
+  bar = Window { id: 0, width: 1, height: 1, buffer: Buffer(pixels, 1, 1, :xrgb) }
+  bars = List.filled_by(1920, x => Window { ..bar, x: i32(2 * x) })
+  check_painting(List.filled(20_000, glass) + bars, edit frame, "windows behind bars")
 }
 
 fn main() {
   pixels = List.filled(8_000_000, u32(0x8040_4040))
   var frame = List.filled(monitor.width * monitor.height, u32(0))
+  check_stripes(pixels, edit frame)
   for drawn in buffer_sizes {
     buffer = Buffer(pixels, drawn.0, drawn.1, :argb)
     for (width, height) in window_sizes { check_pile(buffer, width, height, edit frame) }
