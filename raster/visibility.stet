@@ -111,11 +111,8 @@ pub spec fn end_of(found: [Strip], top: Int) -> Int { found.last()?.bottom else 
 pub fn strips(shapes: [Shape], band: Area, max_spans: Size? = none) -> List<Strip> {
   proved require band.is_on_screen()
   claim are_stacked(result, band.top) and end_of(result, band.top) <= band.bottom
-  claim if max_spans is some(limit) {
-    result.sum(strip => strip.spans.size) <= limit
-  } else {
-    end_of(result, band.top) == band.bottom
-  }
+  claim result.sum(strip => strip.spans.size) <= (max_spans else (16 * shapes.size))
+  claim if max_spans is none { end_of(result, band.top) == band.bottom }
 
   claim every strip in result { strip.fits(shapes, band) and strip.shows(shapes, band) }
 
