@@ -23,6 +23,9 @@ const band_height = 32
 // as they're painted, which is slower. A 4K frame of 100,000 small windows stays under it.
 const spans_kept = 1 << 16
 
+// How many spans those rows keep at once, for each placement. A row with more is painted in pieces.
+const spans_per_placement = 16
+
 // How many bytes of stretches are kept at once. One can take megabytes, and any number of windows
 // can share a buffer. Past this limit a frame is painted in several passes, which is slower.
 const stretch_bytes_kept = 64 << 20
@@ -301,9 +304,70 @@ fn paint_band(
 
     invariant pass.is_painted(plan, background, done, band.area.top, stride, old pixels, pixels)
 
-    row = strips(shapes, Area { ..rest, top: y, bottom: y + 1 })
-    prove row.size > 0 and row[0].top == y and row[0].bottom == y + 1
-    paint_strip(plan, pass, background, band.area, row[0], edit pixels, stride, edit scratch)
+    proof one_row(y - band.area.top, stride, pixels.size)
+    at = (y - band.area.top) * stride
+    edit row = pixels[at..at + rest.right]
+    paint_crowded_row(plan, shapes, pass, background, rest, y, edit row, edit scratch)
+  }
+}
+
+// Works out and paints a row of `rest`, in pieces that are narrow enough for their spans to be
+// kept.
+fn paint_crowded_row(
+  plan: [Placement],
+  shapes: [Shape],
+  pass: Pass,
+  background: u32,
+  rest: Area,
+  y: Int,
+  edit row: [u32],
+  edit scratch: Scratch,
+) {
+  proved require shapes == shapes_of(plan), pass.is_ready(plan, rest)
+  proved require rest.is_on_screen(), rest.top <= y < rest.bottom, row.size == rest.right
+  claim every x, pixel in row {
+    if x >= rest.left {
+      allows(pass.color_at(plan, background, (old row)[x], x, y), pixel)
+    } else {
+      pixel == (old row)[x]
+    }
+  }
+
+  max_spans = spans_per_placement * plan.size
+  var left = rest.left, width = rest.right - rest.left
+  while left < rest.right {
+    invariant rest.left <= left <= rest.right and 1 <= width < 1 << 17
+    invariant every x, pixel in row {
+      if rest.left <= x < left {
+        allows(pass.color_at(plan, background, (old row)[x], x, y), pixel)
+      } else {
+        pixel == (old row)[x]
+      }
+    }
+
+    decreases (rest.right - left) * (1 << 17) + width
+
+    width = min(width, rest.right - left)
+    piece = Area { left, top: y, right: left + width, bottom: y + 1 }
+    found = strips(shapes, piece, max_spans)
+    strip = found.first() else {
+      width /= 2
+      continue
+    }
+
+    prove strip.top == y and strip.bottom == y + 1
+    paint_row(
+      plan,
+      pass,
+      background,
+      proof_only(piece),
+      strip,
+      y,
+      edit row[..piece.right],
+      edit scratch,
+    )
+    left = piece.right
+    if strip.spans.size <= max_spans / 4 { width *= 2 }
   }
 }
 

@@ -64,6 +64,28 @@ test "a frame is the same however few spans and stretches are kept" (
   expect crowded == usual
 }
 
+test "a frame is the same if its rows are painted in pieces" {
+  region = Area { left: 1, top: 0, right: 300, bottom: 2 }
+  glass = List.filled_by(60, at => {
+    Placement {
+      id: 0,
+      area: region,
+      method: :stretched,
+      buffer: Buffer(noise[at..], 200, 3, :argb),
+    }
+  })
+
+  left = each(0, 100, 201)
+  plan =
+    glass + List.filled_by(50, bar => stretched_over(left + 2 * bar, left + 2 * bar + 1, :xrgb))
+  expect strips(to_shapes(plan), region, spans_per_placement * plan.size).is_empty()
+
+  var usual = [u32(7); 600], crowded = [u32(7); 600]
+  paint(plan, 1, region, edit usual, 300)
+  paint(plan, 1, region, edit crowded, 300, 0, each(50_000, stretch_bytes_kept))
+  expect crowded == usual
+}
+
 test "a band keeps just the strips that fit its limit" {
   low = Placement { ..stretched_over(4, 8, :argb), area: Area { ..screen, top: 1 } }
   plan = [stretched_over(0, 6, :xrgb), low]

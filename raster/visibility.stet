@@ -106,18 +106,18 @@ pub spec fn are_stacked(found: [Strip], top: Int) -> Bool {
 
 pub spec fn end_of(found: [Strip], top: Int) -> Int { found.last()?.bottom else top }
 
-// Divides a part of a monitor into strips. `shapes` goes from back to front. With `max_spans`, it
-// leaves out the rows from the first strip that would go over that.
-pub fn strips(shapes: [Shape], band: Area, max_spans: Size? = none) -> List<Strip> {
-  proved require band.is_on_screen()
+// Divides a part of a monitor into strips. `shapes` goes from back to front. It leaves out the
+// rows from the first strip that would go over `max_spans`.
+pub fn strips(shapes: [Shape], band: Area, max_spans: Int) -> List<Strip> {
+  proved require band.is_on_screen(), max_spans >= 0
   claim are_stacked(result, band.top) and end_of(result, band.top) <= band.bottom
-  claim result.sum(strip => strip.spans.size) <= (max_spans else (16 * shapes.size))
-  claim if max_spans is none { end_of(result, band.top) == band.bottom }
-
+  claim result.sum(strip => strip.spans.size) <= max_spans
+  claim if band.right - band.left == 1 and shapes.size <= max_spans { result.size > 0 }
   claim every strip in result { strip.fits(shapes, band) and strip.shows(shapes, band) }
 
   var nearby = List<(Size, Shape)>()
   for index, shape in reverse shapes {
+    invariant nearby.size <= shapes.size - index
     invariant every (at, near) in nearby {
       at < shapes.size
         and near.area == shapes[at].area.intersection(band)
@@ -137,21 +137,24 @@ pub fn strips(shapes: [Shape], band: Area, max_spans: Size? = none) -> List<Stri
     invariant band.top <= top <= band.bottom
       and top == end_of(found, band.top)
       and are_stacked(found, band.top)
-    invariant (room is none) == (max_spans is none)
-    invariant if room is some(left) {
-      left + found.sum(done => done.spans.size) == (max_spans else 0)
-    }
-
+    invariant room >= 0 and room + found.sum(done => done.spans.size) == max_spans
     invariant every done in found { done.fits(shapes, band) and done.shows(shapes, band) }
 
     var strip = Strip { top, bottom: band.bottom, spans: [], gaps: [columns_of(band)] }
     for count, (index, shape) in nearby {
       invariant strip.top == top and top < strip.bottom <= band.bottom and strip.fits(shapes, band)
+      invariant strip.spans.size <= room
+      invariant if band.right - band.left == 1 { strip.spans.size <= count }
       invariant every y in top..strip.bottom {
         every x in band.left..band.right { strip.sight(x) == sight_of(nearby[..count], x, y) }
       }
 
+      proof one_column(strip, shapes, band)
       strip.put_behind(index, shape)
+      prove strip.fits(shapes, band)
+      proof one_column(strip, shapes, band)
+      if strip.spans.size > room { return found }
+
       if strip.gaps.is_empty() {
         prove every y in top..strip.bottom {
           every x in band.left..band.right { strip.sight(x) == sight_of(nearby, x, y) }
@@ -163,12 +166,19 @@ pub fn strips(shapes: [Shape], band: Area, max_spans: Size? = none) -> List<Stri
       }
     }
 
-    if room is some(left) { room = Size.of(left - strip.spans.size) else break }
+    room -= strip.spans.size
     top = strip.bottom
     found.push(strip)
   }
 
   found
+}
+
+// In a band of one column, every span is seen there, so each shape has at most one.
+proof fn one_column(strip: Strip, shapes: [Shape], band: Area) {
+  claim if band.right - band.left == 1 and strip.fits(shapes, band) {
+    strip.spans.size == strip.sight(band.left).shapes.size
+  }
 }
 
 fn columns_of(area: Area) -> Run {

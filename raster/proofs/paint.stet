@@ -41,13 +41,15 @@ spec fn are_ready(plan: [Placement], pass: Pass, strip: Strip) -> Bool {
   }
 }
 
-spec fn Band.is_ready(self, plan: [Placement], pass: Pass) -> Bool {
-  (every strip in @strips { are_ready(plan, pass, strip) }) and every index, placed in plan {
-    part = placed.area.intersection(@rest())
-    part.is_empty()
-      or not pass.has(index)
-      or is_ready(placed, pass.stretches[index - pass.first], part)
+spec fn Pass.is_ready(self, plan: [Placement], area: Area) -> Bool {
+  every index, placed in plan {
+    part = placed.area.intersection(area)
+    part.is_empty() or not @has(index) or is_ready(placed, @stretches[index - @first], part)
   }
+}
+
+spec fn Band.is_ready(self, plan: [Placement], pass: Pass) -> Bool {
+  pass.is_ready(plan, @rest()) and every strip in @strips { are_ready(plan, pass, strip) }
 }
 
 spec fn bytes_of(stretch: Stretch?) -> Int {
