@@ -17,6 +17,8 @@ pub type ScaleTerm = Int where 1 <= it < 1 << 16
 pub data Scale { numerator: ScaleTerm, denominator: ScaleTerm }
 
 pub fn Scale.new(numerator: ScaleTerm, denominator: ScaleTerm) -> Scale {
+  claim result.numerator == numerator and result.denominator == denominator
+
   Scale { numerator, denominator }
 }
 
