@@ -4,6 +4,8 @@
 - Is "most of it" counted in pixels or in logical area? I chose logical area, since counting pixels would let a dense monitor win with the smaller part of a window. But a monitor where the window snaps to no pixels loses to any that has some. A part that's behind another window still counts, so raising a window doesn't change anyone's advice.
 - Is a child cut off at its parent's edge? I chose no, as in Wayland, so a menu can hang out of its window.
 - Can a logical position be a fraction? I chose whole numbers, as in Wayland.
+- Should a full-screen buffer of the monitor's own size be copied, even if it isn't the snapped size? I chose no, as the spec only names the snapped size. So a game that draws 2560 by 1440 at 150 percent is blurred by a stretch to 2561. The alternative is to snap the monitor's last logical edge to its last pixel.
+- How accurate does a tiny thumbnail have to be? I chose speed. One-pixel stripes that should average 128 come out as 142 when they're shrunk 57 times, 170 at 171 times, and 255 at 512 times. The alternative is a second, slower filter with finer weights.
 - Should the package limit the number of windows? The spec gives no limit, so I left that to the compositor. Without one, a client can stall it, since each translucent window that fills a 4K monitor adds a millisecond or two to a frame.
 
 ## Rules that must always hold

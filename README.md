@@ -38,6 +38,7 @@ A `Window` has a logical position and size, and may have a `buffer` and `childre
 | `monitor.logical_size()` | Gives the size that a window needs to fill the monitor. |
 
 - **Ask for advice again when a window moves.** Its edges are snapped, and not its size, so at 125 percent a width of 101 is 126 pixels in some places and 127 in others.
+- **A full-screen window needs advice too.** At 150 percent, no logical width snaps to 2560 pixels. The one that fills the monitor snaps to 2561, so a buffer of the monitor's own size is stretched.
 - **If a stretched buffer changes, damage its whole area,** since the filter spreads each pixel to its neighbors.
 
 ## What's proved
@@ -49,16 +50,16 @@ These hold for every tree of windows, monitor and scale. The claims are in prove
 - **`advise` covers just the windows that are on a monitor.** Of the monitors that have a pixel of the window, or of them all if none has, it names the one with the most logical area of it. Ties go to the larger scale, and then to the first in the list. It gives that monitor's scale, and the size that's copied there.
 - **`paint` writes nothing outside the damage,** or in the padding between rows. Where there's no window, it writes the background.
 - **`Buffer` and `paint` fail with `BadLayout` exactly when the pixels don't fit** their stated size and stride. A frame that's refused is left alone.
-- **No call panics, overflows the stack or runs forever.**
+- **No call panics, overflows the stack or runs forever,** if its numbers are in range and memory doesn't run out.
 - **The stretches that are prepared together hold at most 64 MB,** unless there's just one, which grows with its buffer. Any more are painted in later passes. This counts the items in their lists, and not spare room.
 - `logical_size` is the smallest size that reaches a monitor's last row and column.
 
 `stet add` proves again that nothing panics, which takes about a minute. It then reports one guard and one loop as unproved. Both are the question of whether the tree walk ends, which a claim settles and `stet prove deps` confirms.
 
 ### Where the proofs stop
-- **The colors of any other stretched buffer are only tested,** and so is whatever is blended over them. Frames are compared, pixel for pixel, with a plain version in tests/model.tests, including at extreme positions, sizes and scales.
+- **The colors of any other stretched buffer are only tested,** including which part of the buffer each one comes from, and so is whatever is blended over them. Frames are compared, pixel for pixel, with a plain version in tests/model.tests, including at extreme positions, sizes and scales.
 - **Time and total memory aren't proved.** Both grow with the number of windows, so limit how many a client may make. A shrunk buffer is read in full for each window that shows it, even a window of one pixel. test/memory.stet measures the memory that piles of windows take. The list of what can be seen is proved to leave out all that's behind an `:xrgb` buffer, but no claim says that the painter does no other work.
-- **A number's range is checked at run time,** in your code, when you make a `Window`, a `Monitor` or a `Scale`, or pass a size. One that's out of range panics, so test a client's sizes with `Length.of(n)`. Test an advised size too, since a huge window's can be too large for a buffer.
+- **A number's range is checked at run time,** in your code, when you make a `Window`, a `Monitor`, a `Rect` or a `Scale`, pass a size, or ask for `buffer.row(y)`. One that's out of range panics, so test a client's sizes with `Length.of(n)`. Test an advised size too, since a huge window's can be too large for a buffer.
 - The proofs take the claims of Stet's standard library as given, including that a parallel loop has a plain loop's result. test/large.stet paints on real threads.
 
 ## Speed

@@ -2,9 +2,9 @@
 //
 // A stretched pixel is the mean of the source under a box around its center. The box is as wide as
 // a source pixel or a stretched one, whichever is wider. That's linear interpolation when
-// enlarging, and an average by area when shrinking, which doesn't skip thin lines. Where the box
-// hangs over the source's end, the last pixel stands in, so a window's edge never fades into a
-// seam.
+// enlarging, and an average by area when shrinking, which skips no thin line until it shrinks by
+// more than 256 times. Where the box hangs over the source's end, the last pixel stands in, so a
+// window's edge never fades into a seam.
 
 must not panic
 
