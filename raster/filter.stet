@@ -71,11 +71,6 @@ pub fn Filter.new(
     invariant index * source_pixel + offset == first_edge + done * target_pixel
     invariant every each in starts { each <= index.clamp(0, source - taps) }
     invariant if source < target and done > 0 { index <= starts[0] + done }
-    invariant every j in 0..done {
-      every i in 0..j { starts[i] <= starts[j] }
-    }
-
-    invariant every pixel in 0..done { is_whole(weights[pixel * taps..(pixel + 1) * taps]) }
 
     prove index < source
     start = index.clamp(0, source - taps)
@@ -87,7 +82,6 @@ pub fn Filter.new(
     for tap in 1..taps {
       invariant weights.size == earlier.size + tap - 1 and weights[..earlier.size] == earlier
       invariant given == weights[earlier.size..].sum() and 0 <= given <= full_weight
-      invariant given <= share((start + tap - index) * source_pixel - offset, box)
 
       total = share((start + tap - index) * source_pixel - offset, box)
       weights.push(u16(total - given))

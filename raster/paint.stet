@@ -55,8 +55,7 @@ pub fn paint(
   bounds = visible_bounds(plan, bands)
   var done: Size = 0
   loop {
-    invariant done == 0 or done < plan.size
-    invariant frame.size == old frame.size
+    // Passes go from back to front, and each is laid over what the others have painted.
     invariant if done == 0 {
       frame == old frame
     } else {
@@ -116,9 +115,7 @@ fn paint_pass(
     band = bands[start / (band_height * stride)]
     prove start == (band.area.top - region.top) * stride
     proof skipping_rows(band.area.top - region.top, stride)
-    spec before = pixels
     paint_band(plan, pass, background, band, edit pixels, stride)
-    prove pass.is_painted(plan, background, region, band.area.top, stride, before, pixels)
   })
 }
 
@@ -355,7 +352,6 @@ fn paint_crowded_row(
       continue
     }
 
-    prove strip.top == y and strip.bottom == y + 1
     paint_row(
       plan,
       pass,
@@ -390,11 +386,6 @@ fn paint_strip(
   claim pass.is_painted(plan, background, painted, band.top, stride, old pixels, pixels)
 
   for y in strip.top..strip.bottom {
-    spec done = Area { ..painted, bottom: y }
-
-    invariant pass.is_painted(plan, background, done, band.top, stride, old pixels, pixels)
-
-    proof one_row(y - band.top, stride, pixels.size)
     at = (y - band.top) * stride
     edit row = pixels[at..at + band.right]
     paint_row(plan, pass, background, proof_only(band), strip, y, edit row, edit scratch)

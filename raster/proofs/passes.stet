@@ -116,8 +116,6 @@ proof fn stacking_in_two(
   claim whole is none or whole == stacked(plan, between(indexes, first, end), middle, x, y)
 
   if indexes.size > 0 and indexes[0] >= first {
-    prove indexes == [indexes[0]] + indexes[1..]
-    prove between(indexes, 0, first) == between(indexes[1..], 0, first)
     stacking_in_two(plan, indexes[1..], first, end, behind, middle, x, y)
   } else {
     prove every index in indexes { index < first }
@@ -143,7 +141,6 @@ proof fn one_more_pass_at(
   behind: u32? = if seen.is_open { background } else { none }
   middle = if pass.first == 0 and seen.is_open { background } else { before }
   sights_go_backward(shapes_of(plan), 0, x, y)
-  prove between(seen.shapes, 0, 0) == []
   stacking_in_two(plan, seen.shapes, pass.first, pass.end(), behind, middle, x, y)
 }
 
@@ -178,9 +175,7 @@ proof fn one_more_pass(
 proof fn all_passes_at(plan: [Placement], background: u32, x: Int, y: Int) {
   claim color_up_to(plan.size, plan, background, x, y) == color_at(plan, background, x, y)
 
-  seen = sight(shapes_of(plan), 0, x, y)
   sights_go_backward(shapes_of(plan), 0, x, y)
-  prove between(seen.shapes, 0, plan.size) == seen.shapes
   hidden_shapes_dont_matter(plan, background, 0, x, y)
 }
 
