@@ -58,7 +58,7 @@ These hold for every tree of windows, monitor and scale. The claims are in prove
 
 ### Where the proofs stop
 - **The colors of any other stretched buffer are only tested,** including which part of the buffer each one comes from, and so is whatever is blended over them. Frames are compared, pixel for pixel, with a plain version in tests/model.tests, including at extreme positions, sizes and scales.
-- **Time and total memory aren't proved.** Both grow with the number of windows, so limit how many a client may make. A shrunk buffer is read in full for each window that shows it, even a window of one pixel. test/memory.stet measures the memory that piles of windows take. The list of what can be seen is proved to leave out all that's behind an `:xrgb` buffer, but no claim says that the painter does no other work.
+- **Time and total memory aren't proved.** Both grow with the number of windows, so limit how many a client may make. A shrunk buffer is read in full for each window that shows it, even a window of one pixel. slow/memory.stet measures the memory that piles of windows take. The list of what can be seen is proved to leave out all that's behind an `:xrgb` buffer, but no claim says that the painter does no other work.
 - **A number's range is checked at run time,** in your code, when you make a `Window`, a `Monitor`, a `Rect` or a `Scale`, pass a size, or ask for `buffer.row(y)`. One that's out of range panics, so test a client's sizes with `Length.of(n)`. Test an advised size too, since a huge window's can be too large for a buffer.
 - The proofs take the claims of Stet's standard library as given, including that a parallel loop has a plain loop's result. test/large.stet paints on real threads.
 

@@ -41,6 +41,7 @@ pub fn paint(
   max_bytes: Size = stretch_bytes_kept,
 ) {
   proved require every placed in plan { placed.is_valid() }
+  proved require max_bytes <= stretch_bytes_kept
   proved require if not region.is_empty() {
     region.is_on_screen()
       and region.right <= stride
@@ -154,7 +155,7 @@ fn Pass.has(self, index: Int) -> Bool { @first <= index < @end() }
 // Takes as many placements as fit in `max_bytes`, or just one if that's too large by itself.
 fn prepare_pass(plan: [Placement], bounds: [Area?], first: Size, max_bytes: Size) -> Pass {
   proved require every placed in plan { placed.is_valid() }
-  proved require are_inside(bounds, plan), first <= plan.size
+  proved require are_inside(bounds, plan), first <= plan.size, max_bytes <= 64 << 20
   claim result.first == first and min(first + 1, plan.size) <= result.end() <= plan.size
   claim every index in first..result.end() {
     if bounds[index] is some(seen) { is_ready(plan[index], result.stretches[index - first], seen) }
