@@ -54,7 +54,7 @@ These hold for every tree of windows, monitor and scale. The claims are in prove
 - **The stretches that are prepared together hold at most 64 MB,** unless there's just one, which grows with its buffer. Any more are painted in later passes. This counts the items in their lists, and not spare room.
 - `logical_size` is the smallest size that reaches a monitor's last row and column.
 
-`stet add` proves again that nothing panics, which takes about a minute. It then reports one guard and one loop as unproved. Both are the question of whether the tree walk ends, which a claim settles and `stet prove deps` confirms.
+`stet add` proves again that nothing panics, which takes about a minute. It then reports two guards and three loops as unproved. The package's claims settle those, which `stet prove deps` confirms.
 
 ### Where the proofs stop
 - **The colors of any other stretched buffer are only tested,** including which part of the buffer each one comes from, and so is whatever is blended over them. Frames are compared, pixel for pixel, with a plain version in tests/model.tests, including at extreme positions, sizes and scales.

@@ -1,7 +1,7 @@
 // Paints placed buffers into a monitor's frame.
 //
-// The frame is divided into bands, which the cores share. Each row is finished before the next is
-// begun, so it's still in the cache when translucent windows are blended into it.
+// The frame is divided into bands, which the cores share. A pass finishes each row before it begins
+// the next, so it's still in the cache when translucent windows are blended into it.
 
 part proofs/paint, proofs/passes
 
