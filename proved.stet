@@ -37,6 +37,34 @@ pub proof fn taking_the_advice_is_sharp(layer: Layer, monitors: [Monitor]) {
   }
 }
 
+spec fn fills(window: Window, monitor: Monitor) -> Bool {
+  (window.x, window.y) == (monitor.x, monitor.y)
+    and (window.width, window.height) == monitor.logical_size()
+    and window.children.is_empty()
+}
+
+pub proof fn a_full_screen_window_is_advised_the_monitors_size(window: Window, monitor: Monitor) {
+  require fills(window, monitor)
+
+  claim Scene([window]).advise([monitor]) is [advised]
+    and (advised.width, advised.height) == (monitor.width, monitor.height)
+}
+
+pub proof fn a_full_screen_window_is_sharp(window: Window, monitor: Monitor, x: i32, y: i32) {
+  require fills(window, monitor), monitor.area().has(x, y)
+
+  claim if window.buffer is some(drawn)
+      and (drawn.width, drawn.height) == (monitor.width, monitor.height) {
+    own = drawn.pixel(x, y)
+    Scene([window]).plan(monitor) is [placed]
+      and placed.method is :copied
+      and placed.area == monitor.area()
+      and (if drawn.format is :xrgb or own >= 0xff00_0000 {
+        Scene([window]).paint_all([monitor])[0][y * monitor.width + x] == own
+      })
+  }
+}
+
 // The windows that a plan puts at a pixel are just those that its center is in, from back to front,
 // however they're nested and however far away their parents are.
 pub proof fn nested_windows_get_their_pixels(

@@ -26,3 +26,19 @@ test "a full-screen window snaps to the monitor's pixels, and is advised their n
   expect wide.snap(Rect { x: 0, y: 0, width: 1707, height: 960 }) == wide.area()
   expect advised_sizes(game, wide) == [(2560, 1440)]
 }
+
+type Side = Int where 1 <= it <= 12
+
+test "a full-screen window is sharp at any scale" (
+  corner: (i32, i32),
+  size: (Side, Side),
+  scale: Scale,
+) {
+  monitor = Monitor { x: corner.0, y: corner.1, width: size.0, height: size.1, scale }
+  (width, height) = monitor.logical_size()
+  pixels = pattern(size.0 * size.1)
+  buffer = Buffer(pixels, size.0, size.1, :xrgb)
+  window = Window { id: 0, x: corner.0, y: corner.1, width, height, buffer }
+  expect Scene([window]).paint_all([monitor]) == [pixels]
+  expect advised_sizes(window, monitor) == [size]
+}
