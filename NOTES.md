@@ -4,7 +4,6 @@
 - Is "most of it" counted in pixels or in logical area? I chose logical area, since counting pixels would let a dense monitor win with the smaller part of a window. But a monitor where the window snaps to no pixels loses to any that has some. A part that's behind another window still counts, so raising a window doesn't change anyone's advice.
 - Is a child cut off at its parent's edge? I chose no, as in Wayland, so a menu can hang out of its window.
 - Can a logical position be a fraction? I chose whole numbers, as in Wayland.
-- Should a full-screen buffer of the monitor's own size be copied, even if it isn't the snapped size? I chose no, as the spec only names the snapped size. So a game that draws 2560 by 1440 at 150 percent is blurred by a stretch to 2561. The alternative is to snap the monitor's last logical edge to its last pixel.
 - How accurate does a tiny thumbnail have to be? I chose speed. One-pixel stripes that should average 128 come out as 142 when they're shrunk 57 times, 170 at 171 times, and 255 at 512 times. The alternative is a second, slower filter with finer weights.
 - Should the package limit the number of windows? The spec gives no limit, so I left that to the compositor. Without one, a client can stall it, since each translucent window that fills a 4K monitor adds a millisecond or two to a frame.
 
@@ -15,9 +14,13 @@
 4. A window that takes the advice is sharp on that monitor.
 5. A stretched window fills its place right to the edge, and a flat color stays that color.
 6. Nothing that a window does, such as being huge, far away or deeply nested, crashes the compositor.
+7. A window that fills a monitor at its logical size is advised the monitor's own size there, and a buffer of that size is copied pixel for pixel, at every size and scale.
+8. A buffer that has the size between its window's nearest pixel edges is copied too, from the same corner.
+9. A monitor's pixel belongs to just the windows that its center is in.
 
 ## Other rules
-- An edge goes to the nearest pixel edge, counted from its monitor's corner, and a half goes right or down.
+- An edge goes to the nearest pixel edge, counted from its monitor's corner, and a half goes right or down. But along each axis, the monitor's last logical edge, at the distance that `logical_size` gives, goes to its last pixel edge, for every rectangle that ends or begins there.
+- A buffer is copied exactly when its width and its height both fit. The snapped length fits, and for a window that ends at the last logical edge, so does the one that reaches the nearest pixel edge. A length between those doesn't.
 - A child is in front of its parent, and behind its parent's next sibling.
 - If monitors show equal parts of a window, the larger scale wins, and then the first in the list.
 - Each child is advised by its own rectangle, and a window that's on no monitor gets no advice.

@@ -33,21 +33,22 @@ A `Window` has a logical position and size, and may have a `buffer` and `childre
 | `scene.paint(monitor, edit frame, stride, damage)` | Paints into your frame, or just its `damage` area. The last two are optional. |
 | `scene.paint_all(monitors)` | Returns a new frame for each monitor. |
 | `scene.advise(monitors)` | Gives each window's best scale and buffer size. |
-| `scene.plan(monitor)` | Lists each buffer's snapped area, and whether it's `:copied` or `:stretched`. |
+| `scene.plan(monitor)` | Lists each buffer's area, and whether it's `:copied` or `:stretched`. |
 | `monitor.snap(rect)` | Gives the pixels that a logical rectangle covers. |
 | `monitor.logical_size()` | Gives the size that a window needs to fill the monitor. |
 
 - **Ask for advice again when a window moves.** Its edges are snapped, and not its size, so at 125 percent a width of 101 is 126 pixels in some places and 127 in others.
-- **A full-screen window needs advice too.** At 150 percent, no logical width snaps to 2560 pixels. The one that fills the monitor snaps to 2561, so a buffer of the monitor's own size is stretched.
+- **A full-screen window is sharp at the monitor's own size.** The monitor's last logical edge snaps to its last pixel edge, so at 150 percent a logical width of 1707 gets 2560 pixels. A client that rounds that to 2561 for itself is copied too. A copied buffer's area in the plan has the buffer's size, so its excess is off the monitor. Any other buffer is stretched over the snapped area.
 - **If a stretched buffer changes, damage its whole area,** since the filter spreads each pixel to its neighbors.
 
 ## What's proved
 These hold for every tree of windows, monitor and scale. The claims are in proved.stet and hairline.stet.
 
-- **Windows that touch have no gap or overlap.** `plan` gives a pixel to just the windows with buffers that its center is in, from back to front, however they're nested and wherever their parents are. Rectangles that share a logical edge share a pixel edge.
-- **A buffer that has its snapped size isn't filtered.** It's `:copied` exactly then, and `paint` and `paint_all` put each of its pixels in its place. An opaque pixel that's in front arrives bit for bit, and a translucent one is blended once over what's behind it.
+- **Windows that touch have no gap or overlap.** `plan` gives a monitor's pixel to just the windows with buffers that its center is in, from back to front, however they're nested and wherever their parents are. Rectangles that share a logical edge snap to the same pixel edge. That's the nearest one, except that the monitor's last logical edge goes to its last pixel edge.
+- **A buffer that fits isn't filtered.** Each side has to have its snapped length, or the length between the nearest pixel edges. It's `:copied` exactly then, from the window's snapped corner, and `paint` and `paint_all` put each of its pixels in its place. An opaque pixel that's in front arrives bit for bit, and a translucent one is blended once over what's behind it.
+- **A full-screen window is sharp.** If a window with no children has a monitor's position and logical size, a buffer of the monitor's own size is copied to the whole frame. That's the size that it's advised for that monitor.
 - **A stretched buffer of one color has that color right to its edge.** Each pixel's filter weights add up to 256. One color means all 32 bits, even in `:xrgb`.
-- **`advise` covers just the windows that are on a monitor.** Of the monitors that have a pixel of the window, or of them all if none has, it names the one with the most logical area of it. Ties go to the larger scale, and then to the first in the list. It gives that monitor's scale, and the size that's copied there.
+- **`advise` covers just the windows that are on a monitor.** Of the monitors that have a pixel of the window, or of them all if none has, it names the one with the most logical area of it. Ties go to the larger scale, and then to the first in the list. It gives that monitor's scale, and the snapped size, which is copied there.
 - **`paint` writes nothing outside the damage,** or in the padding between rows. Where there's no window, it writes the background.
 - **`Buffer` and `paint` fail with `BadLayout` exactly when the pixels don't fit** their stated size and stride. A frame that's refused is left alone.
 - **No call panics, overflows the stack or runs forever,** if its numbers are in range and memory doesn't run out.

@@ -104,7 +104,10 @@ fn is_better(a: Monitor, b: Monitor, rect: Rect) -> Bool {
 }
 
 fn has_pixels(monitor: Monitor, rect: Rect) -> Bool {
-  not monitor.snap(rect).intersection(monitor.area()).is_empty()
+  claim result == not monitor.snap(rect).intersection(monitor.area()).is_empty()
+
+  // Rounding gives the same pixels of the monitor as snapping, and is faster.
+  not monitor.round(rect).intersection(monitor.area()).is_empty()
 }
 
 fn is_larger(a: Scale, b: Scale) -> Bool {

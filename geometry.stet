@@ -36,6 +36,16 @@ fn Scale.snap(self, distance: Int) -> Int {
   (2 * distance * @numerator + @denominator).floor_div(2 * @denominator)
 }
 
+// The same, along a side of a monitor that's `pixels` long. Its last logical edge goes to its last
+// pixel edge, even if one beyond that is nearer, so that a full-screen window has the monitor's
+// size.
+fn Scale.snap_along(self, pixels: ModeLength, distance: Int) -> Int {
+  require -(1 << 42) <= distance <= 1 << 42
+
+  nearest = @snap(distance)
+  if nearest > pixels and distance == @distance_to_reach(pixels) { pixels } else { nearest }
+}
+
 // A rectangle of the desktop, in logical units.
 pub data Rect { x: Coordinate, y: Coordinate, width: Length, height: Length }
 
@@ -81,7 +91,18 @@ pub fn Monitor.area(self) -> Area { Area { left: 0, top: 0, right: @width, botto
 
 // Returns the pixels that stand for a logical rectangle. Each edge is snapped by itself, since
 // rounding a position and a size separately is what opens gaps between neighbors.
-pub fn Monitor.snap(self, rect: Rect) -> Area {
+pub inline fn Monitor.snap(self, rect: Rect) -> Area {
+  Area {
+    left: @scale.snap_along(@width, rect.x - @x),
+    top: @scale.snap_along(@height, rect.y - @y),
+    right: @scale.snap_along(@width, rect.x + rect.width - @x),
+    bottom: @scale.snap_along(@height, rect.y + rect.height - @y),
+  }
+}
+
+// Like `snap`, but even the monitor's last logical edge goes to the nearest pixel edge, as it does
+// for a client that rounds its own size. The two only differ off the monitor.
+internal fn Monitor.round(self, rect: Rect) -> Area {
   Area {
     left: @scale.snap(rect.x - @x),
     top: @scale.snap(rect.y - @y),

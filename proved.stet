@@ -5,7 +5,7 @@ part proofs/scene
 import ./advice { Advice, advise }
 import ./geometry { Monitor, Rect, Scale }
 import ./hairline { Scene }
-import ./placement { Placement, place }
+import ./placement { Placement, fits, place }
 import ./raster/picture { color_at, own_color }
 import ./tree { Layer, Located, Window, layers_of, locate }
 
@@ -14,12 +14,28 @@ pub proof fn neighbors_share_an_edge(monitor: Monitor, a: Rect, b: Rect) {
   claim if a.y + a.height == b.y { monitor.snap(a).bottom == monitor.snap(b).top }
 }
 
-// A pixel goes to just those rectangles that its center is in. So however windows tile a part of
-// the desktop, no pixel there is left out, and none is given to two of them.
+// A monitor's pixel goes to just those rectangles that its center is in. So however windows tile a
+// part of the desktop, no pixel there is left out, and none is given to two of them.
 pub proof fn a_pixel_goes_by_its_center(monitor: Monitor, rect: Rect, x: i32, y: i32) {
-  claim monitor.snap(rect).has(x, y)
+  claim monitor.round(rect).has(x, y)
     == (holds_center(monitor.scale, rect.x - monitor.x, rect.width, x)
       and holds_center(monitor.scale, rect.y - monitor.y, rect.height, y))
+  claim if monitor.area().has(x, y) {
+    monitor.snap(rect).has(x, y) == monitor.round(rect).has(x, y)
+  }
+}
+
+// The last logical edge goes to the last pixel edge, and every other goes to the nearest.
+pub proof fn only_the_last_edge_is_moved(monitor: Monitor, rect: Rect) {
+  spec (snapped, rounded) = (monitor.snap(rect), monitor.round(rect))
+  spec (last_x, last_y) =
+    (monitor.x + monitor.logical_size().0, monitor.y + monitor.logical_size().1)
+
+  claim snapped.left == if rect.x == last_x { monitor.width } else { rounded.left }
+  claim snapped.top == if rect.y == last_y { monitor.height } else { rounded.top }
+  claim snapped.right == if rect.x + rect.width == last_x { monitor.width } else { rounded.right }
+  claim snapped.bottom
+    == if rect.y + rect.height == last_y { monitor.height } else { rounded.bottom }
 }
 
 // Whether start < (pixel + 1/2) / scale <= start + length.
@@ -48,6 +64,8 @@ pub proof fn a_full_screen_window_is_advised_the_monitors_size(window: Window, m
 
   claim Scene([window]).advise([monitor]) is [advised]
     and (advised.width, advised.height) == (monitor.width, monitor.height)
+
+  filling_covers_the_monitor(window, monitor)
 }
 
 pub proof fn a_full_screen_window_is_sharp(window: Window, monitor: Monitor, x: i32, y: i32) {
@@ -63,6 +81,10 @@ pub proof fn a_full_screen_window_is_sharp(window: Window, monitor: Monitor, x: 
         Scene([window]).paint_all([monitor])[0][y * monitor.width + x] == own
       })
   }
+
+  filling_covers_the_monitor(window, monitor)
+  one_gets_its_pixels(Located { window, x: window.x, y: window.y }, monitor, x, y)
+  the_front_window_arrives_untouched([window], 0xff00_0000, monitor, x, y)
 }
 
 // The windows that a plan puts at a pixel are just those that its center is in, from back to front,
@@ -149,12 +171,12 @@ pub proof fn the_front_window_arrives_untouched(
 
   claim if front is none { painted == background }
 
-  // An opaque pixel of a buffer that has its snapped size is there bit for bit.
+  // An opaque pixel of a buffer that fits is there bit for bit.
   claim if front is some(located)
       and located.layer() is some(layer)
       and layer.buffer is some(drawn) {
     area = monitor.snap(layer.rect)
-    if drawn.width == area.right - area.left and drawn.height == area.bottom - area.top {
+    if fits(drawn, layer.rect, monitor) {
       own = drawn.pixel(x - area.left, y - area.top)
       if drawn.format is :xrgb or own >= 0xff00_0000 { painted == own }
     }

@@ -17,8 +17,7 @@ proof fn pixels_have_area(monitors: [Monitor], rect: Rect) {
     monitor.snap(rect).intersection(monitor.area()).is_empty()
       or shown_area(monitor, rect).numerator > 0
   } by {
-    area = monitor.snap(rect)
-    if not area.intersection(monitor.area()).is_empty() {
+    if has_pixels(monitor, rect) {
       Scale { numerator, denominator } = monitor.scale
       prove (rect.x - monitor.x) * numerator < monitor.width * denominator
       prove (rect.y - monitor.y) * numerator < monitor.height * denominator

@@ -13,6 +13,17 @@ proof fn all_get_their_pixels(all: [Located], monitor: Monitor, x: i32, y: i32) 
   }
 }
 
+proof fn filling_covers_the_monitor(window: Window, monitor: Monitor) {
+  spec rect = Rect { x: window.x, y: window.y, width: window.width, height: window.height }
+
+  require fills(window, monitor)
+
+  claim identical(layers_of(locate([window], 0, 0)), [
+    Layer { id: window.id, rect, buffer: window.buffer },
+  ])
+  claim monitor.snap(rect) == monitor.area()
+}
+
 proof fn being_on_is_being_shown(monitor: Monitor, located: Located) {
   claim is_on(monitor, located)
     == (located.layer() is some(layer) and advice.is_shown(monitor, layer.rect))

@@ -70,6 +70,12 @@ fn check_crowd() {
 
 fn main() {
   check_crowd()
+
+  // No side of these is a whole number of logical units.
+  check_copy(Monitor { width: 2560, height: 1600, scale: Scale(3, 2) })
+  check_copy(Monitor { width: 65_535, height: 40, scale: Scale(9, 4) })
+  check_copy(Monitor { width: 40, height: 65_535, scale: Scale(9, 4) })
+
   for (width, height) in [(3840, 2160), (65_535, 40), (40, 65_535)] {
     monitor = Monitor { width, height, scale: Scale(5, 4) }
     check_tiles(monitor)

@@ -69,6 +69,18 @@ fn nearest_edge(distance: Int, scale: Scale) -> Int {
     + Int(2 * scaled.floor_mod(scale.denominator) >= scale.denominator)
 }
 
+// The monitor's last logical edge is the first one that reaches all of its pixels.
+fn snapped_edge(distance: Int, scale: Scale, pixels: Int) -> Int {
+  is_last = nearest_edge(distance - 1, scale) < pixels <= nearest_edge(distance, scale)
+  if is_last { pixels } else { nearest_edge(distance, scale) }
+}
+
+// The lengths of buffer that fit along one axis. The first is the snapped one.
+fn fitting_lengths(start: Int, length: Int, scale: Scale, pixels: Int) -> [Int; 2] {
+  first = snapped_edge(start, scale, pixels)
+  [snapped_edge(start + length, scale, pixels) - first, nearest_edge(start + length, scale) - first]
+}
+
 // Paints every window in full, from back to front.
 pub fn paint(windows: [Window], monitor: Monitor, background: u32) -> List<u32> {
   var frame = List.filled(monitor.width * monitor.height, background)
@@ -88,9 +100,12 @@ fn paint_tree(window: Window, parent_x: Int, parent_y: Int, monitor: Monitor, ed
 fn paint_window(window: Window, x: Int, y: Int, monitor: Monitor, edit frame: [u32]) {
   buffer = window.buffer else return
   rows = List.filled_by(buffer.height, row => copy buffer.row(row))
-  (left, top) = (nearest_edge(x, monitor.scale), nearest_edge(y, monitor.scale))
-  width = nearest_edge(x + window.width, monitor.scale) - left
-  height = nearest_edge(y + window.height, monitor.scale) - top
+  left = snapped_edge(x, monitor.scale, monitor.width)
+  top = snapped_edge(y, monitor.scale, monitor.height)
+  widths = fitting_lengths(x, window.width, monitor.scale, monitor.width)
+  heights = fitting_lengths(y, window.height, monitor.scale, monitor.height)
+  fits = widths.has(buffer.width) and heights.has(buffer.height)
+  (width, height) = if fits { (buffer.width, buffer.height) } else { (widths[0], heights[0]) }
   (first, end) = (max(left, 0), min(left + width, monitor.width))
   if first >= end { return }
 
