@@ -1,11 +1,7 @@
 # Notes
 
 ## Open questions about the spec
-- Is "most of it" counted in pixels or in logical area? I chose logical area, since counting pixels would let a dense monitor win with the smaller part of a window. But a monitor where the window snaps to no pixels loses to any that has some. A part that's behind another window still counts, so raising a window doesn't change anyone's advice.
-- Is a child cut off at its parent's edge? I chose no, as in Wayland, so a menu can hang out of its window.
-- Can a logical position be a fraction? I chose whole numbers, as in Wayland.
-- How accurate does a tiny thumbnail have to be? I chose speed. One-pixel stripes that should average 128 come out as 142 when they're shrunk 57 times, 170 at 171 times, and 255 at 512 times. The alternative is a second, slower filter with finer weights.
-- Should the package limit the number of windows? The spec gives no limit, so I left that to the compositor. Without one, a client can stall it, since each translucent window that fills a 4K monitor adds a millisecond or two to a frame.
+None.
 
 ## Rules that must always hold
 1. Windows that touch logically touch on screen, with no gap or overlap, however they're nested.
@@ -21,11 +17,13 @@
 ## Other rules
 - An edge goes to the nearest pixel edge, counted from its monitor's corner, and a half goes right or down. But along each axis, the monitor's last logical edge, at the distance that `logical_size` gives, goes to its last pixel edge, for every rectangle that ends or begins there.
 - A buffer is copied exactly when its width and its height both fit. The snapped length fits, and for a window that ends at the last logical edge, so does the one that reaches the nearest pixel edge. A length between those doesn't.
-- A child is in front of its parent, and behind its parent's next sibling.
+- A child is in front of its parent, and behind its parent's next sibling. It isn't cut off at its parent's edge.
+- "Most of it" is logical area, and parts that are behind other windows count. A monitor with no pixel of the window loses to any that has one.
 - If monitors show equal parts of a window, the larger scale wins, and then the first in the list.
 - Each child is advised by its own rectangle, and a window that's on no monitor gets no advice.
 - Below a scale of 1, a thin window can snap to no pixels. It isn't painted, and is advised to have one.
-- A stretch is bilinear when it enlarges, and an average by area when it shrinks. Its weights are in 256ths, so fine patterns lose accuracy when they're shrunk by tens of times, and past 256 times some pixels are skipped.
+- A stretch is bilinear when it enlarges, and an average by area when it shrinks. Its weights are in 256ths, so fine patterns lose accuracy when they're shrunk by tens of times, and past 256 times some pixels are skipped. There's no second, finer filter.
 - Colors are mixed as they're stored, with no gamma correction. A sum that's too bright stops at 255.
 - The top byte of a frame's pixel means nothing. Monitors aren't rotated or flipped.
-- Positions and sizes have Wayland's 32 bits. A monitor's sides, and a scale's two terms, go up to 65,535.
+- Logical positions and sizes are whole numbers, with Wayland's 32 bits. A monitor's sides, and a scale's two terms, go up to 65,535.
+- The compositor limits the number of windows, and the package doesn't.

@@ -40,6 +40,7 @@ A `Window` has a logical position and size, and may have a `buffer` and `childre
 - **Ask for advice again when a window moves.** Its edges are snapped, and not its size, so at 125 percent a width of 101 is 126 pixels in some places and 127 in others.
 - **A full-screen window is sharp at the monitor's own size.** The monitor's last logical edge snaps to its last pixel edge, so at 150 percent a logical width of 1707 gets 2560 pixels. A client that rounds that to 2561 for itself is copied too. A copied buffer's area in the plan has the buffer's size, so its excess is off the monitor. Any other buffer is stretched over the snapped area.
 - **If a stretched buffer changes, damage its whole area,** since the filter spreads each pixel to its neighbors.
+- **Fine patterns lose accuracy when they're shrunk by tens of times.** One-pixel stripes that should average 128 come out as 142 when they're shrunk 57 times, and as 255 at 512 times.
 
 ## What's proved
 These hold for every tree of windows, monitor and scale. The claims are in proved.stet and hairline.stet.
