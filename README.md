@@ -54,13 +54,14 @@ These hold for every tree of windows, monitor and scale. The claims are in prove
 - **`Buffer` and `paint` fail with `BadLayout` exactly when the pixels don't fit** their stated size and stride. A frame that's refused is left alone.
 - **No call panics, overflows the stack or runs forever,** if its numbers are in range and memory doesn't run out.
 - **The stretches that are prepared together hold at most 64 MB,** unless there's just one, which grows with its buffer. Any more are painted in later passes. This counts the items in their lists, and not spare room.
+- **Windows that cut each other into pieces can't make the list of pieces grow without limit.** Each band of 32 rows keeps at most 65,536 of them. Its other rows are worked out as they're painted, in lists of at most 65,536, or 16 for each window if that's more. This counts finished lists, and not one that's dropped for going over.
 - `logical_size` is the smallest size that reaches a monitor's last row and column.
 
 `stet add` proves again that nothing panics, which takes about a minute. It then reports two guards and three loops as unproved. The package's claims settle those, which `stet prove deps` confirms.
 
 ### Where the proofs stop
 - **The colors of any other stretched buffer are only tested,** including which part of the buffer each one comes from, and so is whatever is blended over them. Frames are compared, pixel for pixel, with a plain version in tests/model.tests, including at extreme positions, sizes and scales.
-- **Time and total memory aren't proved.** Both grow with the number of windows, so limit how many a client may make. A shrunk buffer is read in full for each window that shows it, even a window of one pixel. slow/memory.stet measures the memory that piles of windows take. The list of what can be seen is proved to leave out all that's behind an `:xrgb` buffer, but no claim says that the painter does no other work.
+- **Time and total memory aren't proved.** Both grow with the number of windows, so limit how many a client may make. A shrunk buffer is read in full for each window that shows it, even a window of one pixel. test/memory.stet checks that two scenes of about 40 million pieces are painted in under 150 MB, and slow/memory.stet measures piles of stretched windows. The list of what can be seen is proved to leave out all that's behind an `:xrgb` buffer, but no claim says that the painter does no other work.
 - **A number's range is checked at run time,** in your code, when you make a `Window`, a `Monitor`, a `Rect` or a `Scale`, pass a size, or ask for `buffer.row(y)`. One that's out of range panics, so test a client's sizes with `Length.of(n)`. Test an advised size too, since a huge window's can be too large for a buffer.
 - The proofs take the claims of Stet's standard library as given, including that a parallel loop has a plain loop's result. test/large.stet paints on real threads.
 

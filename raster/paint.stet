@@ -41,7 +41,7 @@ pub fn paint(
   max_bytes: Size = stretch_bytes_kept,
 ) {
   proved require every placed in plan { placed.is_valid() }
-  proved require max_bytes <= stretch_bytes_kept
+  proved require max_spans <= spans_kept, max_bytes <= stretch_bytes_kept
   proved require if not region.is_empty() {
     region.is_on_screen()
       and region.right <= stride
@@ -131,7 +131,7 @@ fn to_shapes(plan: [Placement]) -> List<Shape> {
 }
 
 fn visible_bands(plan: [Placement], region: Area, max_spans: Size) -> List<Band> {
-  proved require region.is_on_screen()
+  proved require region.is_on_screen(), max_spans <= 1 << 16
   claim result.size == (region.bottom - region.top).ceil_div(band_height)
   claim every index, band in result { band.area == band_of(region, index) and band.shows(plan) }
   claim every band in result { band.strips.sum(strip => strip.spans.size) <= max_spans }

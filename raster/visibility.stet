@@ -110,6 +110,11 @@ pub spec fn end_of(found: [Strip], top: Int) -> Int { found.last()?.bottom else 
 // rows from the first strip that would go over `max_spans`.
 pub fn strips(shapes: [Shape], band: Area, max_spans: Int) -> List<Strip> {
   proved require band.is_on_screen(), max_spans >= 0
+
+  // Spans can grow as the square of the number of shapes, so no caller may ask for them all. The
+  // limits are written out here, so that raising one of the painter's is refused.
+  proved require max_spans <= max(1 << 16, 16 * shapes.size)
+
   claim are_stacked(result, band.top) and end_of(result, band.top) <= band.bottom
   claim result.sum(strip => strip.spans.size) <= max_spans
   claim if band.right - band.left == 1 and shapes.size <= max_spans { result.size > 0 }
