@@ -49,7 +49,7 @@ These hold for every tree of windows, monitor and scale. The claims are in prove
 - **A buffer that fits isn't filtered.** Each side has to have its snapped length, or the length between the nearest pixel edges. It's `:copied` exactly then, from the window's snapped corner, and `paint` and `paint_all` put each of its pixels in its place. An opaque pixel that's in front arrives bit for bit, and a translucent one is blended once over what's behind it.
 - **A full-screen window is sharp.** If a window with no children has a monitor's position and logical size, a buffer of the monitor's own size is copied to the whole frame. That's the size that it's advised for that monitor.
 - **A stretched buffer of one color has that color right to its edge.** Each pixel's filter weights add up to 256. One color means all 32 bits, even in `:xrgb`.
-- **`advise` covers just the windows that are on a monitor.** Of the monitors that have a pixel of the window, or of them all if none has, it names the one with the most logical area of it. Ties go to the larger scale, and then to the first in the list. It gives that monitor's scale, and the snapped size, which is copied there.
+- **`advise` covers just the windows that are on a monitor.** Of the monitors that have a pixel of the window, or of them all if none has, it names the one with the most logical area of it. Ties go to the larger scale, and then to the first in the list. It gives that monitor's scale, and the snapped size, which is copied there. A side that snaps to no pixels is advised to have one.
 - **`paint` writes nothing outside the damage,** or in the padding between rows. Where there's no window, it writes the background.
 - **`Buffer` and `paint` fail with `BadLayout` exactly when the pixels don't fit** their stated size and stride. A frame that's refused is left alone.
 - **No call panics, overflows the stack or runs forever,** if its numbers are in range and memory doesn't run out.

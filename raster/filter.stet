@@ -69,6 +69,8 @@ pub fn Filter.new(
     invariant starts.size == done and weights.size == done * taps
     invariant 0 <= offset < source_pixel and index >= -1
     invariant index * source_pixel + offset == first_edge + done * target_pixel
+
+    // The starts never go backward. Without this, the proof takes a long search.
     invariant every each in starts { each <= index.clamp(0, source - taps) }
     invariant if source < target and done > 0 { index <= starts[0] + done }
 
