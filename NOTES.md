@@ -13,6 +13,9 @@ None.
 7. A window that fills a monitor at its logical size is advised the monitor's own size there, and a buffer of that size is copied pixel for pixel, at every size and scale.
 8. A buffer that has the size between its window's nearest pixel edges is copied too, from the same corner.
 9. A monitor's pixel belongs to just the windows that its center is in.
+10. If windows list all that they redrew, a frame that's repainted in just its damage is the same, pixel for pixel, as one that's painted whole.
+11. Painting a list of areas writes no pixel outside it.
+12. No rectangles that a window lists, however many or wild, crash the compositor.
 
 ## Other rules
 - An edge goes to the nearest pixel edge, counted from its monitor's corner, and a half goes right or down. But along each axis, the monitor's last logical edge, at the distance that `logical_size` gives, goes to its last pixel edge, for every rectangle that ends or begins there.
@@ -26,4 +29,11 @@ None.
 - Colors are mixed as they're stored, with no gamma correction. A sum that's too bright stops at 255.
 - The top byte of a frame's pixel means nothing. Monitors aren't rotated or flipped.
 - Logical positions and sizes are whole numbers, with Wayland's 32 bits. A monitor's sides, and a scale's two terms, go up to 65,535.
+- The windows that show at a pixel are those that the plan puts there, from the front as far as the first XRGB one. If none is XRGB, the background shows too. Pixels are never compared, and a pixel is damaged exactly when one of these is true:
+  - The windows that show there differ from the record's in their ids, order, planned areas, buffer sizes or formats. A planned area includes any part that's off the monitor.
+  - The background shows there, and any of its 32 bits has changed.
+  - A window that shows there lists a rectangle that reaches it. A rectangle is cut to the buffer first, and if nothing is left it reaches nothing. In a stretched buffer it's then widened by one buffer pixel on every side, scaled onto the window's area, rounded outward, and cut to that area.
+  - A window that shows there has an id that two windows with buffers have in this scene, or that two had in the recorded one. Those count however far they are from the monitor.
+- With no record, or one from a monitor of another size in pixels, the damage is the whole monitor. A monitor's position and scale only matter through the plan.
+- In the damage, each row's runs are as long as possible, and neighboring rows are joined when all their runs are the same. The areas go from top to bottom, and then from left to right. If that makes more than 256, the list is the smallest area that encloses them.
 - The compositor limits the number of windows, and the package doesn't.
