@@ -84,6 +84,54 @@ pub fn Area.intersection(self, other: Area) -> Area {
   }
 }
 
+// Returns the smallest area that encloses them both.
+pub fn enclosing(a: Area, b: Area) -> Area {
+  Area {
+    left: min(a.left, b.left),
+    top: min(a.top, b.top),
+    right: max(a.right, b.right),
+    bottom: max(a.bottom, b.bottom),
+  }
+}
+
+pub spec fn any_covers(areas: [Area], x: Int, y: Int) -> Bool {
+  any area in areas { area.covers(x, y) }
+}
+
+// Returns the part of each area that's within `bounds`, if it has one.
+pub fn parts_within(areas: [Area], bounds: Area) -> List<Area> {
+  claim every part in result { not part.is_empty() and bounds.encloses(part) }
+  claim every x: Int {
+    every y: Int {
+      any_covers(result, x, y) == (any_covers(areas, x, y) and bounds.covers(x, y))
+    }
+  }
+
+  var parts = List<Area>()
+  for area in areas {
+    part = area.intersection(bounds)
+    if not part.is_empty() { parts.push(part) }
+  }
+
+  parts
+}
+
+// Returns the smallest area that encloses them all, or none if there aren't any.
+pub fn bounds_of(areas: [Area]) -> Area? {
+  claim (result is none) == areas.is_empty()
+  claim if result is some(bounds) {
+    (every area in areas { bounds.encloses(area) })
+      and (any area in areas { area.left == bounds.left })
+      and (any area in areas { area.top == bounds.top })
+      and (any area in areas { area.right == bounds.right })
+      and (any area in areas { area.bottom == bounds.bottom })
+  }
+
+  var bounds = try areas.first()
+  for area in areas { bounds = enclosing(bounds, area) }
+  bounds
+}
+
 // `x` and `y` are the logical position of its top left corner, and its size is in pixels.
 pub data Monitor { x: i32 = 0, y: i32 = 0, width: ModeLength, height: ModeLength, scale: Scale }
 

@@ -52,20 +52,50 @@ pub fn Scene.paint(
   damage: Area? = none,
 ) fails BadLayout {
   spec step = stride else monitor.width
-  spec painted = monitor.area().intersection(damage else monitor.area())
 
   claim succeeds
     == (step >= monitor.width and (monitor.height - 1) * step + monitor.width <= frame.size)
   claim if succeeds {
-    is_painted(@plan(monitor), @background, painted, 0, step, old frame, frame)
+    is_painted(
+      @plan(monitor),
+      @background,
+      [damage else monitor.area()],
+      monitor.area(),
+      step,
+      old frame,
+      frame,
+    )
+  }
+
+  claim if fails { frame == old frame }
+
+  @paint_areas(monitor, edit frame, [damage else monitor.area()], stride)
+}
+
+// Like `paint`, for just the pixels that are in any of the areas. They may come in any order,
+// overlap, be empty or reach off the monitor, and each pixel is painted once.
+pub fn Scene.paint_areas(
+  self,
+  monitor: Monitor,
+  edit frame: [u32],
+  areas: [Area],
+  stride: Length? = none,
+) fails BadLayout {
+  spec step = stride else monitor.width
+
+  claim succeeds
+    == (step >= monitor.width and (monitor.height - 1) * step + monitor.width <= frame.size)
+  claim if succeeds {
+    is_painted(@plan(monitor), @background, areas, monitor.area(), step, old frame, frame)
   }
 
   claim if fails { frame == old frame }
 
   row_step = stride else monitor.width
   buffer.check_layout(frame.size, monitor.width, monitor.height, row_step)
-  region = monitor.area().intersection(damage else monitor.area())
-  raster.paint(@plan(monitor), @background, region, edit frame, row_step)
+  wanted = geometry.parts_within(areas, monitor.area())
+  region = geometry.bounds_of(wanted) else return
+  raster.paint(@plan(monitor), @background, wanted, region, edit frame, row_step)
 }
 
 // Returns a new frame for each monitor. To reuse frames, which is faster, call `paint`.
@@ -77,7 +107,8 @@ pub fn Scene.paint_all(self, monitors: [Monitor]) -> List<List<u32>> {
 
   monitors.map(monitor => {
     var frame = List.filled(monitor.width * monitor.height, u32(0))
-    raster.paint(@plan(monitor), @background, monitor.area(), edit frame, monitor.width)
+    whole = monitor.area()
+    raster.paint(@plan(monitor), @background, [whole], whole, edit frame, monitor.width)
     frame
   })
 }

@@ -7,7 +7,7 @@ part proofs/paint, proofs/passes
 
 import parallel
 import ../buffer { Format }
-import ../geometry { Area, Length }
+import ../geometry { Area, Length, any_covers, enclosing }
 import ../placement { Placement }
 import ./blend { blend_pixel, blend_row }
 import ./picture { allows, color_at, is_painted, laid_over }
@@ -30,10 +30,12 @@ const spans_per_placement = 16
 // can share a buffer. Past this limit a frame is painted in several passes, which is slower.
 const stretch_bytes_kept = 64 << 20
 
-// Paints `region`, which has to be within the frame. `plan` goes from back to front.
+// Paints the `wanted` pixels of `region`, which has to be within the frame. `plan` goes from back
+// to front.
 pub fn paint(
   plan: [Placement],
   background: u32,
+  wanted: [Area],
   region: Area,
   edit frame: [u32],
   stride: Length,
@@ -48,11 +50,11 @@ pub fn paint(
       and (region.bottom - 1) * stride + region.right <= frame.size
   }
 
-  claim is_painted(plan, background, region, 0, stride, old frame, frame)
+  claim is_painted(plan, background, wanted, region, stride, old frame, frame)
 
   if region.is_empty() { return }
 
-  bands = visible_bands(plan, region, max_spans)
+  bands = visible_bands(plan, wanted, region, max_spans)
   bounds = visible_bounds(plan, bands)
   var done: Size = 0
   loop {
@@ -60,12 +62,12 @@ pub fn paint(
     invariant if done == 0 {
       frame == old frame
     } else {
-      is_painted_up_to(done, plan, background, region, stride, old frame, frame)
+      is_painted_up_to(done, plan, background, wanted, region, stride, old frame, frame)
     }
 
     decreases plan.size - done
 
-    pass = prepare_pass(plan, bounds, done, max_bytes)
+    pass = prepare_pass(plan, wanted, bounds, done, max_bytes)
     spec before = frame
     paint_pass(plan, pass, background, region, bands, edit frame, stride)
     proof one_more_pass(plan, pass, background, region, stride, old frame, before, frame)
@@ -73,7 +75,7 @@ pub fn paint(
     if done == plan.size { break }
   }
 
-  proof all_passes(plan, background, region, stride, old frame, frame)
+  proof all_passes(plan, background, wanted, region, stride, old frame, frame)
 }
 
 fn paint_pass(
@@ -89,7 +91,7 @@ fn paint_pass(
   proved require (region.bottom - 1) * stride + region.right <= frame.size
   proved require bands.size == (region.bottom - region.top).ceil_div(band_height)
   proved require every index, band in bands {
-    band.area == band_of(region, index) and band.shows(plan)
+    band.area == band_of(region, index) and band.shows(plan, pass.wanted)
   }
 
   proved require every band in bands { band.is_ready(plan, pass) }
@@ -130,32 +132,43 @@ fn to_shapes(plan: [Placement]) -> List<Shape> {
   plan.map(placed => Shape { area: placed.area, is_opaque: placed.buffer.format is :xrgb })
 }
 
-fn visible_bands(plan: [Placement], region: Area, max_spans: Size) -> List<Band> {
+fn visible_bands(plan: [Placement], wanted: [Area], region: Area, max_spans: Size) -> List<Band> {
   proved require region.is_on_screen(), max_spans <= 1 << 16
   claim result.size == (region.bottom - region.top).ceil_div(band_height)
-  claim every index, band in result { band.area == band_of(region, index) and band.shows(plan) }
+  claim every index, band in result {
+    band.area == band_of(region, index) and band.shows(plan, wanted)
+  }
+
   claim every band in result { band.strips.sum(strip => strip.spans.size) <= max_spans }
 
   shapes = to_shapes(plan)
   parallel.filled_by((region.bottom - region.top).ceil_div(band_height), index => {
     top = region.top + index * band_height
     area = Area { ..region, top, bottom: min(top + band_height, region.bottom) }
-    Band { area, strips: strips(shapes, area, max_spans) }
+    Band { area, strips: strips(shapes, wanted, area, max_spans) }
   })
 }
 
-// Placements that are painted together, from `first` onward. Each has an item in `stretches`, which
-// is none if it's copied or can't be seen. Normally one pass has them all.
-data Pass { first: Size, stretches: List<Stretch?> }
+// Placements that are painted together into the `wanted` pixels, from `first` onward. Each has an
+// item in `stretches`, which is none if it's copied or can't be seen. Normally one pass has them
+// all.
+data Pass { wanted: [Area], first: Size, stretches: List<Stretch?> }
 
 fn Pass.end(self) -> Int { @first + @stretches.size }
 
 fn Pass.has(self, index: Int) -> Bool { @first <= index < @end() }
 
 // Takes as many placements as fit in `max_bytes`, or just one if that's too large by itself.
-fn prepare_pass(plan: [Placement], bounds: [Area?], first: Size, max_bytes: Size) -> Pass {
+fn prepare_pass(
+  plan: [Placement],
+  wanted: [Area],
+  bounds: [Area?],
+  first: Size,
+  max_bytes: Size,
+) -> Pass {
   proved require every placed in plan { placed.is_valid() }
   proved require are_inside(bounds, plan), first <= plan.size, max_bytes <= 64 << 20
+  claim result.wanted == wanted
   claim result.first == first and min(first + 1, plan.size) <= result.end() <= plan.size
   claim every index in first..result.end() {
     if bounds[index] is some(seen) { is_ready(plan[index], result.stretches[index - first], seen) }
@@ -183,7 +196,7 @@ fn prepare_pass(plan: [Placement], bounds: [Area?], first: Size, max_bytes: Size
   stretches =
     parallel.filled_by(end - first, at => prepare_stretch(plan[first + at], bounds[first + at]))
   proof within_their_counts(stretches, counted)
-  Pass { first, stretches }
+  Pass { wanted, first, stretches }
 }
 
 fn bytes_needed(placed: Placement, bound: Area?) -> Size {
@@ -208,7 +221,7 @@ inline fn prepare_stretch(placed: Placement, bound: Area?) -> Stretch? {
 
 // Returns an area for each placement, around all of it that can be seen.
 fn visible_bounds(plan: [Placement], bands: [Band]) -> List<Area?> {
-  proved require every band in bands { band.shows(plan) }
+  proved require every band in bands { band.fits(plan) }
   claim are_inside(result, plan)
   claim every band in bands { band.is_within(result, plan) }
 
@@ -218,7 +231,7 @@ fn visible_bounds(plan: [Placement], bands: [Band]) -> List<Area?> {
 }
 
 fn include_band(edit bounds: [Area?], band: Band, plan: [Placement]) {
-  proved require are_inside(bounds, plan), band.shows(plan)
+  proved require are_inside(bounds, plan), band.fits(plan)
   claim are_inside(bounds, plan), have_grown(old bounds, bounds), band.is_within(bounds, plan)
 
   rest = band.rest()
@@ -260,15 +273,6 @@ inline fn include_strip(
   }
 }
 
-fn enclosing(a: Area, b: Area) -> Area {
-  Area {
-    left: min(a.left, b.left),
-    top: min(a.top, b.top),
-    right: max(a.right, b.right),
-    bottom: max(a.bottom, b.bottom),
-  }
-}
-
 // `pixels` begins at the band's first row.
 fn paint_band(
   plan: [Placement],
@@ -278,7 +282,7 @@ fn paint_band(
   edit pixels: [u32],
   stride: Length,
 ) {
-  proved require band.shows(plan), band.is_ready(plan, pass)
+  proved require band.shows(plan, pass.wanted), band.is_ready(plan, pass)
   proved require band.area.right <= stride
   proved require (band.area.bottom - band.area.top - 1) * stride + band.area.right <= pixels.size
 
@@ -347,7 +351,7 @@ fn paint_crowded_row(
 
     width = min(width, rest.right - left)
     piece = Area { left, top: y, right: left + width, bottom: y + 1 }
-    found = strips(shapes, piece, max_spans)
+    found = strips(shapes, pass.wanted, piece, max_spans)
     strip = found.first() else {
       width /= 2
       continue
@@ -381,7 +385,9 @@ fn paint_strip(
   spec painted = Area { ..band, top: strip.top, bottom: strip.bottom }
 
   proved require strip.fits(shapes_of(plan), band), are_ready(plan, pass, strip)
-  proved require band.is_on_screen(), band.encloses(painted), strip.shows(shapes_of(plan), band)
+  proved require band.is_on_screen(),
+    band.encloses(painted),
+    strip.shows(shapes_of(plan), pass.wanted, band)
   proved require band.right <= stride,
     (band.bottom - band.top - 1) * stride + band.right <= pixels.size
   claim pass.is_painted(plan, background, painted, band.top, stride, old pixels, pixels)
@@ -405,7 +411,7 @@ inline fn paint_row(
 ) {
   proved require strip.fits(shapes_of(plan), band), are_ready(plan, pass, strip)
   proved require strip.top <= y < strip.bottom, row.size == band.right
-  proved require band.is_on_screen(), strip.shows(shapes_of(plan), band)
+  proved require band.is_on_screen(), strip.shows(shapes_of(plan), pass.wanted, band)
   claim every x, pixel in row {
     if x >= band.left {
       allows(pass.color_at(plan, background, (old row)[x], x, y), pixel)
@@ -440,7 +446,7 @@ inline fn paint_row(
     paint_run(plan[span.shape], stretch, y, span.run, edit row, edit scratch)
   }
 
-  prove every x in band.left..band.right { strip.sight(x) == sight(shapes_of(plan), 0, x, y) }
+  prove every x in band.left..band.right { strip.sight(x) == pass.sight(plan, x, y) }
 }
 
 fn paint_run(

@@ -11,7 +11,7 @@ fn stretched_over(left: Int, right: Int, format: Format) -> Placement {
 
 // Lists what gets painted as (placement, left, right), from front to back. The background is -1.
 fn work_for(plan: [Placement]) -> List<(Int, u16, u16)> {
-  strip = visible_bands(plan, screen, spans_kept)[0].strips[0]
+  strip = visible_bands(plan, [screen], screen, spans_kept)[0].strips[0]
   strip.spans.map(span => (Int(span.shape), span.run.left, span.run.right))
     + strip.gaps.map(gap => (-1, gap.left, gap.right))
 }
@@ -28,16 +28,18 @@ test "everything behind an argb buffer is painted" {
 
 test "no filter is made for a buffer that's hidden" {
   plan = [stretched_over(2, 6, :xrgb), stretched_over(0, 8, :xrgb)]
-  bounds = visible_bounds(plan, visible_bands(plan, screen, spans_kept))
-  stretches = prepare_pass(plan, bounds, 0, stretch_bytes_kept).stretches
+  bounds = visible_bounds(plan, visible_bands(plan, [screen], screen, spans_kept))
+  stretches = prepare_pass(plan, [screen], bounds, 0, stretch_bytes_kept).stretches
   expect stretches.map(stretch => stretch is not none) == [false, true]
 }
 
 test "a pass takes all the stretches that fit its limit, and at least one" {
   plan = List.filled(5, stretched_over(0, 8, :argb))
-  bounds = visible_bounds(plan, visible_bands(plan, screen, spans_kept))
+  bounds = visible_bounds(plan, visible_bands(plan, [screen], screen, spans_kept))
   one = bytes_needed(plan[0], bounds[0])
-  ends = [0, 3 * one - 1, 3 * one, 9 * one].map(limit => prepare_pass(plan, bounds, 1, limit).end())
+  ends = [0, 3 * one - 1, 3 * one, 9 * one].map(
+    limit => prepare_pass(plan, [screen], bounds, 1, limit).end()
+  )
   expect ends == [2, 3, 4, 5]
 }
 
@@ -48,6 +50,7 @@ type Side = Int where 1 <= it <= 40
 
 test "a frame is the same however few spans and stretches are kept" (
   drawn: [(Edge, Edge, Side, Side, Format, Bool)],
+  areas: [(Edge, Edge, Side, Side)],
   max_spans: u8,
   max_bytes: u16,
 ) {
@@ -58,9 +61,23 @@ test "a frame is the same however few spans and stretches are kept" (
   })
 
   region = Area { left: 1, top: 2, right: 20, bottom: 40 }
+  listed = areas.map(((left, top, width, height)) => {
+    Area { left, top, right: left + width, bottom: top + height }
+  })
+
+  wanted: List<Area> = if each(true, false) { [region] } else { listed }
   var usual = List.filled(21 * 40, u32(7)), crowded = List.filled(21 * 40, u32(7))
-  paint(plan, 1, region, edit usual, 21)
-  paint(plan, 1, region, edit crowded, 21, max_spans, each(0, Int(max_bytes), stretch_bytes_kept))
+  paint(plan, 1, wanted, region, edit usual, 21)
+  paint(
+    plan,
+    1,
+    wanted,
+    region,
+    edit crowded,
+    21,
+    max_spans,
+    each(0, Int(max_bytes), stretch_bytes_kept),
+  )
   expect crowded == usual
 }
 
@@ -78,17 +95,18 @@ test "a frame is the same if its rows are painted in pieces" {
   left = each(0, 100, 201)
   plan =
     glass + List.filled_by(50, bar => stretched_over(left + 2 * bar, left + 2 * bar + 1, :xrgb))
-  expect strips(to_shapes(plan), region, spans_per_placement * plan.size).is_empty()
+  expect strips(to_shapes(plan), [region], region, spans_per_placement * plan.size).is_empty()
 
   var usual = [u32(7); 600], crowded = [u32(7); 600]
-  paint(plan, 1, region, edit usual, 300)
-  paint(plan, 1, region, edit crowded, 300, 0, each(50_000, stretch_bytes_kept))
+  paint(plan, 1, [region], region, edit usual, 300)
+  paint(plan, 1, [region], region, edit crowded, 300, 0, each(50_000, stretch_bytes_kept))
   expect crowded == usual
 }
 
 test "a band keeps just the strips that fit its limit" {
   low = Placement { ..stretched_over(4, 8, :argb), area: Area { ..screen, top: 1 } }
   plan = [stretched_over(0, 6, :xrgb), low]
-  first_left_out = [0, 1, 2, 3].map(limit => visible_bands(plan, screen, limit)[0].rest().top)
+  first_left_out =
+    [0, 1, 2, 3].map(limit => visible_bands(plan, [screen], screen, limit)[0].rest().top)
   expect first_left_out == [0, 1, 1, 2]
 }

@@ -3,7 +3,7 @@
 // A color here is none where a stretched buffer of several colors shows, since only tests say what
 // the filter makes of those.
 
-import ../geometry { Area, Monitor }
+import ../geometry { Area, Monitor, any_covers }
 import ../placement { Placement }
 import ./blend { blend_pixel }
 
@@ -31,13 +31,12 @@ pub spec fn own_color(placed: Placement, x: Int, y: Int) -> u32? {
 
 pub spec fn allows(color: u32?, pixel: u32) -> Bool { color is none or color == pixel }
 
-// Whether each pixel in `region` has its color, and all the others are as they were. The pixels
-// begin at the monitor's row `top`.
+// Whether each `wanted` pixel in `region` has its color, and all the others are as they were.
 pub spec fn is_painted(
   plan: [Placement],
   background: u32,
+  wanted: [Area],
   region: Area,
-  top: Int,
   stride: Int,
   before: [u32],
   after: [u32],
@@ -45,8 +44,8 @@ pub spec fn is_painted(
   require stride > 0
 
   after.size == before.size and every at, pixel in after {
-    (x, y) = (at % stride, top + at / stride)
-    if region.covers(x, y) {
+    (x, y) = (at % stride, at / stride)
+    if region.covers(x, y) and any_covers(wanted, x, y) {
       allows(color_at(plan, background, x, y), pixel)
     } else {
       pixel == before[at]

@@ -2,7 +2,7 @@
 
 must not panic
 
-import ../geometry { Area }
+import ../geometry { Area, any_covers, parts_within }
 
 pub data Shape { area: Area, is_opaque: Bool }
 
@@ -58,7 +58,12 @@ pub spec fn sight(shapes: [Shape], first: Int, x: Int, y: Int) -> Sight {
   sight(shapes, first + 1, x, y).then(first, shape.area.covers(x, y), shape.is_opaque)
 }
 
-// The same, for numbered shapes that go from front to back.
+// Nothing at all is seen at a pixel that isn't wanted.
+pub spec fn Sight.only_if(self, is_wanted: Bool) -> Sight {
+  if is_wanted { self } else { Sight { shapes: [], is_open: false } }
+}
+
+// Like `sight`, for numbered shapes that go from front to back.
 spec fn sight_of(nearby: [(Size, Shape)], x: Int, y: Int) -> Sight {
   (index, shape) = nearby.last() else return Sight { shapes: [], is_open: true }
   sight_of(nearby[..nearby.size - 1], x, y).then(index, shape.area.covers(x, y), shape.is_opaque)
@@ -90,9 +95,11 @@ pub spec fn Strip.fits(self, shapes: [Shape], band: Area) -> Bool {
     }
 }
 
-pub spec fn Strip.shows(self, shapes: [Shape], band: Area) -> Bool {
+pub spec fn Strip.shows(self, shapes: [Shape], wanted: [Area], band: Area) -> Bool {
   every y in @top..@bottom {
-    every x in band.left..band.right { @sight(x) == sight(shapes, 0, x, y) }
+    every x in band.left..band.right {
+      @sight(x) == sight(shapes, 0, x, y).only_if(any_covers(wanted, x, y))
+    }
   }
 }
 
@@ -106,9 +113,10 @@ pub spec fn are_stacked(found: [Strip], top: Int) -> Bool {
 
 pub spec fn end_of(found: [Strip], top: Int) -> Int { found.last()?.bottom else top }
 
-// Divides a part of a monitor into strips. `shapes` goes from back to front. It leaves out the
-// rows from the first strip that would go over `max_spans`.
-pub fn strips(shapes: [Shape], band: Area, max_spans: Int) -> List<Strip> {
+// Divides a part of a monitor into strips, whose spans and gaps have just the `wanted` pixels.
+// `shapes` goes from back to front. It leaves out the rows from the first strip that would go over
+// `max_spans`.
+pub fn strips(shapes: [Shape], wanted: [Area], band: Area, max_spans: Int) -> List<Strip> {
   proved require band.is_on_screen(), max_spans >= 0
 
   // Spans can grow as the square of the number of shapes, so no caller may ask for them all. The
@@ -118,7 +126,14 @@ pub fn strips(shapes: [Shape], band: Area, max_spans: Int) -> List<Strip> {
   claim are_stacked(result, band.top) and end_of(result, band.top) <= band.bottom
   claim result.sum(strip => strip.spans.size) <= max_spans
   claim if band.right - band.left == 1 and shapes.size <= max_spans { result.size > 0 }
-  claim every strip in result { strip.fits(shapes, band) and strip.shows(shapes, band) }
+  claim every strip in result {
+    strip.fits(shapes, band) and strip.shows(shapes, wanted, band)
+  }
+
+  parts = parts_within(wanted, band)
+  if parts.is_empty() {
+    return [Strip { top: band.top, bottom: band.bottom, spans: [], gaps: [] }]
+  }
 
   var nearby = List<(Size, Shape)>()
   for index, shape in reverse shapes {
@@ -143,15 +158,17 @@ pub fn strips(shapes: [Shape], band: Area, max_spans: Int) -> List<Strip> {
       and top == end_of(found, band.top)
       and are_stacked(found, band.top)
     invariant room >= 0 and room + found.sum(done => done.spans.size) == max_spans
-    invariant every done in found { done.fits(shapes, band) and done.shows(shapes, band) }
+    invariant every done in found { done.fits(shapes, band) and done.shows(shapes, wanted, band) }
 
-    var strip = Strip { top, bottom: band.bottom, spans: [], gaps: [columns_of(band)] }
+    var strip = bare_strip(parts, band, top)
     for count, (index, shape) in nearby {
       invariant strip.top == top and top < strip.bottom <= band.bottom and strip.fits(shapes, band)
       invariant strip.spans.size <= room
       invariant if band.right - band.left == 1 { strip.spans.size <= count }
       invariant every y in top..strip.bottom {
-        every x in band.left..band.right { strip.sight(x) == sight_of(nearby[..count], x, y) }
+        every x in band.left..band.right {
+          strip.sight(x) == sight_of(nearby[..count], x, y).only_if(any_covers(wanted, x, y))
+        }
       }
 
       proof one_column(strip, shapes, band)
@@ -162,7 +179,9 @@ pub fn strips(shapes: [Shape], band: Area, max_spans: Int) -> List<Strip> {
 
       if strip.gaps.is_empty() {
         prove every y in top..strip.bottom {
-          every x in band.left..band.right { strip.sight(x) == sight_of(nearby, x, y) }
+          every x in band.left..band.right {
+            strip.sight(x) == sight_of(nearby, x, y).only_if(any_covers(wanted, x, y))
+          }
         } by {
           closed_stays_closed(nearby, count + 1, x, y)
         }
@@ -177,6 +196,47 @@ pub fn strips(shapes: [Shape], band: Area, max_spans: Int) -> List<Strip> {
   }
 
   found
+}
+
+// Returns a strip that has no shapes yet, so its gaps are the wanted pixels. It begins at `top`,
+// and ends before they change.
+fn bare_strip(wanted: [Area], band: Area, top: Int) -> Strip {
+  proved require band.is_on_screen(), band.top <= top < band.bottom
+  proved require every area in wanted { not area.is_empty() and band.encloses(area) }
+  claim result.top == top and top < result.bottom <= band.bottom and result.spans.is_empty()
+  claim every y in top..result.bottom {
+    every x: Int { any_has(result.gaps, x) == any_covers(wanted, x, y) }
+  }
+
+  var unwanted: List<Run> = [columns_of(band)], bottom = band.bottom
+  for count, area in wanted {
+    invariant top < bottom <= band.bottom and are_in_order(unwanted)
+    invariant every y in top..bottom {
+      every x: Int {
+        any_has(unwanted, x) == (band.covers(x, y) and not any_covers(wanted[..count], x, y))
+      }
+    }
+
+    if area.top > top {
+      bottom = min(bottom, area.top)
+    } else if area.bottom > top {
+      bottom = min(bottom, area.bottom)
+      close(edit unwanted, columns_of(area))
+      if unwanted.is_empty() { break }
+    }
+  }
+
+  var gaps: List<Run> = [columns_of(band)]
+  for count, run in unwanted {
+    invariant are_in_order(gaps)
+    invariant every x: Int {
+      any_has(gaps, x) == (band.left <= x < band.right and not any_has(unwanted[..count], x))
+    }
+
+    close(edit gaps, run)
+  }
+
+  Strip { top, bottom, spans: [], gaps }
 }
 
 // In a band of one column, every span is seen there, so each shape has at most one.
@@ -237,7 +297,20 @@ fn Strip.show_through_gaps(edit self, shape: Size, run: Run, is_opaque: Bool) {
   if is_opaque and first < end { cut_out(edit @gaps, first, end, run) }
 }
 
-// Takes a run out of the gaps, where those from `first` up to `end` are the ones that it overlaps.
+// Takes a run out of the gaps.
+fn close(edit gaps: List<Run>, run: Run) {
+  proved require are_in_order(gaps)
+  claim are_in_order(gaps)
+  claim every x: Int {
+    any_has(gaps, x) == (any_has(old gaps, x) and not run.has(x))
+  }
+
+  first = gaps.partition_point(gap => gap.right <= run.left)
+  end = gaps.partition_point(gap => gap.left < run.right)
+  if first < end { cut_out(edit gaps, first, end, run) }
+}
+
+// The same, where the gaps from `first` up to `end` are the ones that it overlaps.
 inline fn cut_out(edit gaps: List<Run>, first: Size, end: Size, run: Run) {
   proved require are_in_order(gaps), first < end <= gaps.size
   proved require every at, gap in gaps {

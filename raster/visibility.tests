@@ -20,7 +20,7 @@ test "each pixel has just the shapes that show there" (drawn: [(Edge, Edge, Side
 
   band = Area { left: 1, top: 2, right: 14, bottom: 8 }
   var rows = List<Int>()
-  for strip in strips(shapes, band, 1 << 16) {
+  for strip in strips(shapes, [band], band, 1 << 16) {
     for y in strip.top..strip.bottom {
       rows.push(y)
       for x in 0..16 {

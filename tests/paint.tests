@@ -82,6 +82,26 @@ test "only the damage is repainted, and never the padding" (seed: u32) {
   }
 }
 
+test "a list of areas is painted as a whole frame is, and nothing else is written" (seed: u32) {
+  var rng = random.new(seed)
+  monitor = any_monitor(edit rng)
+  windows = any_desktop(edit rng, [monitor])
+  whole = model.paint(windows, monitor, background)
+  areas = List.filled_by(rng.below(12), _ => {
+    (left, top) = (rng.below(44) - 4, rng.below(74) - 4)
+    Area { left, top, right: left + rng.below(24) - 2, bottom: top + rng.below(40) - 2 }
+  })
+
+  stride = monitor.width + rng.below(4)
+  var frame = List.filled((monitor.height - 1) * stride + monitor.width, u32(7))
+  Scene(windows, background).paint_areas(monitor, edit frame, areas, stride)
+  for at, pixel in frame {
+    (x, y) = (at % stride, at / stride)
+    is_listed = x < monitor.width and areas.any(area => area.has(x, y))
+    expect pixel == if is_listed { whole[y * monitor.width + x] } else { 7 }
+  }
+}
+
 // Splits a window into nested tiles, each of which has the buffer.
 fn tiled(take window: Window, buffer: Buffer, edit rng: Rng, depth: Int) -> Window {
   whole = Window { id: 0, width: window.width, height: window.height }
@@ -153,6 +173,22 @@ test "any damage is accepted" (damage: Area) {
   Scene([], background)
     .paint(Monitor { width: 1, height: 1, scale: Scale(1, 1) }, edit frame, damage: damage)
   expect (frame[0] == background) == damage.has(0, 0)
+}
+
+test "any list of areas is accepted" (areas: [Area]) {
+  var frame = [u32(0)]
+  Scene([], background)
+    .paint_areas(Monitor { width: 1, height: 1, scale: Scale(1, 1) }, edit frame, areas)
+  expect (frame[0] == background) == areas.any(area => area.has(0, 0))
+}
+
+test "an empty list paints nothing, but a bad layout is still refused" {
+  monitor = Monitor { width: 2, height: 2, scale: Scale(1, 1) }
+  var frame = [u32(7); 4]
+  Scene([]).paint_areas(monitor, edit frame, [])
+  expect Scene([]).paint_areas(monitor, edit frame, [], stride: 3) fails :too_few_pixels
+  expect Scene([]).paint_areas(monitor, edit frame, [], stride: 1) fails :stride_too_small
+  expect frame == [7, 7, 7, 7]
 }
 
 test "a frame that's too small is refused, and left alone" {

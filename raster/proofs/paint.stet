@@ -1,12 +1,14 @@
 part of paint
 
-spec fn Band.shows(self, plan: [Placement]) -> Bool {
+spec fn Band.fits(self, plan: [Placement]) -> Bool {
   @area.is_on_screen()
     and are_stacked(@strips, @area.top)
     and end_of(@strips, @area.top) <= @area.bottom
-    and every strip in @strips {
-      strip.fits(shapes_of(plan), @area) and strip.shows(shapes_of(plan), @area)
-    }
+    and every strip in @strips { strip.fits(shapes_of(plan), @area) }
+}
+
+spec fn Band.shows(self, plan: [Placement], wanted: [Area]) -> Bool {
+  @fits(plan) and every strip in @strips { strip.shows(shapes_of(plan), wanted, @area) }
 }
 
 // An `:xrgb` buffer hides what's behind it, so nothing there is painted.

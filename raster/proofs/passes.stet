@@ -6,6 +6,10 @@ spec fn between(indexes: [Int], first: Int, end: Int) -> List<Int> {
   indexes.filter(index => first <= index < end)
 }
 
+spec fn Pass.sight(self, plan: [Placement], x: Int, y: Int) -> visibility.Sight {
+  sight(shapes_of(plan), 0, x, y).only_if(any_covers(@wanted, x, y))
+}
+
 // What the pass makes of a pixel that was `before`. The first pass paints the background too.
 spec fn Pass.color_at(
   self,
@@ -15,7 +19,7 @@ spec fn Pass.color_at(
   x: Int,
   y: Int,
 ) -> u32? {
-  seen = sight(shapes_of(plan), 0, x, y)
+  seen = @sight(plan, x, y)
   behind = if @first == 0 and seen.is_open { background } else { before }
   stacked(plan, between(seen.shapes, @first, @end()), behind, x, y)
 }
@@ -53,6 +57,7 @@ spec fn is_painted_up_to(
   end: Int,
   plan: [Placement],
   background: u32,
+  wanted: [Area],
   region: Area,
   stride: Int,
   before: [u32],
@@ -62,7 +67,7 @@ spec fn is_painted_up_to(
 
   after.size == before.size and every at, pixel in after {
     (x, y) = (at % stride, at / stride)
-    if region.covers(x, y) {
+    if region.covers(x, y) and any_covers(wanted, x, y) {
       allows(color_up_to(end, plan, background, x, y), pixel)
     } else {
       pixel == before[at]
@@ -133,6 +138,7 @@ proof fn one_more_pass_at(
 ) {
   spec whole = color_up_to(pass.end(), plan, background, x, y)
 
+  require any_covers(pass.wanted, x, y)
   require pass.first == 0 or allows(color_up_to(pass.first, plan, background, x, y), before)
 
   claim whole is none or whole == pass.color_at(plan, background, before, x, y)
@@ -158,13 +164,14 @@ proof fn one_more_pass(
   require if pass.first == 0 {
     before == original
   } else {
-    is_painted_up_to(pass.first, plan, background, region, stride, original, before)
+    is_painted_up_to(pass.first, plan, background, pass.wanted, region, stride, original, before)
   }
 
-  claim is_painted_up_to(pass.end(), plan, background, region, stride, original, after)
+  claim is_painted_up_to(pass.end(), plan, background, pass.wanted, region, stride, original, after)
 
   prove every at, pixel in after {
-    if region.covers(at % stride, at / stride) {
+    if region.covers(at % stride, at / stride)
+        and any_covers(pass.wanted, at % stride, at / stride) {
       allows(color_up_to(pass.end(), plan, background, at % stride, at / stride), pixel)
     }
   } by {
@@ -182,13 +189,15 @@ proof fn all_passes_at(plan: [Placement], background: u32, x: Int, y: Int) {
 proof fn all_passes(
   plan: [Placement],
   background: u32,
+  wanted: [Area],
   region: Area,
   stride: Int,
   before: [u32],
   after: [u32],
 ) {
-  require stride > 0, is_painted_up_to(plan.size, plan, background, region, stride, before, after)
-  claim is_painted(plan, background, region, 0, stride, before, after)
+  require stride > 0,
+    is_painted_up_to(plan.size, plan, background, wanted, region, stride, before, after)
+  claim is_painted(plan, background, wanted, region, stride, before, after)
 
   prove every at in 0..after.size {
     (x, y) = (at % stride, at / stride)
