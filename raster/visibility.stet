@@ -25,7 +25,7 @@ pub type Strip {
 }
   claim are_in_order(@gaps)
 
-spec fn are_in_order(runs: [Run]) -> Bool {
+pub spec fn are_in_order(runs: [Run]) -> Bool {
   every j in 0..runs.size {
     every i in 0..j { runs[i].right <= runs[j].left }
   }
@@ -246,7 +246,7 @@ proof fn one_column(strip: Strip, shapes: [Shape], band: Area) {
   }
 }
 
-fn columns_of(area: Area) -> Run {
+pub fn columns_of(area: Area) -> Run {
   proved require area.is_on_screen()
 
   Run { left: u16(area.left), right: u16(area.right) }
@@ -297,8 +297,15 @@ fn Strip.show_through_gaps(edit self, shape: Size, run: Run, is_opaque: Bool) {
   if is_opaque and first < end { cut_out(edit @gaps, first, end, run) }
 }
 
+pub fn overlaps(gaps: [Run], run: Run) -> Bool {
+  proved require are_in_order(gaps)
+
+  first = gaps.partition_point(gap => gap.right <= run.left)
+  first < gaps.size and gaps[first].left < run.right
+}
+
 // Takes a run out of the gaps.
-fn close(edit gaps: List<Run>, run: Run) {
+pub fn close(edit gaps: List<Run>, run: Run) {
   proved require are_in_order(gaps)
   claim are_in_order(gaps)
   claim every x: Int {
