@@ -7,6 +7,7 @@ must terminate
 
 import ./advice
 import ./buffer
+import ./damage/record as records
 import ./geometry
 import ./placement
 import ./raster/paint as raster
@@ -28,18 +29,21 @@ pub type Buffer = buffer.Buffer
 pub type Format = buffer.Format
 pub type Method = placement.Method
 pub type Placement = placement.Placement
+pub type Record = records.Record
 pub type Window = tree.Window
 
 // What's on the desktop at one moment. It borrows the windows, so make a new one for each frame.
-pub type Scene { layers: List<tree.Layer>, background: u32 }
+pub type Scene { layers: List<tree.Layer>, distant_ids: List<Int>, background: u32 }
 
 // `windows` are the top-level windows, from back to front, and `background` is the color behind
 // them.
 pub fn Scene.new(windows: [Window], background: u32 = 0xff00_0000) -> Scene {
   claim identical(result.layers, tree.layers_of(tree.locate(windows, 0, 0)))
+  claim result.distant_ids == tree.distant_ids_of(tree.locate(windows, 0, 0))
   claim result.background == background
 
-  Scene { layers: tree.flatten(windows), background }
+  (layers, distant_ids) = tree.flatten(windows)
+  Scene { layers, distant_ids, background }
 }
 
 // Paints a monitor's frame, whose format is `:xrgb`. `stride` is in pixels, and by default is the
@@ -111,6 +115,19 @@ pub fn Scene.paint_all(self, monitors: [Monitor]) -> List<List<u32>> {
     raster.paint(@plan(monitor), @background, [whole], whole, edit frame, monitor.width)
     frame
   })
+}
+
+// Returns what the next scene's `damage` needs to know about this one. It has none of the pixels.
+pub fn Scene.record(self, monitor: Monitor) -> Record {
+  records.record(@layers, @distant_ids, @background, monitor)
+}
+
+// Lists the areas that have to be repainted in a frame of the recorded scene. They don't overlap,
+// and go from top to bottom and then from left to right. If there would be more than 256, it gives
+// one around them all. With no record, or one of another size, it gives the whole monitor.
+pub fn Scene.damage(self, monitor: Monitor, record: Record?) -> List<Area> {
+  earlier = record else return [monitor.area()]
+  records.damage(earlier, @record(monitor))
 }
 
 // Lists the buffers that reach the monitor, from back to front. A compositor that paints with a

@@ -47,6 +47,13 @@ pub spec fn Located.layer(self) -> Layer? {
 
 pub spec fn layers_of(all: [Located]) -> List<Layer> { all.filter_map(located => located.layer()) }
 
+// No monitor can show these windows, but they have buffers, so they can still share an id.
+pub spec fn distant_ids_of(all: [Located]) -> List<Int> {
+  all
+    .filter(located => located.layer() is none and located.window.buffer is not none)
+    .map(located => located.window.id)
+}
+
 // Siblings that are still to be visited, and their parent's position on the desktop. No tree that
 // fits in memory is deep enough to overflow an i128.
 type Siblings { windows: [Window], x: i128, y: i128 }
@@ -56,18 +63,20 @@ spec fn unvisited(pending: [Siblings]) -> List<Located> {
   locate(next.windows, next.x, next.y) + unvisited(pending[..pending.size - 1])
 }
 
-// Returns the windows from back to front. Offsets are added up before anything is rounded, so
-// windows in different branches line up. Clients choose the depth, so this doesn't recurse.
-pub fn flatten(windows: [Window]) -> List<Layer> {
-  claim identical(result, layers_of(locate(windows, 0, 0)))
+// Returns the windows from back to front, and the ids of any with buffers that are too far away to
+// be layers. Offsets are added up before anything is rounded, so windows in different branches line
+// up. Clients choose the depth, so this doesn't recurse.
+pub fn flatten(windows: [Window]) -> (List<Layer>, List<Int>) {
+  claim identical(result.0, layers_of(locate(windows, 0, 0)))
+  claim result.1 == distant_ids_of(locate(windows, 0, 0))
   claim terminates
 
   spec var visited: List<Located> = []
-  var layers = List<Layer>()
+  var layers = List<Layer>(), distant_ids = List<Int>()
   var pending: List<Siblings> = [Siblings { windows, x: 0, y: 0 }]
   while pending.pop() is some(siblings) {
     invariant identical(visited + unvisited(pending), locate(windows, 0, 0))
-    invariant identical(layers, layers_of(visited))
+    invariant identical(layers, layers_of(visited)) and distant_ids == distant_ids_of(visited)
     invariant every depth, each in pending {
       -depth * (1 << 31) <= min(each.x, each.y) and max(each.x, each.y) <= depth * (1 << 31)
     }
@@ -83,13 +92,15 @@ pub fn flatten(windows: [Window]) -> List<Layer> {
     if Coordinate.of(x) is some(left) and Coordinate.of(y) is some(top) {
       rect = Rect { x: left, y: top, width: window.width, height: window.height }
       layers.push(Layer { id: window.id, rect, buffer: window.buffer })
+    } else if window.buffer is not none {
+      distant_ids.push(window.id)
     }
 
     pending.push(Siblings { ..siblings, windows: siblings.windows[1..] })
     pending.push(Siblings { windows: window.children, x, y })
   }
 
-  layers
+  (layers, distant_ids)
 }
 
 proof fn first_and_rest(windows: [Window], x: Int, y: Int) {

@@ -1,0 +1,118 @@
+import hairline { Area, Buffer, Format, Length, Monitor, Scale, Scene, Window }
+import ./model
+
+const monitor = Monitor { width: 200, height: 100, scale: Scale(5, 4) }
+const noise = model.noise(10_100, 1)
+const black: u32 = 0xff00_0000
+
+fn area(left: Int, top: Int, right: Int, bottom: Int) -> Area { Area { left, top, right, bottom } }
+
+// Unless its buffer has another size, this is copied to (10, 10, 60, 60).
+fn window_a(format: Format = :xrgb, side: Length = 50) -> Window {
+  Window { id: 1, x: 8, y: 8, width: 40, height: 40, buffer: Buffer(noise, side, side, format) }
+}
+
+fn window_b(format: Format = :xrgb) -> Window {
+  Window { ..window_a(), id: 2, x: 24, buffer: Buffer(noise[7..], 50, 50, format) }
+}
+
+// Returns the damage, and checks that painting it over the old frame gives the new one.
+fn damage_between(before: [Window], after: [Window], background: u32 = black) -> List<Area> {
+  (earlier, scene) = (Scene(before), Scene(after, background))
+  damage = scene.damage(monitor, earlier.record(monitor))
+  var frame = earlier.paint_all([monitor])[0]
+  scene.paint_areas(monitor, edit frame, damage)
+  expect [frame] == scene.paint_all([monitor])
+  damage
+}
+
+test "a scene that hasn't changed has no damage" {
+  expect damage_between([window_a()], [window_a()]) == []
+}
+
+test "with no record, or one of another size, the damage is the whole monitor" {
+  windows = [window_a()]
+  scene = Scene(windows)
+  expect scene.damage(monitor, none) == [area(0, 0, 200, 100)]
+
+  other = each(Monitor { ..monitor, height: 101 }, Monitor { ..monitor, width: 199 })
+  expect scene.damage(monitor, scene.record(other)) == [area(0, 0, 200, 100)]
+}
+
+test "a record from a monitor of the same size is compared by its plan" {
+  windows = [window_a()]
+  scene = Scene(windows)
+  expect scene.damage(monitor, scene.record(Monitor { ..monitor, scale: Scale(150, 120) })) == []
+  expect scene.damage(monitor, scene.record(Monitor { ..monitor, x: -4 })) == [area(10, 10, 65, 60)]
+}
+
+test "a new background is damage wherever it shows" {
+  expect damage_between([window_a()], [window_a()], background: each(0xff00_0001, 0))
+    == [area(0, 0, 200, 10), area(0, 10, 10, 60), area(60, 10, 200, 60), area(0, 60, 200, 100)]
+  expect damage_between([window_a(:argb)], [window_a(:argb)], background: 1) == [monitor.area()]
+}
+
+test "a window that closes, opens, or gets another id or kind of buffer is damage" {
+  other: List<Window> = each(
+    [],
+    [Window { ..window_a(), buffer: none }],
+    [Window { ..window_a(), id: 2 }],
+    [window_a(:argb)],
+    [window_a(side: 40)],
+  )
+
+  expect damage_between([window_a()], other) == [area(10, 10, 60, 60)]
+  expect damage_between(other, [window_a()]) == [area(10, 10, 60, 60)]
+}
+
+test "two moves' lists can be joined to repaint a frame that's two scenes old" {
+  [first, second, third] = [i32(8), 12, 16].map(at => [Window { ..window_a(:argb), x: at, y: at }])
+    else panic("there are three")
+
+  (older, newer) = (damage_between(first, second), damage_between(second, third))
+  expect older == [area(10, 10, 60, 15), area(10, 15, 65, 60), area(15, 60, 65, 65)]
+  expect newer == [area(15, 15, 65, 20), area(15, 20, 70, 65), area(20, 65, 70, 70)]
+
+  var frame = Scene(first).paint_all([monitor])[0]
+  Scene(third).paint_areas(monitor, edit frame, older + newer)
+  expect [frame] == Scene(third).paint_all([monitor])
+}
+
+test "raising a window damages just where it overlaps" {
+  format = each(Format.all)
+  (a, b) = (window_a(format), window_b(format))
+  expect damage_between([a, b], [b, a]) == [area(30, 10, 60, 60)]
+}
+
+test "windows that share an id count as wholly redrawn" {
+  windows = [window_a(), Window { ..window_b(), id: 1 }]
+  expect damage_between(windows, windows) == [area(10, 10, 80, 60)]
+}
+
+test "an id is shared with a window that has a buffer, in either scene and however far away" {
+  var twin = Window { ..window_a(), x: 1000 }
+  for _ in 0..each(0, 600) {
+    twin = Window { id: 0, x: 0x7fff_ffff, width: 1, height: 1, children: [take twin] }
+  }
+
+  expect damage_between([window_a()], [window_a(), twin]) == [area(10, 10, 60, 60)]
+  expect damage_between([window_a(), twin], [window_a()]) == [area(10, 10, 60, 60)]
+}
+
+test "an id isn't shared with a window that has no buffer" {
+  var twin = Window { ..window_a(), buffer: none }
+  for _ in 0..each(0, 600) {
+    twin = Window { id: 0, x: 0x7fff_ffff, width: 1, height: 1, children: [take twin] }
+  }
+
+  expect damage_between([window_a(), twin], [window_a(), twin]) == []
+}
+
+fn record_of_a_client_that_has_gone() -> hairline.Record {
+  pixels = List.filled(50 * 50, u32(9))
+  Scene([Window { ..window_a(), buffer: Buffer(pixels, 50, 50, :xrgb) }]).record(monitor)
+}
+
+test "a record outlives the pixels, which aren't compared" {
+  expect Scene([window_a()]).damage(monitor, record_of_a_client_that_has_gone()) == []
+}
