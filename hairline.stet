@@ -127,7 +127,7 @@ pub fn Scene.record(self, monitor: Monitor) -> Record {
 // one around them all. With no record, or one of another size, it gives the whole monitor.
 pub fn Scene.damage(self, monitor: Monitor, record: Record?) -> List<Area> {
   earlier = record else return [monitor.area()]
-  records.damage(earlier, @record(monitor))
+  records.damage(earlier, @record(monitor), @layers, monitor)
 }
 
 // Lists the buffers that reach the monitor, from back to front. A compositor that paints with a

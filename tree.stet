@@ -3,7 +3,7 @@
 must not panic
 
 import ./buffer { Buffer }
-import ./geometry { Coordinate, Length, Rect }
+import ./geometry { Area, Coordinate, Length, Rect }
 
 pub data Window {
   // The caller's name for the window, which is only passed back.
@@ -20,10 +20,14 @@ pub data Window {
 
   // From back to front. They're in front of this window, and may reach outside it.
   children: List<Window> = [],
+
+  // What it has redrawn since the last scene, in its buffer's pixels. These may overlap, be empty
+  // or reach outside the buffer.
+  redrawn: List<Area> = [],
 }
 
 // One window, at its place on the desktop.
-pub data Layer { id: Int, rect: Rect, buffer: Buffer? }
+pub data Layer { id: Int, rect: Rect, buffer: Buffer?, redrawn: [Area] }
 
 // A window and its exact position on the desktop, however far away that is.
 pub spec data Located { window: Window, x: Int, y: Int }
@@ -42,7 +46,7 @@ pub spec fn Located.layer(self) -> Layer? {
   if max(@x, -@x) > 1 << 40 or max(@y, -@y) > 1 << 40 { return none }
 
   rect = Rect { x: @x, y: @y, width: @window.width, height: @window.height }
-  Layer { id: @window.id, rect, buffer: @window.buffer }
+  Layer { id: @window.id, rect, buffer: @window.buffer, redrawn: @window.redrawn }
 }
 
 pub spec fn layers_of(all: [Located]) -> List<Layer> { all.filter_map(located => located.layer()) }
@@ -91,7 +95,7 @@ pub fn flatten(windows: [Window]) -> (List<Layer>, List<Int>) {
     // No monitor can show a window that's out of this range, though its children may come back.
     if Coordinate.of(x) is some(left) and Coordinate.of(y) is some(top) {
       rect = Rect { x: left, y: top, width: window.width, height: window.height }
-      layers.push(Layer { id: window.id, rect, buffer: window.buffer })
+      layers.push(Layer { id: window.id, rect, buffer: window.buffer, redrawn: window.redrawn })
     } else if window.buffer is not none {
       distant_ids.push(window.id)
     }

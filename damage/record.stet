@@ -7,6 +7,7 @@ import ../geometry { Area, Length, Monitor }
 import ../placement { Placement, place }
 import ../tree { Layer }
 import ./outline { differences }
+import ./reach { reach }
 import ./search { Content, Piece }
 
 // All that decides what a window paints, apart from its pixels.
@@ -37,19 +38,29 @@ fn repeated(ids: [Int]) -> Set<Int> {
   again
 }
 
-pub fn damage(earlier: Record, now: Record) -> List<Area> {
-  proved require now.screen.is_on_screen()
-
-  if earlier.screen != now.screen { return [now.screen] }
+// `now` is the record of these layers on this monitor.
+pub fn damage(earlier: Record, now: Record, layers: [Layer], monitor: Monitor) -> List<Area> {
+  if earlier.screen != monitor.area() { return [monitor.area()] }
 
   kept = kept_looks(earlier, now)
   before = earlier.looks.reversed().map(look => piece_of(look, kept))
-  var after = now.looks.reversed().map(look => piece_of(look, kept))
-  if now.background != earlier.background {
-    after.push(Piece { area: now.screen, content: :changed })
+  var after = List<Piece>()
+  for layer in reverse layers {
+    placed = place(layer, monitor) else continue
+
+    // What's redrawn lies just in front of its window, so the same windows hide both.
+    for rectangle in layer.redrawn {
+      if reach(placed, rectangle) is some(area) { after.push(Piece { area, content: :changed }) }
+    }
+
+    after.push(piece_of(look_of(placed), kept))
   }
 
-  differences(before, after, now.screen)
+  if now.background != earlier.background {
+    after.push(Piece { area: monitor.area(), content: :changed })
+  }
+
+  differences(before, after, monitor.area())
 }
 
 // The windows that are the same in both, and can be told apart from all the others.

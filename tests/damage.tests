@@ -116,3 +116,51 @@ fn record_of_a_client_that_has_gone() -> hairline.Record {
 test "a record outlives the pixels, which aren't compared" {
   expect Scene([window_a()]).damage(monitor, record_of_a_client_that_has_gone()) == []
 }
+
+fn damage_from(window: Window, take redrawn: List<Area>) -> List<Area> {
+  damage_between([window], [Window { ..window, redrawn }])
+}
+
+test "in a copied buffer, a rectangle reaches just its own pixels" {
+  expect damage_from(window_a(), [area(45, 45, 99, 99), area(7, 7, 7, 9), area(0, 0, 2, 3)])
+    == [area(10, 10, 12, 13), area(55, 55, 60, 60)]
+}
+
+test "in a stretched buffer, a rectangle is cut, widened and rounded outward" {
+  expect damage_from(window_a(side: 40), [area(10, 10, 11, 11)]) == [area(21, 21, 25, 25)]
+  expect damage_from(window_a(side: 40), [area(0, 0, 1, 1)]) == [area(10, 10, 13, 13)]
+  expect damage_from(window_a(side: 40), [area(40, 0, 41, 9)]) == []
+  expect damage_from(window_a(side: 40), [area(7, 7, 7, 9)]) == []
+  expect damage_from(window_a(side: 100), [area(10, 10, 11, 11)]) == [area(14, 14, 16, 16)]
+}
+
+test "what's redrawn is hidden by an xrgb window, but not by an argb one" {
+  redrawn = Window { ..window_a(), redrawn: [area(0, 0, 50, 50)] }
+  expect damage_between([window_a(), window_b()], [redrawn, window_b()]) == [area(10, 10, 30, 60)]
+  expect damage_between([window_a(), window_b(:argb)], [redrawn, window_b(:argb)])
+    == [area(10, 10, 60, 60)]
+}
+
+test "what the recorded scene listed doesn't count again" {
+  expect damage_between([Window { ..window_a(), redrawn: [area(0, 0, 9, 9)] }], [window_a()]) == []
+}
+
+test "256 areas are listed, and one more makes them a single area" {
+  dots = List.filled_by(256, at => {
+    (x, y) = (2 * (at % 16), 2 * (at / 16))
+    area(x, y, x + 1, y + 1)
+  })
+
+  damage = damage_from(window_a(), dots)
+  expect damage.size == 256
+  expect damage[..2] == [area(10, 10, 11, 11), area(12, 10, 13, 11)]
+  expect damage.last() == area(40, 40, 41, 41)
+  expect damage_from(window_a(), dots + [area(48, 48, 49, 49)]) == [area(10, 10, 59, 59)]
+}
+
+test "a rectangle can have the largest numbers" {
+  (least, most) = (Int.min_value(), Int.max_value())
+  window = window_a(side: each(40, 50, 100))
+  expect damage_from(window, [area(least, least, most, most)]) == [area(10, 10, 60, 60)]
+  expect damage_from(window, [area(most, most, least, least), area(most - 1, 0, most, 9)]) == []
+}
