@@ -62,7 +62,7 @@ pub spec fn Area.covers(self, x: Int, y: Int) -> Bool {
   @left <= x < @right and @top <= y < @bottom
 }
 
-pub spec fn Area.encloses(self, other: Area) -> Bool {
+internal fn Area.encloses(self, other: Area) -> Bool {
   @left <= other.left and other.right <= @right and @top <= other.top and other.bottom <= @bottom
 }
 

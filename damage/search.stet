@@ -32,7 +32,7 @@ pub fn Search.new(before: [Piece], after: [Piece], screen: Area) -> Search {
 // from top to bottom, and then from left to right. Two that share a row have all the same rows.
 pub fn Search.next(edit self, known: Area? = none) -> Area? {
   while @pending.pop() is some(cell) {
-    if known is some(skipped) and skipped.intersection(cell.area) == cell.area { continue }
+    if known is some(skipped) and skipped.encloses(cell.area) { continue }
     if cell.is_unchanged() { continue }
 
     (first, second) = cell.halves() else return cell.area
@@ -46,14 +46,24 @@ pub fn Search.next(edit self, known: Area? = none) -> Area? {
 fn Cell.new(before: [Piece], after: [Piece], area: Area) -> Cell {
   proved require area.is_on_screen()
 
-  if seen_in(after, area) is some(now) and seen_in(before, area) is some(was) {
-    Cell { area, before: was, after: now }
-  } else {
-    Cell { area, before: [], after: [Piece { area, content: :changed }] }
+  var now = seen_in(after, area) else return Cell.all_changed(area)
+  var was = seen_in(before, area) else return Cell.all_changed(area)
+  if are_restacked(was, now, area) { return Cell.all_changed(area) }
+
+  // A pile of translucent windows at the back of both would only slow down each smaller cell.
+  while was.last() is some(back) and back.content is :translucent(_) and now.last() == back {
+    _ = was.pop()
+    _ = now.pop()
   }
+
+  Cell { area, before: was, after: now }
 }
 
-// Cuts the pieces to the area, and leaves out those behind pieces that have its whole height. That
+fn Cell.all_changed(area: Area) -> Cell {
+  Cell { area, before: [], after: [Piece { area, content: :changed }] }
+}
+
+// Returns the pieces in the area, without those behind pieces that have its whole height. That
 // keeps a cell's lists short, however many rectangles overlap. Returns none if every pixel is sure
 // to show a change.
 fn seen_in(pieces: [Piece], area: Area) -> List<Piece>? {
@@ -64,7 +74,7 @@ fn seen_in(pieces: [Piece], area: Area) -> List<Piece>? {
     part = piece.area.intersection(area)
     if part.is_empty() or not overlaps(gaps, columns_of(part)) { continue }
 
-    seen.push(Piece { ..piece, area: part })
+    seen.push(piece)
     if piece.content is not :translucent(_) and (part.top, part.bottom) == (area.top, area.bottom) {
       close(edit gaps, columns_of(part))
       if gaps.is_empty() { break }
@@ -72,6 +82,24 @@ fn seen_in(pieces: [Piece], area: Area) -> List<Piece>? {
   }
 
   if gaps.is_empty() and seen.all(piece => piece.content is not :opaque(_)) { none } else { seen }
+}
+
+// Whether the pieces that show all over the area come in different orders. Then every pixel
+// differs, whatever else is there.
+fn are_restacked(before: [Piece], after: [Piece], area: Area) -> Bool {
+  (was, now) = (seen_all_over(before, area), seen_all_over(after, area))
+  shared = min(was.size, now.size)
+  was[..shared] != now[..shared]
+}
+
+fn seen_all_over(pieces: [Piece], area: Area) -> List<Piece> {
+  var seen = List<Piece>()
+  for piece in pieces {
+    if piece.area.encloses(area) { seen.push(piece) }
+    if piece.content is :opaque(_) { break }
+  }
+
+  seen
 }
 
 fn Cell.is_unchanged(self) -> Bool {
@@ -95,7 +123,7 @@ inline fn Cell.central_edge(self, edges_of: pure fn(Area) -> (Int, Int)) -> Int?
   var best = start
   for pieces in [@before[..], @after[..]] {
     for piece in pieces {
-      (first, last) = edges_of(piece.area)
+      (first, last) = edges_of(piece.area.intersection(@area))
       best = nearer(nearer(best, first, start + end), last, start + end)
     }
   }

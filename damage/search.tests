@@ -65,3 +65,21 @@ test "an area that's already known is passed over" {
   expect all_found([], after) == [left, right]
   expect all_found([], after, known: Area { ..screen, right: 8 }) == [right]
 }
+
+test "a restacked pile is found at once, whatever translucent pieces are among it" {
+  (a, b) = (
+    Piece { area: screen, content: :translucent(0) },
+    Piece { area: screen, content: :translucent(1) },
+  )
+  small = Piece { area: Area { left: 2, top: 2, right: 5, bottom: 5 }, content: :translucent(2) }
+  expect all_found([small, a, b], [small, b, a]) == [screen]
+}
+
+test "but an opaque piece in front of the pile still hides it" {
+  (a, b) = (
+    Piece { area: screen, content: :translucent(0) },
+    Piece { area: screen, content: :translucent(1) },
+  )
+  side = Piece { area: Area { ..screen, right: 4 }, content: :opaque(2) }
+  expect all_found([side, a, b], [side, b, a]) == [Area { ..screen, left: 4 }]
+}
