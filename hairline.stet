@@ -125,7 +125,7 @@ pub fn Scene.record(self, monitor: Monitor) -> Record {
 // Lists the areas that have to be repainted in a frame of the recorded scene. They don't overlap,
 // and go from top to bottom and then from left to right. If there would be more than 256, it gives
 // one around them all. With no record, or one of another size, it gives the whole monitor.
-pub fn Scene.damage(self, monitor: Monitor, record: Record?) -> List<Area> {
+pub fn Scene.damage(self, monitor: Monitor, record: read Record?) -> List<Area> {
   earlier = record else return [monitor.area()]
   records.damage(earlier, @record(monitor), @layers, monitor)
 }

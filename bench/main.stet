@@ -1,21 +1,44 @@
-// Times whole frames of a 4K monitor at 125 percent, including building the scene.
+// Times frames of a 4K monitor at 125 percent, including building the scene.
 
-import hairline { Buffer, Format, Length, Monitor, Scale, Scene, Window }
+import hairline { Area, BadLayout, Buffer, Format, Length, Monitor, Scale, Scene, Window }
 import random
 
 const monitor = Monitor { width: 3840, height: 2160, scale: Scale(5, 4) }
 
-fn time_frames(title: Str, windows: [Window]) {
+// Prints the median time that `paint` takes, and returns it.
+fn time(title: Str, paint: fn(edit [u32]) fails BadLayout) -> Duration {
   var frame = List.filled(monitor.width * monitor.height, u32(0))
   times = List.filled_by(21, _ => {
     start = Clock.monotonic()
-    Scene(windows).paint(monitor, edit frame)
+    paint(edit frame)
     Clock.monotonic() - start
   })
 
   median = times.sorted()[times.size / 2]
   checksum = frame.sum(pixel => Int(pixel))
   Console.print("{title.pad_end(36)} {"{median}".pad_start(10)}   checksum {checksum.hex(14)}")
+  median
+}
+
+fn time_frames(title: Str, windows: [Window]) -> ignorable Duration {
+  time(title, (edit frame) => Scene(windows).paint(monitor, edit frame))
+}
+
+// A caret and a clock are redrawn in the two front windows. One is copied, and the other stretched.
+fn time_two_spots(take windows: List<Window>, whole: Duration) {
+  windows[windows.size - 2].redrawn = [Area { left: 300, top: 200, right: 302, bottom: 224 }]
+  windows[windows.size - 1].redrawn = [Area { left: 1400, top: 10, right: 1560, bottom: 50 }]
+  var record = Scene(windows).record(monitor)
+  if Scene(windows).damage(monitor, record).size != 2 { panic("both spots should show") }
+
+  spots = time("  two spots, found and repainted", (edit frame) => {
+    scene = Scene(windows)
+    scene.paint_areas(monitor, edit frame, scene.damage(monitor, record))
+    record = scene.record(monitor)
+  })
+
+  percent = 100.0 * spots.float_seconds() / whole.float_seconds()
+  Console.print("  which is {percent.to_fixed(1)}% of a whole frame, and should be under 10%")
 }
 
 fn full_screen(pixels: [u32], width: Length, height: Length, format: Format = :xrgb) -> Window {
@@ -44,7 +67,9 @@ fn main() {
   large = full_screen(pixels, 7680, 4320)
   time_frames("8K shrunk to a third", [Window { ..large, width: 2048, height: 1152 }])
   time_frames("8K shrunk to a thumbnail", [Window { ..large, width: 320, height: 180 }])
-  time_frames("40 large windows", scattered(pixels, 40, 800))
+  desktop = scattered(pixels, 40, 800)
+  whole = time_frames("40 large windows", desktop)
+  time_two_spots(desktop, whole)
   time_frames("1,000 large windows", scattered(pixels, 1000, 800))
   time_frames("100,000 tiny windows", scattered(pixels, 100_000, 8))
 }
