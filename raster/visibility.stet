@@ -299,6 +299,7 @@ fn Strip.show_through_gaps(edit self, shape: Size, run: Run, is_opaque: Bool) {
 
 pub fn overlaps(gaps: [Run], run: Run) -> Bool {
   proved require are_in_order(gaps)
+  claim result or every x: Int { not (run.has(x) and any_has(gaps, x)) }
 
   first = gaps.partition_point(gap => gap.right <= run.left)
   first < gaps.size and gaps[first].left < run.right
