@@ -62,7 +62,7 @@ pub spec fn Area.covers(self, x: Int, y: Int) -> Bool {
   @left <= x < @right and @top <= y < @bottom
 }
 
-internal fn Area.encloses(self, other: Area) -> Bool {
+pub fn Area.encloses(self, other: Area) -> Bool {
   @left <= other.left and other.right <= @right and @top <= other.top and other.bottom <= @bottom
 }
 

@@ -119,6 +119,8 @@ pub fn Scene.paint_all(self, monitors: [Monitor]) -> List<List<u32>> {
 
 // Returns what the next scene's `damage` needs to know about this one. It has none of the pixels.
 pub fn Scene.record(self, monitor: Monitor) -> Record {
+  claim records.is_record_of(result, @layers, @distant_ids, @background, monitor)
+
   records.record(@layers, @distant_ids, @background, monitor)
 }
 
@@ -126,6 +128,13 @@ pub fn Scene.record(self, monitor: Monitor) -> Record {
 // and go from top to bottom and then from left to right. If there would be more than 256, it gives
 // one around them all. With no record, or one of another size, it gives the whole monitor.
 pub fn Scene.damage(self, monitor: Monitor, record: read Record?) -> List<Area> {
+  claim result.size <= 256
+  claim if record is some(earlier) {
+    records.is_damage(result, earlier, @record(monitor), @layers, monitor)
+  } else {
+    result == [monitor.area()]
+  }
+
   earlier = record else return [monitor.area()]
   records.damage(earlier, @record(monitor), @layers, monitor)
 }

@@ -1,14 +1,17 @@
 // What's kept of a scene for the next frame, and the damage that's found by comparing with it.
 
+part proofs/record
+
 must not panic
 
 import ../buffer { Format }
-import ../geometry { Area, Length, Monitor }
+import ../geometry { Area, Length, Monitor, any_covers }
 import ../placement { Placement, place }
 import ../tree { Layer }
-import ./outline { differences }
+import ./outline { differences, is_difference }
 import ./reach { reach }
-import ./search { Content, Piece }
+import ./rule { any_reaches, drawn_ids, is_redrawn, looks_of, showing }
+import ./search { Content, Piece, View, view }
 
 // All that decides what a window paints, apart from its pixels.
 pub data Look { id: Int, area: Area, width: Length, height: Length, format: Format }
@@ -22,49 +25,194 @@ pub fn look_of(placed: Placement) -> Look {
 // pixels.
 pub type Record { screen: Area, background: u32, looks: List<Look>, shared_ids: Set<Int> }
 
+pub spec fn is_record_of(
+  kept: Record,
+  layers: [Layer],
+  distant_ids: [Int],
+  background: u32,
+  monitor: Monitor,
+) -> Bool {
+  (kept.screen, kept.background) == (monitor.area(), background)
+    and kept.looks == looks_of(layers, monitor)
+    and every id: Int {
+      kept.shared_ids.has(id) == (drawn_ids(layers, distant_ids).count_of(id) > 1)
+    }
+}
+
 // `distant_ids` are those of the windows that have buffers but are too far away to be layers.
 pub fn record(layers: [Layer], distant_ids: [Int], background: u32, monitor: Monitor) -> Record {
+  claim is_record_of(result, layers, distant_ids, background, monitor)
+
   ids = layers.filter_map(layer => layer.buffer.map(_ => layer.id)) + distant_ids
   looks = layers.filter_map(layer => place(layer, monitor).map(placed => look_of(placed)))
   Record { screen: monitor.area(), background, looks, shared_ids: repeated(ids) }
 }
 
 fn repeated(ids: [Int]) -> Set<Int> {
+  claim every id: Int { result.has(id) == (ids.count_of(id) > 1) }
+
   var once = Set<Int>(), again = Set<Int>()
-  for id in ids {
+  for count, id in ids {
+    invariant every other: Int {
+      once.has(other) == (ids[..count].count_of(other) > 0)
+        and again.has(other) == (ids[..count].count_of(other) > 1)
+    }
+
     if not once.add(id) { again.add(id) }
   }
 
   again
 }
 
+pub spec fn is_damaged(
+  earlier: Record,
+  now: Record,
+  layers: [Layer],
+  monitor: Monitor,
+  x: Int,
+  y: Int,
+) -> Bool {
+  (was, shown) = (showing(earlier.looks, x, y), showing(now.looks, x, y))
+  now.screen.covers(x, y)
+    and (earlier.screen != now.screen
+      or was.looks != shown.looks
+      or (shown.has_background and earlier.background != now.background)
+      or is_redrawn(layers, monitor, x, y)
+      or any look in shown.looks {
+        earlier.shared_ids.has(look.id) or now.shared_ids.has(look.id)
+      })
+}
+
+// Whether the areas have just the damaged pixels, or are the smallest area that encloses those.
+pub spec fn is_damage(
+  areas: [Area],
+  earlier: Record,
+  now: Record,
+  layers: [Layer],
+  monitor: Monitor,
+) -> Bool {
+  (every x: Int {
+    every y: Int {
+      if is_damaged(earlier, now, layers, monitor, x, y) { any_covers(areas, x, y) }
+    }
+  })
+    and ((every x: Int {
+      every y: Int {
+        if any_covers(areas, x, y) { is_damaged(earlier, now, layers, monitor, x, y) }
+      }
+    })
+      or (areas is [bounds]
+        and (any x: Int { is_damaged(earlier, now, layers, monitor, x, bounds.top) })
+        and (any x: Int {
+          is_damaged(earlier, now, layers, monitor, x, bounds.bottom - 1)
+        })
+        and (any y: Int { is_damaged(earlier, now, layers, monitor, bounds.left, y) })
+        and (any y: Int {
+          is_damaged(earlier, now, layers, monitor, bounds.right - 1, y)
+        })))
+}
+
 // `now` is the record of these layers on this monitor.
 pub fn damage(earlier: Record, now: Record, layers: [Layer], monitor: Monitor) -> List<Area> {
-  if earlier.screen != monitor.area() { return [monitor.area()] }
+  proved require now.screen == monitor.area() and now.looks == looks_of(layers, monitor)
+  claim result.size <= 256 and is_damage(result, earlier, now, layers, monitor)
+
+  if earlier.screen != now.screen { return [now.screen] }
 
   kept = kept_looks(earlier, now)
-  before = earlier.looks.reversed().map(look => piece_of(look, kept))
-  var after = List<Piece>()
-  for layer in reverse layers {
-    placed = place(layer, monitor) else continue
+  before = stack_of_looks(earlier.looks, kept)
+  var after = stack_of_layers(layers, monitor, kept)
+  if now.background != earlier.background {
+    after.push(Piece { area: now.screen, content: :changed })
+  }
 
-    // What's redrawn lies just in front of its window, so the same windows hide both.
-    for rectangle in layer.redrawn {
-      if reach(placed, rectangle) is some(area) { after.push(Piece { area, content: :changed }) }
+  prove every x: Int {
+    every y: Int {
+      is_difference(before, after, now.screen, x, y)
+        == is_damaged(earlier, now, layers, monitor, x, y)
+    }
+  } by {
+    the_background_shows_behind_glass(earlier.looks, x, y)
+    the_background_shows_behind_glass(now.looks, x, y)
+    pieces_tell_looks_apart(
+      showing(earlier.looks, x, y).looks,
+      showing(now.looks, x, y).looks,
+      kept,
+    )
+  }
+
+  differences(before, after, now.screen)
+}
+
+fn stack_of_looks(looks: [Look], kept: Set<Look>) -> List<Piece> {
+  claim every x: Int {
+    every y: Int { gist(view(result, x, y)) == view_of_looks(looks, kept, x, y) }
+  }
+
+  var pieces = List<Piece>()
+  for count, look in reverse looks {
+    invariant every x: Int {
+      every y: Int {
+        in_front_of(view(pieces, x, y), view_of_looks(looks[..count], kept, x, y))
+          == view_of_looks(looks, kept, x, y)
+      }
     }
 
-    after.push(piece_of(look_of(placed), kept))
+    proof one_more_look(pieces, looks[..count + 1], kept)
+    pieces.push(piece_of(look, kept))
   }
 
-  if now.background != earlier.background {
-    after.push(Piece { area: monitor.area(), content: :changed })
+  pieces
+}
+
+// What's redrawn lies just in front of its window, so the same windows hide both.
+fn stack_of_layers(layers: [Layer], monitor: Monitor, kept: Set<Look>) -> List<Piece> {
+  claim every x: Int {
+    every y: Int {
+      gist(view(result, x, y)) == view_of_layers(layers, monitor, kept, x, y)
+    }
   }
 
-  differences(before, after, monitor.area())
+  var pieces = List<Piece>()
+  for count, layer in reverse layers {
+    invariant every x: Int {
+      every y: Int {
+        in_front_of(view(pieces, x, y), view_of_layers(layers[..count], monitor, kept, x, y))
+          == view_of_layers(layers, monitor, kept, x, y)
+      }
+    }
+
+    placed = place(layer, monitor) else continue
+    spec in_front = pieces
+    push_redrawn(edit pieces, placed, layer.redrawn)
+    proof one_more_layer(in_front, pieces, layers[..count + 1], placed, monitor, kept)
+    pieces.push(piece_of(look_of(placed), kept))
+  }
+
+  pieces
+}
+
+fn push_redrawn(edit pieces: List<Piece>, placed: Placement, redrawn: [Area]) {
+  proved require placed.is_valid(), not placed.area.is_empty()
+  claim has_marked(old pieces, pieces, placed, redrawn)
+
+  for count, rectangle in redrawn {
+    invariant has_marked(old pieces, pieces, placed, redrawn[..count])
+
+    if reach(placed, rectangle) is some(area) { pieces.push(Piece { area, content: :changed }) }
+  }
 }
 
 // The windows that are the same in both, and can be told apart from all the others.
 fn kept_looks(earlier: Record, now: Record) -> Set<Look> {
+  claim every look: Look {
+    result.has(look)
+      == (earlier.looks.has(look)
+        and now.looks.has(look)
+        and not earlier.shared_ids.has(look.id)
+        and not now.shared_ids.has(look.id))
+  }
+
   had = Set.of(earlier.looks)
   Set.of(now.looks.filter(look => {
     had.has(look) and not earlier.shared_ids.has(look.id) and not now.shared_ids.has(look.id)
