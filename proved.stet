@@ -1,13 +1,16 @@
 // The rules that compare several calls.
 
-part proofs/scene
+part proofs/repaint, proofs/scene
 
 import ./advice { Advice, advise }
-import ./geometry { Monitor, Rect, Scale }
+import ./buffer { Buffer }
+import ./damage/record { look_of }
+import ./damage/rule { any_reaches, drawn_ids, is_redrawn, looks_of, reaches, showing, spreads_to }
+import ./geometry { Area, Monitor, Rect, Scale, any_covers }
 import ./hairline { Scene }
 import ./placement { Placement, fits, place }
 import ./raster/picture { color_at, own_color }
-import ./tree { Layer, Located, Window, layers_of, locate }
+import ./tree { Layer, Located, Window, distant_ids_of, layers_of, locate }
 
 pub proof fn neighbors_share_an_edge(monitor: Monitor, a: Rect, b: Rect) {
   claim if a.x + a.width == b.x { monitor.snap(a).right == monitor.snap(b).left }
@@ -190,4 +193,72 @@ pub proof fn the_front_window_arrives_untouched(
 
   the_front_window_has_the_color(locate(windows, 0, 0), background, monitor, x, y)
   prove (y * monitor.width + x) % monitor.width == x, (y * monitor.width + x) / monitor.width == y
+}
+
+// Ids are counted over all the windows that have buffers, however far away they are.
+pub proof fn every_drawn_window_is_counted(windows: [Window], id: Int) {
+  spec all = locate(windows, 0, 0)
+
+  claim drawn_ids(layers_of(all), distant_ids_of(all)).count_of(id) == drawn_with(id, all)
+
+  all_are_counted(all, id)
+}
+
+spec fn drawn_with(id: Int, all: [Located]) -> Int {
+  all.count(located => located.window.id == id and located.window.buffer is not none)
+}
+
+// No pixel is left stale. One that's outside the damage already has the color that a whole paint
+// would give it, and `paint_areas` gives the others theirs.
+pub proof fn what_isnt_damaged_hasnt_changed(
+  before: [Window],
+  after: [Window],
+  backgrounds: [u32; 2],
+  monitors: [Monitor; 2],
+  x: i32,
+  y: i32,
+) {
+  spec (earlier, scene) = (Scene(before, backgrounds[0]), Scene(after, backgrounds[1]))
+  spec at = y * monitors[1].width + x
+
+  require monitors[1].area().has(x, y)
+  require list_all_they_redrew(locate(before, 0, 0), locate(after, 0, 0))
+
+  // The colors are only known where no stretched buffer of several colors shows.
+  claim if not any_covers(scene.damage(monitors[1], earlier.record(monitors[0])), x, y)
+      and color_at(earlier.plan(monitors[0]), backgrounds[0], x, y) is not none
+      and color_at(scene.plan(monitors[1]), backgrounds[1], x, y) is not none {
+    earlier.paint_all([monitors[0]])[0][at] == scene.paint_all([monitors[1]])[0][at]
+  }
+
+  undamaged_colors_agree(locate(before, 0, 0), locate(after, 0, 0), backgrounds, monitors, x, y)
+  prove at % monitors[1].width == x, at / monitors[1].width == y
+}
+
+// Windows that share an id don't have to list anything.
+spec fn list_all_they_redrew(before: [Located], after: [Located]) -> Bool {
+  every was in before {
+    every now in after {
+      if was.window.id == now.window.id and is_unique(now.window.id, before, after) {
+        lists_its_changes(was.window.buffer, now.window.buffer, now.window.redrawn)
+      }
+    }
+  }
+}
+
+spec fn is_unique(id: Int, before: [Located], after: [Located]) -> Bool {
+  drawn_with(id, before) <= 1 and drawn_with(id, after) <= 1
+}
+
+// Nor does a window whose buffer has a new size or format.
+spec fn lists_its_changes(before: Buffer?, after: Buffer?, redrawn: [Area]) -> Bool {
+  was = before else return true
+  now = after else return true
+  if (was.width, was.height, was.format) != (now.width, now.height, now.format) { return true }
+
+  every y in 0..now.height {
+    every x in 0..now.width {
+      was.pixel(x, y) == now.pixel(x, y) or any_covers(redrawn, x, y)
+    }
+  }
 }
