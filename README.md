@@ -1,5 +1,5 @@
 # hairline
-A Stet package for compositors. It paints a tree of windows onto monitors with fractional scales, and leaves no gaps between windows that touch. It copies a buffer that fits its place, stretches one that doesn't, and tells each window what size would be copied.
+A Stet package for compositors. It paints a tree of windows onto monitors with fractional scales, and leaves no gaps between windows that touch. It copies a buffer that fits its place, stretches one that doesn't, and tells each window what size would be copied. It also finds what has changed since the last frame, so that you can repaint only that.
 
 Add it with `stet add DIR desktop/hairline`, where DIR is this folder.
 
@@ -31,6 +31,9 @@ A `Window` has a logical position and size, and may have a `buffer` and `childre
 |-|-|
 | `Scene(windows, background)` | Takes the top-level windows, from back to front. Make one for each frame. |
 | `scene.paint(monitor, edit frame, stride, damage)` | Paints into your frame, or just its `damage` area. The last two are optional. |
+| `scene.paint_areas(monitor, edit frame, areas, stride)` | Paints just the pixels that are in a list of areas, which may overlap. The stride is optional. |
+| `scene.record(monitor)` | Gives a `Record` to keep for the next frame. It has none of the pixels. |
+| `scene.damage(monitor, record)` | Lists the areas that have changed since the record, which may be `none`. |
 | `scene.paint_all(monitors)` | Returns a new frame for each monitor. |
 | `scene.advise(monitors)` | Gives each window's best scale and buffer size. |
 | `scene.plan(monitor)` | Lists each buffer's area, and whether it's `:copied` or `:stretched`. |
@@ -39,29 +42,68 @@ A `Window` has a logical position and size, and may have a `buffer` and `childre
 
 - **Ask for advice again when a window moves.** Its edges are snapped, and not its size, so at 125 percent a width of 101 is 126 pixels in some places and 127 in others.
 - **A full-screen window is sharp at the monitor's own size.** The monitor's last logical edge snaps to its last pixel edge, so at 150 percent a logical width of 1707 gets 2560 pixels. A client that rounds that to 2561 for itself is copied too. A copied buffer's area in the plan has the buffer's size, so its excess is off the monitor. Any other buffer is stretched over the snapped area.
-- **If a stretched buffer changes, damage its whole area,** since the filter spreads each pixel to its neighbors.
+- **If you work out the damage yourself, widen it for a stretched buffer,** since the filter spreads each pixel to its neighbors. `scene.damage` does that for you.
 - **Fine patterns lose accuracy when they're shrunk by tens of times.** One-pixel stripes that should average 128 come out as 142 when they're shrunk 57 times, and as 255 at 512 times.
 
+## Repainting only what changed
+Put what a window has redrawn since the last scene in its `redrawn`, in its buffer's pixels. `scene.damage` adds what moved, opened, closed or was restacked, and leaves out what's hidden. This loop alternates between two frames, so each is two scenes old when its turn comes, and needs the last two lists.
+
+```stet
+import desktop/hairline { Area, Buffer, Monitor, Record, Scale, Scene, Window }
+
+fn main() {
+  monitor = Monitor { width: 1920, height: 1080, scale: Scale(5, 4) }
+  var frames = List.filled(2, List.filled(1920 * 1080, u32(0)))
+  var record: Record? = none, last_damage = List<Area>()
+  var pixels = List.filled(500 * 250, u32(0xffff_ffff))
+
+  for tick in 0..4 {
+    // A client blinks its caret, and says where.
+    caret = Area { left: 20, top: 10, right: 21, bottom: 30 }
+    for y in 10..30 { pixels[y * 500 + 20] = if tick % 2 == 0 { 0xff00_0000 } else { 0xffff_ffff } }
+    buffer = Buffer(pixels, 500, 250, :xrgb)
+    windows = [Window { id: 1, x: 80, y: 80, width: 400, height: 200, buffer, redrawn: [caret] }]
+
+    scene = Scene(windows)
+    damage = scene.damage(monitor, record)
+    scene.paint_areas(monitor, edit frames[tick % 2], last_damage + damage)
+    Console.print("frame {tick % 2} has the caret as {frames[tick % 2][110 * 1920 + 120].hex(8)}")
+
+    record = scene.record(monitor)
+    last_damage = damage
+  }
+}
+```
+
+- **Keep a record for each monitor.** With none, or one from a monitor of another size, the damage is the whole monitor. If a monitor skips a scene, its next one has to list what was redrawn for both.
+- **Pixels are never compared.** A window that gets a new buffer of the same size and format has to list what's different in it. So does a new window that takes over an id from the last scene.
+- **Give each window with a buffer its own id.** Those that share one, in this scene or the recorded one, count as wholly redrawn.
+- **The list has one form.** Its areas don't overlap, and go from top to bottom and then from left to right. If there would be more than 256, it's one area around them all. NOTES.md has the exact rule.
+
 ## What's proved
-These hold for every tree of windows, monitor and scale. The claims are in proved.stet and hairline.stet.
+These hold for every tree of windows, monitor and scale. The claims are in proved.stet and hairline.stet, and damage/rule.stet has the words for those about damage.
 
 - **Windows that touch have no gap or overlap.** `plan` gives a monitor's pixel to just the windows with buffers that its center is in, from back to front, however they're nested and wherever their parents are. Rectangles that share a logical edge snap to the same pixel edge. That's the nearest one, except that the monitor's last logical edge goes to its last pixel edge.
 - **A buffer that fits isn't filtered.** Each side has to have its snapped length, or the length between the nearest pixel edges. It's `:copied` exactly then, from the window's snapped corner, and `paint` and `paint_all` put each of its pixels in its place. An opaque pixel that's in front arrives bit for bit, and a translucent one is blended once over what's behind it.
 - **A full-screen window is sharp.** If a window with no children has a monitor's position and logical size, a buffer of the monitor's own size is copied to the whole frame. That's the size that it's advised for that monitor.
 - **A stretched buffer of one color has that color right to its edge.** Each pixel's filter weights add up to 256. One color means all 32 bits, even in `:xrgb`.
 - **`advise` covers just the windows that are on a monitor.** Of the monitors that have a pixel of the window, or of them all if none has, it names the one with the most logical area of it. Ties go to the larger scale, and then to the first in the list. It gives that monitor's scale, and the snapped size, which is copied there. A side that snaps to no pixels is advised to have one.
-- **`paint` writes nothing outside the damage,** or in the padding between rows. Where there's no window, it writes the background.
-- **`Buffer` and `paint` fail with `BadLayout` exactly when the pixels don't fit** their stated size and stride. A frame that's refused is left alone.
-- **No call panics, overflows the stack or runs forever,** if its numbers are in range and memory doesn't run out.
+- **`paint` and `paint_areas` write nothing outside the areas that they're given,** or in the padding between rows. Inside them, what this list says about colors holds as it does for a whole frame. Where there's no window, they write the background.
+- **`damage` has every pixel that the rule calls damaged.** It has either no others, or just the smallest area around them, and never more than 256 areas.
+- **A pixel outside the damage already has its color,** if windows list all that they redrew. This leaves out pixels where a stretched buffer of several colors shows, in either scene.
+- **`Buffer`, `paint` and `paint_areas` fail with `BadLayout` exactly when the pixels don't fit** their stated size and stride. A frame that's refused is left alone.
+- **No call panics, overflows the stack or runs forever,** if its numbers are in range and memory doesn't run out. An `Area` can have any numbers, and a window can list any number of them.
 - **The stretches that are prepared together hold at most 64 MB,** unless there's just one, which grows with its buffer. Any more are painted in later passes. This counts the items in their lists, and not spare room.
 - **Windows that cut each other into pieces can't make the list of pieces grow without limit.** Each band of 32 rows keeps at most 65,536 of them. Its other rows are worked out as they're painted, in lists of at most 65,536, or 16 for each window if that's more. This counts finished lists, and not one that's dropped for going over.
 - `logical_size` is the smallest size that reaches a monitor's last row and column.
 
-`stet add` proves again that nothing panics, which takes about a minute. It then reports two guards and three loops as unproved. The package's claims settle those, which `stet prove deps` confirms.
+`stet add` proves again that nothing panics, which takes about a minute. It then reports two guards and seven loops as unproved. The package's claims settle those, which `stet prove deps` confirms.
 
 ### Where the proofs stop
 - **The colors of any other stretched buffer are only tested,** including which part of the buffer each one comes from, and so is whatever is blended over them. Frames are compared, pixel for pixel, with a plain version in tests/model.tests, including at extreme positions, sizes and scales.
-- **Time and total memory aren't proved.** Both grow with the number of windows, so limit how many a client may make. A shrunk buffer is read in full for each window that shows it, even a window of one pixel. test/memory.stet checks that two scenes of about 40 million pieces are painted in under 150 MB, and slow/memory.stet measures piles of stretched windows. The list of what can be seen is proved to leave out all that's behind an `:xrgb` buffer, but no claim says that the painter does no other work.
+- **That those colors are repainted properly is only tested too.** tests/repaint.tests compares repainted frames with whole ones, and damage/reach.tests checks that the filter spreads a pixel no further than its damage.
+- **The form of the damage is only tested,** which covers its order, how its areas are joined, and when it becomes one area. It's compared with a plain version in tests/damage_model.tests.
+- **Time and total memory aren't proved.** Both grow with the number of windows, so limit how many a client may make. A shrunk buffer is read in full for each window that shows it, even a window of one pixel. test/memory.stet checks that two scenes of about 40 million pieces are painted in under 150 MB, test/damage.stet that 400,000 rectangles in such a scene are found and repainted in under 10 seconds and 150 MB, and slow/memory.stet measures piles of stretched windows. Finding the damage takes up to about 200 bytes for each listed rectangle, while it runs. The list of what can be seen is proved to leave out all that's behind an `:xrgb` buffer, but no claim says that the painter does no other work.
 - **A number's range is checked at run time,** in your code, when you make a `Window`, a `Monitor`, a `Rect` or a `Scale`, pass a size, or ask for `buffer.row(y)`. One that's out of range panics, so test a client's sizes with `Length.of(n)`. Test an advised size too, since a huge window's can be too large for a buffer.
 - The proofs take the claims of Stet's standard library as given, including that a parallel loop has a plain loop's result. test/large.stet paints on real threads.
 
@@ -76,3 +118,5 @@ These are rough times for a whole 4K frame at 125 percent, on a Xeon with AVX2. 
 | One window, shrunk from 200 percent | 15 ms | 5 ms |
 | 40 large windows, some translucent or stretched | 15 ms | 5 ms |
 | 100,000 tiny windows | 240 ms | 77 ms |
+
+Among those 40 windows, making a record, finding two small spots and painting them takes about 0.1 ms. Finding the damage runs on one core, and takes about a microsecond for each window even if nothing has changed. If tens of thousands of windows all move or are restacked, it takes about a second, which is longer than painting the whole frame.
