@@ -97,7 +97,7 @@ These hold for every tree of windows, monitor and scale. The claims are in prove
 - **Windows that cut each other into pieces can't make the list of pieces grow without limit.** Each band of 32 rows keeps at most 65,536 of them. Its other rows are worked out as they're painted, in lists of at most 65,536, or 16 for each window if that's more. This counts finished lists, and not one that's dropped for going over.
 - `logical_size` is the smallest size that reaches a monitor's last row and column.
 
-`stet add` proves again that nothing panics, which takes about a minute. It then reports two guards and seven loops as unproved. The package's claims settle those, which `stet prove deps` confirms.
+`stet add` proves again that nothing panics, which takes a minute or two. It then reports two guards and seven loops as unproved. The package's claims settle those, which `stet prove deps` confirms.
 
 ### Where the proofs stop
 - **The colors of any other stretched buffer are only tested,** including which part of the buffer each one comes from, and so is whatever is blended over them. Frames are compared, pixel for pixel, with a plain version in tests/model.tests, including at extreme positions, sizes and scales.

@@ -59,6 +59,7 @@ pub fn differences(before: [Piece], after: [Piece], screen: Area) -> List<Area> 
   var bounds = bounds_of(areas) else never
   proof the_bounds_are_tight(areas, bounds, before, after, screen)
   while search.next(known: bounds) is some(area) {
+    // The bounds only grow as far as a difference, and each one is in them or still to be found.
     invariant is_tight(bounds, before, after, screen)
     invariant every x: Int {
       every y: Int {

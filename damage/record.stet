@@ -26,16 +26,16 @@ pub fn look_of(placed: Placement) -> Look {
 pub type Record { screen: Area, background: u32, looks: List<Look>, shared_ids: Set<Int> }
 
 pub spec fn is_record_of(
-  kept: Record,
+  made: Record,
   layers: [Layer],
   distant_ids: [Int],
   background: u32,
   monitor: Monitor,
 ) -> Bool {
-  (kept.screen, kept.background) == (monitor.area(), background)
-    and kept.looks == looks_of(layers, monitor)
+  (made.screen, made.background) == (monitor.area(), background)
+    and made.looks == looks_of(layers, monitor)
     and every id: Int {
-      kept.shared_ids.has(id) == (drawn_ids(layers, distant_ids).count_of(id) > 1)
+      made.shared_ids.has(id) == (drawn_ids(layers, distant_ids).count_of(id) > 1)
     }
 }
 
@@ -133,12 +133,6 @@ pub fn damage(earlier: Record, now: Record, layers: [Layer], monitor: Monitor) -
     }
   } by {
     the_background_shows_behind_glass(earlier.looks, x, y)
-    the_background_shows_behind_glass(now.looks, x, y)
-    pieces_tell_looks_apart(
-      showing(earlier.looks, x, y).looks,
-      showing(now.looks, x, y).looks,
-      kept,
-    )
   }
 
   differences(before, after, now.screen)
@@ -196,9 +190,7 @@ fn push_redrawn(edit pieces: List<Piece>, placed: Placement, redrawn: [Area]) {
   proved require placed.is_valid(), not placed.area.is_empty()
   claim has_marked(old pieces, pieces, placed, redrawn)
 
-  for count, rectangle in redrawn {
-    invariant has_marked(old pieces, pieces, placed, redrawn[..count])
-
+  for rectangle in redrawn {
     if reach(placed, rectangle) is some(area) { pieces.push(Piece { area, content: :changed }) }
   }
 }

@@ -128,14 +128,6 @@ fn Cell.new(before: [Piece], after: [Piece], area: Area) -> Cell {
 
   // A pile of translucent windows at the back of both would only slow down each smaller cell.
   while was.last() is some(back) and back.content is :translucent(_) and now.last() == back {
-    invariant is_trimmed(was, area) and is_trimmed(now, area)
-    invariant every x: Int {
-      every y: Int {
-        if area.covers(x, y) { differs(was, now, x, y) == differs(before, after, x, y) }
-      }
-    }
-
-    proof a_shared_back_doesnt_matter(was, now)
     _ = was.pop()
     _ = now.pop()
   }
@@ -169,7 +161,6 @@ fn seen_in(pieces: [Piece], area: Area) -> List<Piece>? {
 
   var seen = List<Piece>(), gaps: List<Run> = [columns_of(area)]
   for count, piece in pieces {
-    invariant are_in_order(gaps)
     invariant every x: Int {
       if any_has(gaps, x) { area.left <= x < area.right }
     }
@@ -292,12 +283,7 @@ fn central_edges(pieces: [Piece], area: Area, so_far: (Int, Int)) -> (Int, Int) 
   }
 
   var x = so_far.0, y = so_far.1
-  for count, piece in pieces {
-    invariant area.has(x, y)
-    invariant if (x, y) == (area.left, area.top) {
-      so_far == (x, y) and every each in pieces[..count] { each.area.encloses(area) }
-    }
-
+  for piece in pieces {
     part = piece.area.intersection(area)
     x = more_central(x, part.left, area.left, area.right)
     x = more_central(x, part.right, area.left, area.right)

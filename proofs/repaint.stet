@@ -34,16 +34,15 @@ proof fn unlisted_colors_agree(was: Placement, now: Placement, redrawn: [Area], 
 
   Placement { area, buffer, .. } = now
   (across, down) = (x - area.left, y - area.top)
-  if now.matches() {
-    prove not any_covers(redrawn, across, down)
-    prove was.buffer.pixel(across, down) == buffer.pixel(across, down)
-  } else {
+
+  // A flat buffer has to list the pixel that's under this one, if its color changes.
+  if not now.matches() {
     (width, height) = (area.right - area.left, area.bottom - area.top)
     (column, row) = (under(across, buffer.width, width), under(down, buffer.height, height))
     prove every listed in redrawn { not listed.covers(column, row) } by {
+      // The same goes for each axis.
       spreading_covers_whats_over(across, listed.left, listed.right, buffer.width, width)
       spreading_covers_whats_over(down, listed.top, listed.bottom, buffer.height, height)
-      prove not reaches(now, listed, x, y)
     }
 
     prove was.buffer.pixel(column, row) == buffer.pixel(column, row)

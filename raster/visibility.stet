@@ -210,7 +210,6 @@ fn bare_strip(wanted: [Area], band: Area, top: Int) -> Strip {
 
   var unwanted: List<Run> = [columns_of(band)], bottom = band.bottom
   for count, area in wanted {
-    invariant top < bottom <= band.bottom and are_in_order(unwanted)
     invariant every y in top..bottom {
       every x: Int {
         any_has(unwanted, x) == (band.covers(x, y) and not any_covers(wanted[..count], x, y))
@@ -228,7 +227,6 @@ fn bare_strip(wanted: [Area], band: Area, top: Int) -> Strip {
 
   var gaps: List<Run> = [columns_of(band)]
   for count, run in unwanted {
-    invariant are_in_order(gaps)
     invariant every x: Int {
       any_has(gaps, x) == (band.left <= x < band.right and not any_has(unwanted[..count], x))
     }

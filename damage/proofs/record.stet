@@ -80,14 +80,6 @@ proof fn one_more_layer(
   one_more_look(marked, looks_of(layers, monitor), kept)
 }
 
-proof fn pieces_tell_looks_apart(a: [Look], b: [Look], kept: Set<Look>) {
-  claim if (every look in a { kept.has(look) })
-      and (every look in b { kept.has(look) })
-      and a.map(look => piece_of(look, kept)) == b.map(look => piece_of(look, kept)) {
-    a == b
-  }
-}
-
 proof fn the_background_shows_behind_glass(looks: [Look], x: Int, y: Int) {
   spec shown = showing(looks, x, y)
 

@@ -78,16 +78,6 @@ proof fn what_closes_a_view(pieces: [Piece]) {
   if pieces.size > 0 { what_closes_a_view(pieces[..pieces.size - 1]) }
 }
 
-proof fn a_shared_back_doesnt_matter(before: [Piece], after: [Piece]) {
-  require before.last() is some(back) and back.content is :translucent(_) and after.last() == back
-  claim every x: Int {
-    every y: Int {
-      differs(before, after, x, y)
-        == differs(before[..before.size - 1], after[..after.size - 1], x, y)
-    }
-  }
-}
-
 proof fn all_that_fills_is_seen(pieces: [Piece], area: Area, x: Int, y: Int) {
   require is_trimmed(pieces, area), area.covers(x, y)
   require every piece in pieces { piece.area.encloses(area) }
