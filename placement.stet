@@ -34,8 +34,8 @@ pub fn place(layer: Layer, monitor: Monitor) -> Placement? {
 
   claim never panics
   claim (result is none)
-    == (layer.buffer is none or snapped.intersection(monitor.area()).is_empty())
-  claim if result is some(placed) and layer.buffer is some(drawn) {
+    == (layer.window.buffer is none or snapped.intersection(monitor.area()).is_empty())
+  claim if result is some(placed) and layer.window.buffer is some(drawn) {
     (placed.area.left, placed.area.top) == (snapped.left, snapped.top)
       and if fits(drawn, layer.rect, monitor) {
         placed.method is :copied and placed.matches()
@@ -46,10 +46,10 @@ pub fn place(layer: Layer, monitor: Monitor) -> Placement? {
 
   claim if result is some(placed) { placed.is_valid() }
   claim if result is some(placed) {
-    placed.id == layer.id and identical(layer.buffer, placed.buffer)
+    placed.id == layer.id and identical(layer.window.buffer, placed.buffer)
   }
 
-  buffer = try layer.buffer
+  buffer = try layer.window.buffer
   area = monitor.snap(layer.rect)
   if area.intersection(monitor.area()).is_empty() { return none }
 

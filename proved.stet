@@ -49,7 +49,7 @@ spec fn holds_center(scale: Scale, start: Int, length: Int, pixel: Int) -> Bool 
 
 pub proof fn taking_the_advice_is_sharp(layer: Layer, monitors: [Monitor]) {
   claim if advise(layer.id, layer.rect, monitors) is some(advised)
-      and layer.buffer is some(drawn)
+      and layer.window.buffer is some(drawn)
       and (drawn.width, drawn.height) == (advised.width, advised.height)
       and place(layer, monitors[advised.monitor]) is some(placed) {
     placed.method is :copied
@@ -177,7 +177,7 @@ pub proof fn the_front_window_arrives_untouched(
   // An opaque pixel of a buffer that fits is there bit for bit.
   claim if front is some(located)
       and located.layer() is some(layer)
-      and layer.buffer is some(drawn) {
+      and layer.window.buffer is some(drawn) {
     area = monitor.snap(layer.rect)
     if fits(drawn, layer.rect, monitor) {
       own = drawn.pixel(x - area.left, y - area.top)

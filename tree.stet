@@ -26,8 +26,9 @@ pub data Window {
   redrawn: List<Area> = [],
 }
 
-// One window, at its place on the desktop.
-pub data Layer { id: Int, rect: Rect, buffer: Buffer?, redrawn: [Area] }
+// One window, at its place on the desktop. Every scene makes one for each window, so it's kept
+// small.
+pub data Layer { id: Int, rect: Rect, window: read Window }
 
 // A window and its exact position on the desktop, however far away that is.
 pub spec data Located { window: Window, x: Int, y: Int }
@@ -46,7 +47,7 @@ pub spec fn Located.layer(self) -> Layer? {
   if max(@x, -@x) > 1 << 40 or max(@y, -@y) > 1 << 40 { return none }
 
   rect = Rect { x: @x, y: @y, width: @window.width, height: @window.height }
-  Layer { id: @window.id, rect, buffer: @window.buffer, redrawn: @window.redrawn }
+  Layer { id: @window.id, rect, window: @window }
 }
 
 pub spec fn layers_of(all: [Located]) -> List<Layer> { all.filter_map(located => located.layer()) }
@@ -95,7 +96,7 @@ pub fn flatten(windows: [Window]) -> (List<Layer>, List<Int>) {
     // No monitor can show a window that's out of this range, though its children may come back.
     if Coordinate.of(x) is some(left) and Coordinate.of(y) is some(top) {
       rect = Rect { x: left, y: top, width: window.width, height: window.height }
-      layers.push(Layer { id: window.id, rect, buffer: window.buffer, redrawn: window.redrawn })
+      layers.push(Layer { id: window.id, rect, window })
     } else if window.buffer is not none {
       distant_ids.push(window.id)
     }

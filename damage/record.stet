@@ -43,7 +43,7 @@ pub spec fn is_record_of(
 pub fn record(layers: [Layer], distant_ids: [Int], background: u32, monitor: Monitor) -> Record {
   claim is_record_of(result, layers, distant_ids, background, monitor)
 
-  ids = layers.filter_map(layer => layer.buffer.map(_ => layer.id)) + distant_ids
+  ids = layers.filter_map(layer => layer.window.buffer.map(_ => layer.id)) + distant_ids
   looks = layers.filter_map(layer => place(layer, monitor).map(placed => look_of(placed)))
   Record { screen: monitor.area(), background, looks, shared_ids: repeated(ids) }
 }
@@ -178,7 +178,7 @@ fn stack_of_layers(layers: [Layer], monitor: Monitor, kept: Set<Look>) -> List<P
 
     placed = place(layer, monitor) else continue
     spec in_front = pieces
-    push_redrawn(edit pieces, placed, layer.redrawn)
+    push_redrawn(edit pieces, placed, layer.window.redrawn)
     proof one_more_layer(in_front, pieces, layers[..count + 1], placed, monitor, kept)
     pieces.push(piece_of(look_of(placed), kept))
   }

@@ -10,7 +10,7 @@ pub spec fn looks_of(layers: [Layer], monitor: Monitor) -> List<Look> {
 }
 
 pub spec fn drawn_ids(layers: [Layer], distant_ids: [Int]) -> List<Int> {
-  layers.filter_map(layer => layer.buffer.map(_ => layer.id)) + distant_ids
+  layers.filter_map(layer => layer.window.buffer.map(_ => layer.id)) + distant_ids
 }
 
 // The windows that show at a pixel, from front to back, and whether the background does.
@@ -34,7 +34,7 @@ pub spec fn is_redrawn(layers: [Layer], monitor: Monitor, x: Int, y: Int) -> Boo
   placed = place(front, monitor) else return behind
   if not placed.area.covers(x, y) { return behind }
 
-  any_reaches(placed, front.redrawn, x, y) or (placed.buffer.format is :argb and behind)
+  any_reaches(placed, front.window.redrawn, x, y) or (placed.buffer.format is :argb and behind)
 }
 
 pub spec fn any_reaches(placed: Placement, redrawn: [Area], x: Int, y: Int) -> Bool {

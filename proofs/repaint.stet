@@ -67,7 +67,9 @@ spec fn is_still(
 spec fn list_their_changes(was: [Layer], now: [Layer], id: Int) -> Bool {
   every a in was {
     every b in now {
-      if a.id == id and b.id == id { lists_its_changes(a.buffer, b.buffer, b.redrawn) }
+      if a.id == id and b.id == id {
+        lists_its_changes(a.window.buffer, b.window.buffer, b.window.redrawn)
+      }
     }
   }
 }
@@ -122,7 +124,7 @@ proof fn still_colors_agree(
     prove showing(looks_of(was, monitors[0]), x, y).looks[0] == look_of(a)
     prove showing(looks_of(now, monitors[1]), x, y).looks[0] == look_of(b)
     prove list_their_changes(was, now, b.id)
-    unlisted_colors_agree(a, b, now[now.size - 1].redrawn, x, y)
+    unlisted_colors_agree(a, b, now[now.size - 1].window.redrawn, x, y)
     if b.buffer.format is :argb {
       still_colors_agree(was[..was.size - 1], now[..now.size - 1], backgrounds, monitors, x, y)
     }

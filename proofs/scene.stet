@@ -18,9 +18,7 @@ proof fn filling_covers_the_monitor(window: Window, monitor: Monitor) {
 
   require fills(window, monitor)
 
-  claim identical(layers_of(locate([window], 0, 0)), [
-    Layer { id: window.id, rect, buffer: window.buffer, redrawn: window.redrawn },
-  ])
+  claim identical(layers_of(locate([window], 0, 0)), [Layer { id: window.id, rect, window }])
   claim monitor.snap(rect) == monitor.area()
 }
 

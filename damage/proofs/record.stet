@@ -64,7 +64,7 @@ proof fn one_more_layer(
 ) {
   require layers.last() is some(front)
     and identical(place(front, monitor), placed)
-    and has_marked(pieces, marked, placed, front.redrawn)
+    and has_marked(pieces, marked, placed, front.window.redrawn)
   claim every x: Int {
     every y: Int {
       in_front_of(view(pieces, x, y), view_of_layers(layers, monitor, kept, x, y)) == in_front_of(
