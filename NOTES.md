@@ -1,7 +1,7 @@
 # Notes
 
 ## Open questions about the spec
-None.
+- Should a window at an opacity of 0 cause damage? The ticket on fading doesn't mention damage, and keeps such a window in the plan. So it counts like any other faded window, and is damage when it moves or redraws, though no color changes.
 
 ## Rules that must always hold
 1. Windows that touch logically touch on screen, with no gap or overlap, however they're nested.
@@ -16,11 +16,17 @@ None.
 10. If windows list all that they redrew, a frame that's repainted in just its damage is the same, pixel for pixel, as one that's painted whole.
 11. Painting a list of areas writes no pixel outside it.
 12. No rectangles that a window lists, however many or wild, crash the compositor.
+13. A window whose effective opacity is 255 is painted exactly as it would be if there were no fading.
+14. A window whose effective opacity is 0 changes no pixel's color.
+
+Fading isn't filtering. Rules 2, 4, 5, 7 and 8 are about the pixels that come of copying or stretching, which are faded afterward.
 
 ## Other rules
 - An edge goes to the nearest pixel edge, counted from its monitor's corner, and a half goes right or down. But along each axis, the monitor's last logical edge, at the distance that `logical_size` gives, goes to its last pixel edge, for every rectangle that ends or begins there.
 - A buffer is copied exactly when its width and its height both fit. The snapped length fits, and for a window that ends at the last logical edge, so does the one that reaches the nearest pixel edge. A length between those doesn't.
 - A child is in front of its parent, and behind its parent's next sibling. It isn't cut off at its parent's edge.
+- "a times b" is a × b / 255, to the nearest whole number. A top-level window's effective opacity is its own. A child's is its parent's effective opacity times its own, even if the parent has no buffer or is off the monitor, so it's rounded at each level.
+- Below an effective opacity of 255, each of a pixel's four channels becomes that channel times the opacity, with an XRGB pixel's alpha as 255. The result is blended as an ARGB pixel is.
 - "Most of it" is logical area, and parts that are behind other windows count. A monitor with no pixel of the window loses to any that has one.
 - If monitors show equal parts of a window, the larger scale wins, and then the first in the list.
 - Each child is advised by its own rectangle, and a window that's on no monitor gets no advice.
@@ -29,8 +35,8 @@ None.
 - Colors are mixed as they're stored, with no gamma correction. A sum that's too bright stops at 255.
 - The top byte of a frame's pixel means nothing. Monitors aren't rotated or flipped.
 - Logical positions and sizes are whole numbers, with Wayland's 32 bits. A monitor's sides, and a scale's two terms, go up to 65,535.
-- The windows that show at a pixel are those that the plan puts there, from the front as far as the first XRGB one. If none is XRGB, the background shows too. Pixels are never compared, and a pixel is damaged exactly when one of these is true:
-  - The windows that show there differ from the record's in their ids, order, planned areas, buffer sizes or formats. A planned area includes any part that's off the monitor.
+- The windows that show at a pixel are those that the plan puts there, from the front as far as the first that's XRGB and has an effective opacity of 255. If there's no such window, the background shows too. Pixels are never compared, and a pixel is damaged exactly when one of these is true:
+  - The windows that show there differ from the record's in their ids, order, planned areas, buffer sizes, formats or effective opacities. A planned area includes any part that's off the monitor.
   - The background shows there, and any of its 32 bits has changed.
   - A window that shows there lists a rectangle that reaches it. A rectangle is cut to the buffer first, and if nothing is left it reaches nothing. In a stretched buffer it's then widened by one buffer pixel on every side, scaled onto the window's area, rounded outward, and cut to that area.
   - A window that shows there has an id that two windows with buffers have in this scene, or that two had in the recorded one. Those count however far they are from the monitor.
