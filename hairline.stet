@@ -9,6 +9,7 @@ import ./advice
 import ./buffer
 import ./damage/record as records
 import ./geometry
+import ./opacity
 import ./placement
 import ./raster/paint as raster
 import ./raster/picture { is_frame_of, is_painted }
@@ -28,6 +29,7 @@ pub type BadLayout = buffer.BadLayout
 pub type Buffer = buffer.Buffer
 pub type Format = buffer.Format
 pub type Method = placement.Method
+pub type Opacity = opacity.Opacity
 pub type Placement = placement.Placement
 pub type Record = records.Record
 pub type Window = tree.Window
@@ -38,8 +40,8 @@ pub type Scene { layers: List<tree.Layer>, distant_ids: List<Int>, background: u
 // `windows` are the top-level windows, from back to front, and `background` is the color behind
 // them.
 pub fn Scene.new(windows: [Window], background: u32 = 0xff00_0000) -> Scene {
-  claim identical(result.layers, tree.layers_of(tree.locate(windows, 0, 0)))
-  claim result.distant_ids == tree.distant_ids_of(tree.locate(windows, 0, 0))
+  claim identical(result.layers, tree.layers_of(tree.locate(windows)))
+  claim result.distant_ids == tree.distant_ids_of(tree.locate(windows))
   claim result.background == background
 
   (layers, distant_ids) = tree.flatten(windows)

@@ -2,13 +2,14 @@
 
 import ./buffer { Buffer }
 import ./geometry { Area, Monitor, Rect }
+import ./opacity { Opacity }
 import ./tree { Layer }
 
 pub type Method = copied | stretched
 
 // `area` is the whole window's, including any part that's off the monitor. If the buffer is copied,
-// it has the buffer's size.
-pub data Placement { id: Int, area: Area, method: Method, buffer: Buffer }
+// it has the buffer's size. `opacity` is the effective one, so it includes the parents'.
+pub data Placement { id: Int, area: Area, method: Method, buffer: Buffer, opacity: Opacity = 255 }
 
 pub spec fn Placement.matches(self) -> Bool {
   @buffer.width == @area.right - @area.left and @buffer.height == @area.bottom - @area.top
@@ -46,7 +47,9 @@ pub fn place(layer: Layer, monitor: Monitor) -> Placement? {
 
   claim if result is some(placed) { placed.is_valid() }
   claim if result is some(placed) {
-    placed.id == layer.id and identical(layer.window.buffer, placed.buffer)
+    placed.id == layer.id
+      and placed.opacity == layer.opacity
+      and identical(layer.window.buffer, placed.buffer)
   }
 
   buffer = try layer.window.buffer
@@ -60,9 +63,9 @@ pub fn place(layer: Layer, monitor: Monitor) -> Placement? {
   own = Area { ..area, right: area.left + buffer.width, bottom: area.top + buffer.height }
   if (own.right == area.right or own.right == rounded.right)
       and (own.bottom == area.bottom or own.bottom == rounded.bottom) {
-    Placement { id: layer.id, area: own, method: :copied, buffer }
+    Placement { id: layer.id, area: own, method: :copied, buffer, opacity: layer.opacity }
   } else {
-    Placement { id: layer.id, area, method: :stretched, buffer }
+    Placement { id: layer.id, area, method: :stretched, buffer, opacity: layer.opacity }
   }
 }
 

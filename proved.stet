@@ -86,7 +86,12 @@ pub proof fn a_full_screen_window_is_sharp(window: Window, monitor: Monitor, x: 
   }
 
   filling_covers_the_monitor(window, monitor)
-  one_gets_its_pixels(Located { window, x: window.x, y: window.y }, monitor, x, y)
+  one_gets_its_pixels(
+    Located { window, x: window.x, y: window.y, opacity: window.opacity },
+    monitor,
+    x,
+    y,
+  )
   the_front_window_arrives_untouched([window], 0xff00_0000, monitor, x, y)
 }
 
@@ -103,10 +108,10 @@ pub proof fn nested_windows_get_their_pixels(
 
   claim identical(
     planned_at(Scene(windows, background).plan(monitor), x, y),
-    logically_at(locate(windows, 0, 0), monitor, x, y).map(located => located.window.id),
+    logically_at(locate(windows), monitor, x, y).map(located => located.window.id),
   )
 
-  all_get_their_pixels(locate(windows, 0, 0), monitor, x, y)
+  all_get_their_pixels(locate(windows), monitor, x, y)
 }
 
 spec fn planned_at(plan: [Placement], x: Int, y: Int) -> List<Int> {
@@ -130,12 +135,12 @@ pub proof fn every_shown_window_is_advised(
   monitors: [Monitor],
 ) {
   claim are_advised(
-    shown_on(monitors, locate(windows, 0, 0)),
+    shown_on(monitors, locate(windows)),
     Scene(windows, background).advise(monitors),
     monitors,
   )
 
-  all_are_advised(locate(windows, 0, 0), monitors)
+  all_are_advised(locate(windows), monitors)
 }
 
 spec fn are_advised(shown: [Located], given: [Advice], monitors: [Monitor]) -> Bool {
@@ -167,7 +172,7 @@ pub proof fn the_front_window_arrives_untouched(
   x: i32,
   y: i32,
 ) {
-  spec front = logically_at(locate(windows, 0, 0), monitor, x, y).last()
+  spec front = logically_at(locate(windows), monitor, x, y).last()
   spec painted = Scene(windows, background).paint_all([monitor])[0][y * monitor.width + x]
 
   require monitor.area().has(x, y)
@@ -191,13 +196,13 @@ pub proof fn the_front_window_arrives_untouched(
     if drawn.format is :xrgb or own >= 0xff00_0000 { painted == own }
   }
 
-  the_front_window_has_the_color(locate(windows, 0, 0), background, monitor, x, y)
+  the_front_window_has_the_color(locate(windows), background, monitor, x, y)
   prove (y * monitor.width + x) % monitor.width == x, (y * monitor.width + x) / monitor.width == y
 }
 
 // Ids are counted over all the windows that have buffers, however far away they are.
 pub proof fn every_drawn_window_is_counted(windows: [Window], id: Int) {
-  spec all = locate(windows, 0, 0)
+  spec all = locate(windows)
 
   claim drawn_ids(layers_of(all), distant_ids_of(all)).count_of(id) == drawn_with(id, all)
 
@@ -222,7 +227,7 @@ pub proof fn what_isnt_damaged_hasnt_changed(
   spec at = y * monitors[1].width + x
 
   require monitors[1].area().has(x, y)
-  require list_all_they_redrew(locate(before, 0, 0), locate(after, 0, 0))
+  require list_all_they_redrew(locate(before), locate(after))
 
   // The colors are only known where no stretched buffer of several colors shows.
   claim if not any_covers(scene.damage(monitors[1], earlier.record(monitors[0])), x, y)
@@ -231,7 +236,7 @@ pub proof fn what_isnt_damaged_hasnt_changed(
     earlier.paint_all([monitors[0]])[0][at] == scene.paint_all([monitors[1]])[0][at]
   }
 
-  undamaged_colors_agree(locate(before, 0, 0), locate(after, 0, 0), backgrounds, monitors, x, y)
+  undamaged_colors_agree(locate(before), locate(after), backgrounds, monitors, x, y)
   prove at % monitors[1].width == x, at / monitors[1].width == y
 }
 

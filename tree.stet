@@ -4,6 +4,7 @@ must not panic
 
 import ./buffer { Buffer }
 import ./geometry { Area, Coordinate, Length, Rect }
+import ./opacity { Opacity, times }
 
 pub data Window {
   // The caller's name for the window, which is only passed back.
@@ -24,30 +25,39 @@ pub data Window {
   // What it has redrawn since the last scene, in its buffer's pixels. These may overlap, be empty
   // or reach outside the buffer.
   redrawn: List<Area> = [],
+
+  // Its children fade with it, even if it has no buffer.
+  opacity: Opacity = 255,
 }
 
-// One window, at its place on the desktop. Every scene makes one for each window, so it's kept
-// small.
-pub data Layer { id: Int, rect: Rect, window: read Window }
+// One window, with its place on the desktop and its effective opacity. Every scene makes one for
+// each window, so it's kept small.
+pub data Layer { id: Int, rect: Rect, opacity: Opacity, window: read Window }
 
-// A window and its exact position on the desktop, however far away that is.
-pub spec data Located { window: Window, x: Int, y: Int }
+// A window, its exact position on the desktop, however far away that is, and its effective opacity.
+pub spec data Located { window: Window, x: Int, y: Int, opacity: Opacity }
 
-// Every window in the trees, from back to front, if their parent is at (x, y).
-pub spec fn locate(windows: [Window], x: Int, y: Int) -> List<Located> {
-  windows.flat_map(window => subtree(window, x + window.x, y + window.y))
+// Every window in the trees, from back to front.
+pub spec fn locate(windows: [Window]) -> List<Located> { locate_under(windows, 0, 0, 255) }
+
+// The same, if their parent is at (x, y) and has that effective opacity.
+spec fn locate_under(windows: [Window], x: Int, y: Int, opacity: Opacity) -> List<Located> {
+  windows.flat_map(
+    window => subtree(window, x + window.x, y + window.y, times(opacity, window.opacity))
+  )
 }
 
-spec fn subtree(window: Window, x: Int, y: Int) -> List<Located> {
-  [Located { window, x, y }]
-    + window.children.flat_map(child => subtree(child, x + child.x, y + child.y))
+spec fn subtree(window: Window, x: Int, y: Int, opacity: Opacity) -> List<Located> {
+  [Located { window, x, y, opacity }] + window.children.flat_map(
+    child => subtree(child, x + child.x, y + child.y, times(opacity, child.opacity))
+  )
 }
 
 pub spec fn Located.layer(self) -> Layer? {
   if max(@x, -@x) > 1 << 40 or max(@y, -@y) > 1 << 40 { return none }
 
   rect = Rect { x: @x, y: @y, width: @window.width, height: @window.height }
-  Layer { id: @window.id, rect, window: @window }
+  Layer { id: @window.id, rect, opacity: @opacity, window: @window }
 }
 
 pub spec fn layers_of(all: [Located]) -> List<Layer> { all.filter_map(located => located.layer()) }
@@ -59,28 +69,28 @@ pub spec fn distant_ids_of(all: [Located]) -> List<Int> {
     .map(located => located.window.id)
 }
 
-// Siblings that are still to be visited, and their parent's position on the desktop. No tree that
-// fits in memory is deep enough to overflow an i128.
-type Siblings { windows: [Window], x: i128, y: i128 }
+// Siblings that are still to be visited, and their parent's position on the desktop and effective
+// opacity. No tree that fits in memory is deep enough to overflow an i128.
+type Siblings { windows: [Window], x: i128, y: i128, opacity: Opacity }
 
 spec fn unvisited(pending: [Siblings]) -> List<Located> {
   next = pending.last() else return []
-  locate(next.windows, next.x, next.y) + unvisited(pending[..pending.size - 1])
+  locate_under(next.windows, next.x, next.y, next.opacity) + unvisited(pending[..pending.size - 1])
 }
 
 // Returns the windows from back to front, and the ids of any with buffers that are too far away to
 // be layers. Offsets are added up before anything is rounded, so windows in different branches line
 // up. Clients choose the depth, so this doesn't recurse.
 pub fn flatten(windows: [Window]) -> (List<Layer>, List<Int>) {
-  claim identical(result.0, layers_of(locate(windows, 0, 0)))
-  claim result.1 == distant_ids_of(locate(windows, 0, 0))
+  claim identical(result.0, layers_of(locate(windows)))
+  claim result.1 == distant_ids_of(locate(windows))
   claim terminates
 
   spec var visited: List<Located> = []
   var layers = List<Layer>(), distant_ids = List<Int>()
-  var pending: List<Siblings> = [Siblings { windows, x: 0, y: 0 }]
+  var pending: List<Siblings> = [Siblings { windows, x: 0, y: 0, opacity: 255 }]
   while pending.pop() is some(siblings) {
-    invariant identical(visited + unvisited(pending), locate(windows, 0, 0))
+    invariant identical(visited + unvisited(pending), locate(windows))
     invariant identical(layers, layers_of(visited)) and distant_ids == distant_ids_of(visited)
     invariant every depth, each in pending {
       -depth * (1 << 31) <= min(each.x, each.y) and max(each.x, each.y) <= depth * (1 << 31)
@@ -90,30 +100,39 @@ pub fn flatten(windows: [Window]) -> (List<Layer>, List<Int>) {
 
     window = siblings.windows.first() else continue
     (x, y) = (siblings.x + window.x, siblings.y + window.y)
-    spec visited = visited + [Located { window, x, y }]
-    proof first_and_rest(siblings.windows, siblings.x, siblings.y)
+    opacity = times(siblings.opacity, window.opacity)
+    spec visited = visited + [Located { window, x, y, opacity }]
+    proof first_and_rest(siblings.windows, siblings.x, siblings.y, siblings.opacity)
 
     // No monitor can show a window that's out of this range, though its children may come back.
     if Coordinate.of(x) is some(left) and Coordinate.of(y) is some(top) {
       rect = Rect { x: left, y: top, width: window.width, height: window.height }
-      layers.push(Layer { id: window.id, rect, window })
+      layers.push(Layer { id: window.id, rect, opacity, window })
     } else if window.buffer is not none {
       distant_ids.push(window.id)
     }
 
     pending.push(Siblings { ..siblings, windows: siblings.windows[1..] })
-    pending.push(Siblings { windows: window.children, x, y })
+    pending.push(Siblings { windows: window.children, x, y, opacity })
   }
 
   (layers, distant_ids)
 }
 
-proof fn first_and_rest(windows: [Window], x: Int, y: Int) {
+proof fn first_and_rest(windows: [Window], x: Int, y: Int, opacity: Opacity) {
   require windows.size > 0
 
-  spec first = Located { window: windows[0], x: x + windows[0].x, y: y + windows[0].y }
+  spec first = Located {
+    window: windows[0],
+    x: x + windows[0].x,
+    y: y + windows[0].y,
+    opacity: times(opacity, windows[0].opacity),
+  }
+
   claim identical(
-    locate(windows, x, y),
-    [first] + locate(first.window.children, first.x, first.y) + locate(windows[1..], x, y),
+    locate_under(windows, x, y, opacity),
+    [first]
+      + locate_under(first.window.children, first.x, first.y, first.opacity)
+      + locate_under(windows[1..], x, y, opacity),
   )
 }

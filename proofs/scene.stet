@@ -18,7 +18,9 @@ proof fn filling_covers_the_monitor(window: Window, monitor: Monitor) {
 
   require fills(window, monitor)
 
-  claim identical(layers_of(locate([window], 0, 0)), [Layer { id: window.id, rect, window }])
+  claim identical(layers_of(locate([window])), [
+    Layer { id: window.id, rect, opacity: window.opacity, window },
+  ])
   claim monitor.snap(rect) == monitor.area()
 }
 
