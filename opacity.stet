@@ -2,6 +2,8 @@
 
 must not panic
 
+import ./buffer { Format }
+
 // At 0 a window can't be seen, and at 255 it isn't faded.
 pub type Opacity = Int where 0 <= it <= 255
 
@@ -15,3 +17,6 @@ pub fn times(a: Opacity, b: Opacity) -> Opacity {
 
   (a * b + 127) / 255
 }
+
+// Whether a window hides all that's behind it, whatever its pixels are.
+pub fn is_opaque(format: Format, opacity: Opacity) -> Bool { format is :xrgb and opacity == 255 }

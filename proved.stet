@@ -5,7 +5,9 @@ part proofs/repaint, proofs/scene
 import ./advice { Advice, advise }
 import ./buffer { Buffer }
 import ./damage/record { look_of }
-import ./damage/rule { any_reaches, drawn_ids, is_redrawn, looks_of, reaches, showing, spreads_to }
+import ./damage/rule {
+  any_reaches, drawn_ids, is_redrawn, is_see_through, looks_of, reaches, showing, spreads_to,
+}
 import ./geometry { Area, Monitor, Rect, Scale, any_covers }
 import ./hairline { Scene }
 import ./placement { Placement, fits, place }

@@ -6,19 +6,27 @@ must not panic
 
 import ../buffer { Format }
 import ../geometry { Area, Length, Monitor, any_covers }
+import ../opacity { Opacity, is_opaque }
 import ../placement { Placement, place }
 import ../tree { Layer }
 import ./outline { differences, is_difference }
 import ./reach { reach }
-import ./rule { any_reaches, drawn_ids, is_redrawn, looks_of, showing }
+import ./rule { any_reaches, drawn_ids, is_redrawn, is_see_through, looks_of, showing }
 import ./search { Content, Piece, View, view }
 
 // All that decides what a window paints, apart from its pixels.
-pub data Look { id: Int, area: Area, width: Length, height: Length, format: Format }
+pub data Look {
+  id: Int,
+  area: Area,
+  width: Length,
+  height: Length,
+  format: Format,
+  opacity: Opacity,
+}
 
 pub fn look_of(placed: Placement) -> Look {
-  Placement { id, area, buffer, .. } = placed
-  Look { id, area, width: buffer.width, height: buffer.height, format: buffer.format }
+  Placement { id, area, buffer, opacity, .. } = placed
+  Look { id, area, width: buffer.width, height: buffer.height, format: buffer.format, opacity }
 }
 
 // What a scene showed on a monitor. It borrows nothing, so it outlives the windows and their
@@ -214,7 +222,11 @@ fn kept_looks(earlier: Record, now: Record) -> Set<Look> {
 // A window that wasn't kept is damage wherever it shows, in either scene.
 fn piece_of(look: Look, kept: Set<Look>) -> Piece {
   content: Content = match kept.position(look) {
-    some(number) => if look.format is :xrgb { :opaque(number) } else { :translucent(number) }
+    some(number) => if is_opaque(look.format, look.opacity) {
+      :opaque(number)
+    } else {
+      :translucent(number)
+    }
     none => :changed
   }
 

@@ -1,6 +1,8 @@
 // When a pixel is damaged, in the words that the claims use.
 
+import ../buffer { Format }
 import ../geometry { Area, Monitor }
+import ../opacity { Opacity }
 import ../placement { Placement, place }
 import ../tree { Layer }
 import ./record { Look, look_of }
@@ -13,6 +15,10 @@ pub spec fn drawn_ids(layers: [Layer], distant_ids: [Int]) -> List<Int> {
   layers.filter_map(layer => layer.window.buffer.map(_ => layer.id)) + distant_ids
 }
 
+pub spec fn is_see_through(format: Format, opacity: Opacity) -> Bool {
+  format is :argb or opacity < 255
+}
+
 // The windows that show at a pixel, from front to back, and whether the background does.
 pub spec data Showing { looks: List<Look>, has_background: Bool }
 
@@ -22,7 +28,9 @@ pub spec fn showing(looks: [Look], x: Int, y: Int) -> Showing {
   front = looks.last() else return Showing { looks: [], has_background: true }
   behind = showing(looks[..looks.size - 1], x, y)
   if not front.area.covers(x, y) { return behind }
-  if front.format is :xrgb { return Showing { looks: [front], has_background: false } }
+  if not is_see_through(front.format, front.opacity) {
+    return Showing { looks: [front], has_background: false }
+  }
 
   Showing { ..behind, looks: [front] + behind.looks }
 }
@@ -34,7 +42,8 @@ pub spec fn is_redrawn(layers: [Layer], monitor: Monitor, x: Int, y: Int) -> Boo
   placed = place(front, monitor) else return behind
   if not placed.area.covers(x, y) { return behind }
 
-  any_reaches(placed, front.window.redrawn, x, y) or (placed.buffer.format is :argb and behind)
+  any_reaches(placed, front.window.redrawn, x, y)
+    or (is_see_through(placed.buffer.format, placed.opacity) and behind)
 }
 
 pub spec fn any_reaches(placed: Placement, redrawn: [Area], x: Int, y: Int) -> Bool {

@@ -125,7 +125,7 @@ proof fn still_colors_agree(
     prove showing(looks_of(now, monitors[1]), x, y).looks[0] == look_of(b)
     prove list_their_changes(was, now, b.id)
     unlisted_colors_agree(a, b, now[now.size - 1].window.redrawn, x, y)
-    if b.buffer.format is :argb {
+    if is_see_through(b.buffer.format, b.opacity) {
       still_colors_agree(was[..was.size - 1], now[..now.size - 1], backgrounds, monitors, x, y)
     }
   }

@@ -141,6 +141,30 @@ test "what's redrawn is hidden by an xrgb window, but not by an argb one" {
     == [area(10, 10, 60, 60)]
 }
 
+test "a faded xrgb window hides nothing" {
+  faded = Window { ..window_b(), opacity: each(254, 0) }
+  redrawn = Window { ..window_a(), redrawn: [area(0, 0, 50, 50)] }
+  expect damage_between([window_a(), faded], [redrawn, faded]) == [area(10, 10, 60, 60)]
+  expect damage_between([window_a(), faded], [faded]) == [area(10, 10, 60, 60)]
+  expect damage_between([faded], [faded], background: 1) == [monitor.area()]
+}
+
+test "a new opacity is damage wherever the window shows, and the same one isn't" {
+  (from, to) = (each(255, 254, 128, 0), each(255, 254, 128, 0))
+  a = window_a(each(Format.all))
+  expect damage_between(
+    [Window { ..a, opacity: from }, window_b()],
+    [Window { ..a, opacity: to }, window_b()],
+  ) == if from == to { [] } else { [area(10, 10, 30, 60)] }
+}
+
+test "fading a parent damages the children whose effective opacity changes" {
+  children: List<Window> = [window_a(), Window { ..window_b(), opacity: 1 }]
+  parent = Window { id: 0, width: 1, height: 1, children }
+  expect damage_between([parent], [Window { ..parent, opacity: 128 }]) == [area(10, 10, 60, 60)]
+  expect damage_between([parent], [Window { ..parent, opacity: 127 }]) == [area(10, 10, 80, 60)]
+}
+
 test "what the recorded scene listed doesn't count again" {
   expect damage_between([Window { ..window_a(), redrawn: [area(0, 0, 9, 9)] }], [window_a()]) == []
 }

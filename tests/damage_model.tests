@@ -10,19 +10,22 @@ fn all_windows(windows: [Window]) -> List<Window> {
   windows.flat_map(window => [Window { ..window, children: [] }] + all_windows(window.children))
 }
 
+fn hides(placed: Placement) -> Bool { placed.buffer.format is :xrgb and placed.opacity == 255 }
+
 fn showing(plan: [Placement], x: Int, y: Int) -> List<Placement> {
   var shown = List<Placement>()
   for placed in plan.filter(placed => placed.area.has(x, y)) {
-    if placed.buffer.format is :xrgb { shown.clear() }
+    if hides(placed) { shown.clear() }
     shown.push(placed)
   }
 
   shown
 }
 
-fn described(shown: [Placement]) -> List<(Int, Area, Int, Int, Format)> {
+fn described(shown: [Placement]) -> List<(Int, Area, Int, Int, Format, Int)> {
   shown.map(placed => {
-    (placed.id, placed.area, placed.buffer.width, placed.buffer.height, placed.buffer.format)
+    Placement { id, area, buffer, opacity, .. } = placed
+    (id, area, buffer.width, buffer.height, buffer.format, opacity)
   })
 }
 
@@ -53,8 +56,7 @@ fn damaged_pixels(before: Desktop, after: Desktop) -> List<List<Bool>> {
   List.filled_by(after.monitor.height, y => List.filled_by(after.monitor.width, x => {
     shown = showing(plan, x, y)
     described(shown) != described(showing(old_plan, x, y))
-      or (before.background != after.background
-        and shown.all(placed => placed.buffer.format is :argb))
+      or (before.background != after.background and not shown.any(hides))
       or shown.any(placed => drawn.any(all => all.count(window => window.id == placed.id) > 1))
       or shown.any(placed => drawn[1].any(window => {
         window.id == placed.id and window.redrawn.any(listed => reaches(placed, listed, x, y))

@@ -1,6 +1,6 @@
 // A slow, plain version of the package, which shares only its types.
 
-import hairline { Monitor, Scale, Window }
+import hairline { Monitor, Opacity, Scale, Window }
 import random
 
 // The part of stretched pixel `at`, in 256ths, that comes from source pixels before `edge`.
@@ -54,6 +54,11 @@ pub fn stretched_row(
 pub fn noise(count: Size, seed: u32) -> List<u32> {
   var rng = random.new(seed)
   List.filled_by(count, _ => u32(rng.below(1 << 32)))
+}
+
+// Most windows aren't faded, so that they still hide each other.
+pub fn any_opacity(edit rng: random.Rng) -> Opacity {
+  if rng.below(4) > 0 { 255 } else { [0, 1, 254, rng.below(256), rng.below(256)][rng.below(5)] }
 }
 
 pub fn blend(front: u32, back: u32) -> u32 {

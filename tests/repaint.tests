@@ -1,7 +1,7 @@
 // Changes random desktops, and compares their damage with the model's and their frames with whole
 // ones.
 
-import hairline { Area, Buffer, Format, Length, Monitor, Scale, Scene, Window }
+import hairline { Area, Buffer, Format, Length, Monitor, Opacity, Scale, Scene, Window }
 import random { Rng }
 import ./damage_model { Desktop }
 import ./model
@@ -19,6 +19,7 @@ fn any_client(edit rng: Rng, monitor: Monitor) -> Client {
     y: i32(rng.below(24) - 6),
     width: 1 + rng.below(20),
     height: 1 + rng.below(20),
+    opacity: model.any_opacity(edit rng),
   }
 
   var width = 1 + rng.below(40), height = 1 + rng.below(12)
@@ -42,7 +43,7 @@ fn change(edit clients: List<Client>, edit rng: Rng, monitor: Monitor) {
   if clients.is_empty() { return }
 
   at = rng.below(clients.size)
-  match rng.below(12) {
+  match rng.below(13) {
     0 => _ = clients.remove(at)
     1 => {
       var opened = any_client(edit rng, monitor)
@@ -54,6 +55,7 @@ fn change(edit clients: List<Client>, edit rng: Rng, monitor: Monitor) {
     4 => clients[at].window.x += i32(rng.below(5) - 2)
     5 => clients[at].window.height += 1
     6 => clients[at].format = Format.all[rng.below(2)]
+    7 => clients[at].window.opacity = model.any_opacity(edit rng)
     else => {
       (left, top) = (rng.below(clients[at].width + 3) - 2, rng.below(clients[at].height + 3) - 2)
       clients[at].redraw(Area { left, top, right: left + rng.below(6), bottom: top + rng.below(6) })
@@ -61,8 +63,8 @@ fn change(edit clients: List<Client>, edit rng: Rng, monitor: Monitor) {
   }
 }
 
-// The first few are children of a window that has no buffer.
-fn windows_of(clients: [Client]) -> List<Window> {
+// The first few are children of a window that has no buffer, and has this opacity.
+fn windows_of(clients: [Client], opacity: Opacity = 255) -> List<Window> {
   windows = clients.map(client => {
     Window {
       ..client.window,
@@ -71,7 +73,7 @@ fn windows_of(clients: [Client]) -> List<Window> {
   })
 
   half = windows.size / 2
-  [Window { id: 0, width: 1, height: 1, children: copy windows[..half] }] + windows[half..]
+  [Window { id: 0, width: 1, height: 1, children: copy windows[..half], opacity }] + windows[half..]
 }
 
 fn check_repaint(before: Desktop, after: Desktop) {
@@ -98,10 +100,11 @@ test "the damage is the model's, and repainting it gives the whole frame" (seed:
   for _ in 0..rng.below(5) { change(edit clients, edit rng, monitor) }
 
   moved = Monitor { ..monitor, x: i32(rng.below(12) == 0) }
+  opacity = model.any_opacity(edit rng)
   check_repaint(
-    Desktop { windows: windows_of(earlier), background: 1, monitor },
+    Desktop { windows: windows_of(earlier, opacity), background: 1, monitor },
     Desktop {
-      windows: windows_of(clients),
+      windows: windows_of(clients, if rng.below(6) == 0 { rng.below(256) } else { opacity }),
       background: 1 + u32(rng.below(6) == 0),
       monitor: moved,
     },

@@ -83,7 +83,8 @@ proof fn one_more_layer(
 proof fn the_background_shows_behind_glass(looks: [Look], x: Int, y: Int) {
   spec shown = showing(looks, x, y)
 
-  claim shown.has_background == every look in shown.looks { look.format is :argb }
+  claim shown.has_background
+    == every look in shown.looks { is_see_through(look.format, look.opacity) }
 
   if looks.size > 0 {
     the_background_shows_behind_glass(looks[..looks.size - 1], x, y)
