@@ -24,3 +24,23 @@ test "an opaque pixel is untouched, and a clear one changes nothing" (color: u32
   blend_row(opaque, edit row)
   expect row == opaque
 }
+
+test "a faded row is blended as its pixels would be" (
+  pairs: [(u32, u32)],
+  format: Format,
+  opacity: Opacity,
+) {
+  var row = pairs.map(pair => pair.1)
+  blend_faded_row(pairs.map(pair => pair.0), format, opacity, edit row)
+  expect row == pairs.map(((front, back)) => model.blend(model.fade(front, format, opacity), back))
+}
+
+test "every level is rounded correctly at every opacity" {
+  format = each(Format.all)
+  grays = List.filled_by(256, level => u32(level) * 0x0101_0101)
+  for opacity in 0..256 {
+    var row = List.filled(256, u32(0))
+    blend_faded_row(grays, format, opacity, edit row)
+    expect row == grays.map(gray => model.fade(gray, format, opacity))
+  }
+}

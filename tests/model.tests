@@ -1,6 +1,6 @@
 // A slow, plain version of the package, which shares only its types.
 
-import hairline { Monitor, Opacity, Scale, Window }
+import hairline { Format, Monitor, Opacity, Scale, Window }
 import random
 
 // The part of stretched pixel `at`, in 256ths, that comes from source pixels before `edge`.
@@ -65,6 +65,15 @@ pub fn blend(front: u32, back: u32) -> u32 {
   u32([0, 1, 2, 3].sum(c => {
     behind = (channel(back, c) * (255 - channel(front, 3)) + 127) / 255
     min(channel(front, c) + behind, 255) << (8 * c)
+  }))
+}
+
+fn times(a: Int, b: Int) -> Int { a * b / 255 + Int(2 * (a * b % 255) > 255) }
+
+pub fn fade(pixel: u32, format: Format, opacity: Int) -> u32 {
+  u32([0, 1, 2, 3].sum(c => {
+    level = if c == 3 and format is :xrgb { 255 } else { channel(pixel, c) }
+    times(level, opacity) << (8 * c)
   }))
 }
 
