@@ -61,6 +61,7 @@ fn main() {
   pixels = List.filled_by(7680 * 4320, at => u32.wrap(at * 2_654_435_761))
   time_frames("copied", [full_screen(pixels, 3840, 2160)])
   time_frames("blended", [full_screen(pixels, 3840, 2160, :argb)])
+  time_frames("faded", [Window { ..full_screen(pixels, 3840, 2160), opacity: 128 }])
   time_frames("enlarged from 100 percent", [full_screen(pixels, 3072, 1728)])
   time_frames("shrunk from 200 percent", [full_screen(pixels, 6144, 3456)])
 

@@ -8,8 +8,9 @@ part proofs/paint, proofs/passes
 import parallel
 import ../buffer { Format }
 import ../geometry { Area, Length, any_covers, enclosing }
+import ../opacity { Opacity, is_opaque }
 import ../placement { Placement }
-import ./blend { blend_pixel, blend_row }
+import ./blend { blend_faded_row, blend_pixel, blend_row, fade_pixel }
 import ./picture { allows, color_at, is_painted, laid_over }
 import ./stretch { Scratch, Stretch, bytes_to_stretch }
 import ./visibility {
@@ -129,7 +130,10 @@ data Band { area: Area, strips: List<Strip> }
 fn Band.rest(self) -> Area { Area { ..@area, top: @strips.last()?.bottom else @area.top } }
 
 fn to_shapes(plan: [Placement]) -> List<Shape> {
-  plan.map(placed => Shape { area: placed.area, is_opaque: placed.buffer.format is :xrgb })
+  plan.map(placed => Shape {
+    area: placed.area,
+    is_opaque: is_opaque(placed.buffer.format, placed.opacity),
+  })
 }
 
 fn visible_bands(plan: [Placement], wanted: [Area], region: Area, max_spans: Size) -> List<Band> {
@@ -469,7 +473,9 @@ fn paint_run(
     }
   }
 
-  Placement { area, buffer, .. } = placed
+  Placement { area, buffer, opacity, .. } = placed
+  if opacity == 0 { return }
+
   edit target = row[run.left..run.right]
   if stretch is some(prepared) {
     prepared.row(
@@ -477,22 +483,25 @@ fn paint_run(
       run.left,
       run.right,
       edit scratch,
-      source => lay(source, buffer.format, edit target),
+      source => lay(source, buffer.format, opacity, edit target),
     )
   } else {
     lay(
       buffer.row(y - area.top)[run.left - area.left..run.right - area.left],
       buffer.format,
+      opacity,
       edit target,
     )
   }
 }
 
-fn lay(source: [u32], format: Format, edit target: [u32]) {
+fn lay(source: [u32], format: Format, opacity: Opacity, edit target: [u32]) {
   proved require source.size == target.size
   claim every x, pixel in target {
     pixel
-      == if format is :xrgb or source[x] >= 0xff00_0000 {
+      == if opacity < 255 {
+        blend_pixel(fade_pixel(source[x], format, opacity), (old target)[x])
+      } else if format is :xrgb or source[x] >= 0xff00_0000 {
         source[x]
       } else {
         blend_pixel(source[x], (old target)[x])
@@ -500,6 +509,7 @@ fn lay(source: [u32], format: Format, edit target: [u32]) {
   }
 
   match format {
+    _ if opacity < 255 => blend_faded_row(source, format, opacity, edit target)
     :xrgb => target.copy_from(source)
     :argb => blend_row(source, edit target)
   }

@@ -26,6 +26,11 @@ test "everything behind an argb buffer is painted" {
   expect work_for(plan) == [(1, 4, 8), (0, 0, 6), (-1, 6, 10)]
 }
 
+test "everything behind a faded buffer is painted" {
+  plan = [stretched_over(0, 6, :xrgb), Placement { ..stretched_over(4, 8, :xrgb), opacity: 254 }]
+  expect work_for(plan) == [(1, 4, 8), (0, 0, 6), (-1, 6, 10)]
+}
+
 test "no filter is made for a buffer that's hidden" {
   plan = [stretched_over(2, 6, :xrgb), stretched_over(0, 8, :xrgb)]
   bounds = visible_bounds(plan, visible_bands(plan, [screen], screen, spans_kept))
@@ -49,15 +54,21 @@ type Edge = Int where -3 <= it <= 36
 type Side = Int where 1 <= it <= 40
 
 test "a frame is the same however few spans and stretches are kept" (
-  drawn: [(Edge, Edge, Side, Side, Format, Bool)],
+  drawn: [(Edge, Edge, Side, Side, Format, Bool, Opacity?)],
   areas: [(Edge, Edge, Side, Side)],
   max_spans: u8,
   max_bytes: u16,
 ) {
-  plan = drawn.map(((left, top, width, height, format, fits)) => {
+  plan = drawn.map(((left, top, width, height, format, fits, opacity)) => {
     area = Area { left, top, right: left + width, bottom: top + height }
     buffer = Buffer(noise, if fits { width } else { 41 }, height, format)
-    Placement { id: 0, area, method: if fits { :copied } else { :stretched }, buffer }
+    Placement {
+      id: 0,
+      area,
+      method: if fits { :copied } else { :stretched },
+      buffer,
+      opacity: opacity else 255,
+    }
   })
 
   region = Area { left: 1, top: 2, right: 20, bottom: 40 }

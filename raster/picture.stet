@@ -5,7 +5,7 @@
 
 import ../geometry { Area, Monitor, any_covers }
 import ../placement { Placement }
-import ./blend { blend_pixel }
+import ./blend { blend_pixel, fade_pixel }
 
 // A pixel's color, if every placement is painted in full, from back to front.
 pub spec fn color_at(plan: [Placement], background: u32, x: Int, y: Int) -> u32? {
@@ -15,7 +15,13 @@ pub spec fn color_at(plan: [Placement], background: u32, x: Int, y: Int) -> u32?
 }
 
 pub spec fn laid_over(placed: Placement, behind: u32?, x: Int, y: Int) -> u32? {
+  if placed.opacity == 0 { return behind }
+
   color = try own_color(placed, x, y)
+  if placed.opacity < 255 {
+    return blend_pixel(fade_pixel(color, placed.buffer.format, placed.opacity), try behind)
+  }
+
   if placed.buffer.format is :xrgb or color >= 0xff00_0000 { return color }
 
   blend_pixel(color, try behind)

@@ -99,19 +99,27 @@ fn fitting_lengths(start: Int, length: Int, scale: Scale, pixels: Int) -> [Int; 
 pub fn paint(windows: [Window], monitor: Monitor, background: u32) -> List<u32> {
   var frame = List.filled(monitor.width * monitor.height, background)
   for window in windows {
-    paint_tree(window, -Int(monitor.x), -Int(monitor.y), monitor, edit frame)
+    paint_tree(window, -Int(monitor.x), -Int(monitor.y), 255, monitor, edit frame)
   }
 
   frame
 }
 
-fn paint_tree(window: Window, parent_x: Int, parent_y: Int, monitor: Monitor, edit frame: [u32]) {
+fn paint_tree(
+  window: Window,
+  parent_x: Int,
+  parent_y: Int,
+  parent_opacity: Int,
+  monitor: Monitor,
+  edit frame: [u32],
+) {
   (x, y) = (parent_x + window.x, parent_y + window.y)
-  paint_window(window, x, y, monitor, edit frame)
-  for child in window.children { paint_tree(child, x, y, monitor, edit frame) }
+  opacity = times(parent_opacity, window.opacity)
+  paint_window(window, x, y, opacity, monitor, edit frame)
+  for child in window.children { paint_tree(child, x, y, opacity, monitor, edit frame) }
 }
 
-fn paint_window(window: Window, x: Int, y: Int, monitor: Monitor, edit frame: [u32]) {
+fn paint_window(window: Window, x: Int, y: Int, opacity: Int, monitor: Monitor, edit frame: [u32]) {
   buffer = window.buffer else return
   rows = List.filled_by(buffer.height, row => copy buffer.row(row))
   left = snapped_edge(x, monitor.scale, monitor.width)
@@ -126,7 +134,13 @@ fn paint_window(window: Window, x: Int, y: Int, monitor: Monitor, edit frame: [u
   for row in max(top, 0)..min(top + height, monitor.height) {
     for column, pixel in stretched_row(rows, width, height, row - top, first - left, end - left) {
       at = row * monitor.width + first + column
-      frame[at] = if buffer.format is :xrgb { pixel } else { blend(pixel, frame[at]) }
+      frame[at] = if opacity < 255 {
+        blend(fade(pixel, buffer.format, opacity), frame[at])
+      } else if buffer.format is :xrgb {
+        pixel
+      } else {
+        blend(pixel, frame[at])
+      }
     }
   }
 }

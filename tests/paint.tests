@@ -24,6 +24,7 @@ fn any_windows(edit rng: Rng, depth: Int = 2) -> List<Window> {
     width: 1 + rng.below(24),
     height: 1 + rng.below(24),
     children: any_windows(edit rng, depth - 1),
+    opacity: model.any_opacity(edit rng),
   })
 }
 
@@ -54,6 +55,22 @@ test "every monitor is painted as the model paints it" (seed: u32) {
   windows = any_desktop(edit rng, monitors)
   expected = monitors.map(monitor => model.paint(windows, monitor, background))
   expect Scene(windows, background).paint_all(monitors) == expected
+}
+
+fn remove_the_unseen(edit windows: List<Window>) {
+  windows.retain(window => window.opacity > 0)
+  for edit window in windows { remove_the_unseen(edit window.children) }
+}
+
+test "a window at an opacity of 0 and its children might as well not be there" (seed: u32) {
+  var rng = random.new(seed)
+  monitors = [any_monitor(edit rng)]
+  var windows = any_desktop(edit rng, monitors)
+  if windows.size > 0 { windows[rng.below(windows.size)].opacity = 0 }
+
+  frames = Scene(windows, background).paint_all(monitors)
+  remove_the_unseen(edit windows)
+  expect Scene(windows, background).paint_all(monitors) == frames
 }
 
 test "only the damage is repainted, and never the padding" (seed: u32) {

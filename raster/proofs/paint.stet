@@ -11,9 +11,12 @@ spec fn Band.shows(self, plan: [Placement], wanted: [Area]) -> Bool {
   @fits(plan) and every strip in @strips { strip.shows(shapes_of(plan), wanted, @area) }
 }
 
-// An `:xrgb` buffer hides what's behind it, so nothing there is painted.
+// An `:xrgb` buffer that isn't faded hides what's behind it, so nothing there is painted.
 spec fn shapes_of(plan: [Placement]) -> List<Shape> {
-  plan.map(placed => Shape { area: placed.area, is_opaque: placed.buffer.format is :xrgb })
+  plan.map(placed => Shape {
+    area: placed.area,
+    is_opaque: placed.buffer.format is :xrgb and placed.opacity == 255,
+  })
 }
 
 spec fn band_of(region: Area, index: Int) -> Area {
