@@ -153,5 +153,5 @@ pub fn Scene.plan(self, monitor: Monitor) -> List<Placement> {
 // Tells each window the scale of the monitor that shows most of it, and the size of buffer that
 // would be copied there. A window that's on no monitor gets no advice, and should keep its last.
 pub fn Scene.advise(self, monitors: [Monitor]) -> List<Advice> {
-  @layers.filter_map(layer => advice.advise(layer.id, layer.rect, monitors))
+  @layers.filter_map(layer => advice.advise(layer.window.id, layer.rect, monitors))
 }

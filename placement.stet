@@ -47,7 +47,7 @@ pub fn place(layer: Layer, monitor: Monitor) -> Placement? {
 
   claim if result is some(placed) { placed.is_valid() }
   claim if result is some(placed) {
-    placed.id == layer.id
+    placed.id == layer.window.id
       and placed.opacity == layer.opacity
       and identical(layer.window.buffer, placed.buffer)
   }
@@ -63,9 +63,9 @@ pub fn place(layer: Layer, monitor: Monitor) -> Placement? {
   own = Area { ..area, right: area.left + buffer.width, bottom: area.top + buffer.height }
   if (own.right == area.right or own.right == rounded.right)
       and (own.bottom == area.bottom or own.bottom == rounded.bottom) {
-    Placement { id: layer.id, area: own, method: :copied, buffer, opacity: layer.opacity }
+    Placement { id: layer.window.id, area: own, method: :copied, buffer, opacity: layer.opacity }
   } else {
-    Placement { id: layer.id, area, method: :stretched, buffer, opacity: layer.opacity }
+    Placement { id: layer.window.id, area, method: :stretched, buffer, opacity: layer.opacity }
   }
 }
 

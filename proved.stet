@@ -50,7 +50,7 @@ spec fn holds_center(scale: Scale, start: Int, length: Int, pixel: Int) -> Bool 
 }
 
 pub proof fn taking_the_advice_is_sharp(layer: Layer, monitors: [Monitor]) {
-  claim if advise(layer.id, layer.rect, monitors) is some(advised)
+  claim if advise(layer.window.id, layer.rect, monitors) is some(advised)
       and layer.window.buffer is some(drawn)
       and (drawn.width, drawn.height) == (advised.width, advised.height)
       and place(layer, monitors[advised.monitor]) is some(placed) {
@@ -148,7 +148,7 @@ pub proof fn every_shown_window_is_advised(
 spec fn are_advised(shown: [Located], given: [Advice], monitors: [Monitor]) -> Bool {
   given.size == shown.size and every index, located in shown {
     located.layer() is some(layer)
-      and given[index].id == layer.id
+      and given[index].id == layer.window.id
       and given[index].suits(layer.rect, monitors)
   }
 }

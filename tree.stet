@@ -32,7 +32,7 @@ pub data Window {
 
 // One window, with its place on the desktop and its effective opacity. Every scene makes one for
 // each window, so it's kept small.
-pub data Layer { id: Int, rect: Rect, opacity: Opacity, window: read Window }
+pub data Layer { rect: Rect, opacity: Opacity, window: read Window }
 
 // A window, its exact position on the desktop, however far away that is, and its effective opacity.
 pub spec data Located { window: Window, x: Int, y: Int, opacity: Opacity }
@@ -57,7 +57,7 @@ pub spec fn Located.layer(self) -> Layer? {
   if max(@x, -@x) > 1 << 40 or max(@y, -@y) > 1 << 40 { return none }
 
   rect = Rect { x: @x, y: @y, width: @window.width, height: @window.height }
-  Layer { id: @window.id, rect, opacity: @opacity, window: @window }
+  Layer { rect, opacity: @opacity, window: @window }
 }
 
 pub spec fn layers_of(all: [Located]) -> List<Layer> { all.filter_map(located => located.layer()) }
@@ -107,7 +107,7 @@ pub fn flatten(windows: [Window]) -> (List<Layer>, List<Int>) {
     // No monitor can show a window that's out of this range, though its children may come back.
     if Coordinate.of(x) is some(left) and Coordinate.of(y) is some(top) {
       rect = Rect { x: left, y: top, width: window.width, height: window.height }
-      layers.push(Layer { id: window.id, rect, opacity, window })
+      layers.push(Layer { rect, opacity, window })
     } else if window.buffer is not none {
       distant_ids.push(window.id)
     }

@@ -51,7 +51,7 @@ pub spec fn is_record_of(
 pub fn record(layers: [Layer], distant_ids: [Int], background: u32, monitor: Monitor) -> Record {
   claim is_record_of(result, layers, distant_ids, background, monitor)
 
-  ids = layers.filter_map(layer => layer.window.buffer.map(_ => layer.id)) + distant_ids
+  ids = layers.filter_map(layer => layer.window.buffer.map(_ => layer.window.id)) + distant_ids
   looks = layers.filter_map(layer => place(layer, monitor).map(placed => look_of(placed)))
   Record { screen: monitor.area(), background, looks, shared_ids: repeated(ids) }
 }

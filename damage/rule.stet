@@ -12,7 +12,7 @@ pub spec fn looks_of(layers: [Layer], monitor: Monitor) -> List<Look> {
 }
 
 pub spec fn drawn_ids(layers: [Layer], distant_ids: [Int]) -> List<Int> {
-  layers.filter_map(layer => layer.window.buffer.map(_ => layer.id)) + distant_ids
+  layers.filter_map(layer => layer.window.buffer.map(_ => layer.window.id)) + distant_ids
 }
 
 pub spec fn is_see_through(format: Format, opacity: Opacity) -> Bool {

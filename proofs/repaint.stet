@@ -67,7 +67,7 @@ spec fn is_still(
 spec fn list_their_changes(was: [Layer], now: [Layer], id: Int) -> Bool {
   every a in was {
     every b in now {
-      if a.id == id and b.id == id {
+      if a.window.id == id and b.window.id == id {
         lists_its_changes(a.window.buffer, b.window.buffer, b.window.redrawn)
       }
     }

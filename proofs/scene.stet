@@ -18,9 +18,7 @@ proof fn filling_covers_the_monitor(window: Window, monitor: Monitor) {
 
   require fills(window, monitor)
 
-  claim identical(layers_of(locate([window])), [
-    Layer { id: window.id, rect, opacity: window.opacity, window },
-  ])
+  claim identical(layers_of(locate([window])), [Layer { rect, opacity: window.opacity, window }])
   claim monitor.snap(rect) == monitor.area()
 }
 
@@ -32,7 +30,7 @@ proof fn being_on_is_being_shown(monitor: Monitor, located: Located) {
 proof fn all_are_advised(all: [Located], monitors: [Monitor]) {
   claim are_advised(
     shown_on(monitors, all),
-    layers_of(all).filter_map(layer => advise(layer.id, layer.rect, monitors)),
+    layers_of(all).filter_map(layer => advise(layer.window.id, layer.rect, monitors)),
     monitors,
   )
 
