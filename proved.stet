@@ -10,8 +10,10 @@ import ./damage/rule {
 }
 import ./geometry { Area, Monitor, Rect, Scale, any_covers }
 import ./hairline { Scene }
+import ./opacity { Opacity }
 import ./placement { Placement, fits, place }
-import ./raster/picture { color_at, own_color }
+import ./raster/blend { blend_pixel, fade_pixel }
+import ./raster/picture { allows, color_at, own_color }
 import ./tree { Layer, Located, Window, distant_ids_of, layers_of, locate }
 
 pub proof fn neighbors_share_an_edge(monitor: Monitor, a: Rect, b: Rect) {
@@ -82,7 +84,7 @@ pub proof fn a_full_screen_window_is_sharp(window: Window, monitor: Monitor, x: 
     Scene([window]).plan(monitor) is [placed]
       and placed.method is :copied
       and placed.area == monitor.area()
-      and (if drawn.format is :xrgb or own >= 0xff00_0000 {
+      and (if window.opacity == 255 and (drawn.format is :xrgb or own >= 0xff00_0000) {
         Scene([window]).paint_all([monitor])[0][y * monitor.width + x] == own
       })
   }
@@ -97,8 +99,25 @@ pub proof fn a_full_screen_window_is_sharp(window: Window, monitor: Monitor, x: 
   the_front_window_arrives_untouched([window], 0xff00_0000, monitor, x, y)
 }
 
+// Fading isn't filtering, so each pixel still comes from just its own.
+pub proof fn a_faded_full_screen_window_is_sharp(window: Window, monitor: Monitor, x: i32, y: i32) {
+  spec at = y * monitor.width + x
+
+  require fills(window, monitor), monitor.area().has(x, y), window.opacity < 255
+
+  claim if window.buffer is some(drawn)
+      and (drawn.width, drawn.height) == (monitor.width, monitor.height) {
+    faded = fade_pixel(drawn.pixel(x, y), drawn.format, window.opacity)
+    Scene([window]).paint_all([monitor])[0][at] == blend_pixel(faded, 0xff00_0000)
+  }
+
+  filling_covers_the_monitor(window, monitor)
+  one_faded_copy(Scene([window]).plan(monitor), 0xff00_0000, x, y)
+  prove at % monitor.width == x, at / monitor.width == y
+}
+
 // The windows that a plan puts at a pixel are just those that its center is in, from back to front,
-// however they're nested and however far away their parents are.
+// however they're nested and however far away their parents are. Each has its effective opacity.
 pub proof fn nested_windows_get_their_pixels(
   windows: [Window],
   background: u32,
@@ -110,14 +129,15 @@ pub proof fn nested_windows_get_their_pixels(
 
   claim identical(
     planned_at(Scene(windows, background).plan(monitor), x, y),
-    logically_at(locate(windows), monitor, x, y).map(located => located.window.id),
+    logically_at(locate(windows), monitor, x, y)
+      .map(located => (located.window.id, located.opacity)),
   )
 
   all_get_their_pixels(locate(windows), monitor, x, y)
 }
 
-spec fn planned_at(plan: [Placement], x: Int, y: Int) -> List<Int> {
-  plan.filter(placed => placed.area.has(x, y)).map(placed => placed.id)
+spec fn planned_at(plan: [Placement], x: Int, y: Int) -> List<(Int, Opacity)> {
+  plan.filter(placed => placed.area.has(x, y)).map(placed => (placed.id, placed.opacity))
 }
 
 // The windows that have a buffer, and hold the pixel's center.
@@ -181,8 +201,9 @@ pub proof fn the_front_window_arrives_untouched(
 
   claim if front is none { painted == background }
 
-  // An opaque pixel of a buffer that fits is there bit for bit.
+  // An opaque pixel of a buffer that fits is there bit for bit, unless it's faded.
   claim if front is some(located)
+      and located.opacity == 255
       and located.layer() is some(layer)
       and layer.window.buffer is some(drawn) {
     area = monitor.snap(layer.rect)
@@ -193,13 +214,38 @@ pub proof fn the_front_window_arrives_untouched(
   }
 
   // So is an opaque, flat color, whatever its buffer's size, and even at the window's edge.
-  claim if front is some(located) and located.window.buffer is some(drawn) and drawn.is_flat() {
+  claim if front is some(located)
+      and located.opacity == 255
+      and located.window.buffer is some(drawn)
+      and drawn.is_flat() {
     own = drawn.pixel(0, 0)
     if drawn.format is :xrgb or own >= 0xff00_0000 { painted == own }
   }
 
   the_front_window_has_the_color(locate(windows), background, monitor, x, y)
   prove (y * monitor.width + x) % monitor.width == x, (y * monitor.width + x) / monitor.width == y
+}
+
+// A frame has the colors that it would have without the windows at 0, whatever their buffers are.
+pub proof fn a_window_at_0_changes_no_color(
+  windows: [Window],
+  background: u32,
+  monitor: Monitor,
+  x: i32,
+  y: i32,
+) {
+  spec scene = Scene(windows, background)
+  spec at = y * monitor.width + x
+
+  require monitor.area().has(x, y)
+
+  claim allows(
+    color_at(scene.plan(monitor).filter(placed => placed.opacity > 0), background, x, y),
+    scene.paint_all([monitor])[0][at],
+  )
+
+  the_unseen_dont_matter(scene.plan(monitor), background, x, y)
+  prove at % monitor.width == x, at / monitor.width == y
 }
 
 // Ids are counted over all the windows that have buffers, however far away they are.

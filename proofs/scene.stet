@@ -4,7 +4,7 @@ proof fn all_get_their_pixels(all: [Located], monitor: Monitor, x: i32, y: i32) 
   require monitor.area().has(x, y)
   claim identical(
     planned_at(layers_of(all).filter_map(layer => place(layer, monitor)), x, y),
-    logically_at(all, monitor, x, y).map(located => located.window.id),
+    logically_at(all, monitor, x, y).map(located => (located.window.id, located.opacity)),
   )
 
   if all.last() is some(last) {
@@ -60,6 +60,7 @@ proof fn the_front_window_has_the_color(
       and place(layer, monitor) is some(placed)
       and placed.area.has(x, y)
       and (if own_color(placed, x, y) is some(own)
+          and front.opacity == 255
           and (placed.buffer.format is :xrgb or own >= 0xff00_0000) {
             color == own
           })
@@ -70,6 +71,26 @@ proof fn the_front_window_has_the_color(
   if all.last() is some(last) {
     the_front_window_has_the_color(all[..all.size - 1], background, monitor, x, y)
     one_gets_its_pixels(last, monitor, x, y)
+  }
+}
+
+proof fn one_faded_copy(plan: [Placement], background: u32, x: Int, y: Int) {
+  claim if plan is [placed]
+      and placed.opacity < 255
+      and placed.matches()
+      and placed.area.covers(x, y) {
+    own = placed.buffer.pixel(x - placed.area.left, y - placed.area.top)
+    color_at(plan, background, x, y)
+      == blend_pixel(fade_pixel(own, placed.buffer.format, placed.opacity), background)
+  }
+}
+
+proof fn the_unseen_dont_matter(plan: [Placement], background: u32, x: Int, y: Int) {
+  claim color_at(plan, background, x, y)
+    == color_at(plan.filter(placed => placed.opacity > 0), background, x, y)
+
+  if plan.size > 0 {
+    the_unseen_dont_matter(plan[..plan.size - 1], background, x, y)
   }
 }
 

@@ -111,10 +111,19 @@ pub fn fade_pixel(pixel: u32, format: Format, opacity: Opacity) -> u32 {
   argb = to_argb(pixel, format)
   low = fade_lane(u16.wrap(argb), u16(opacity))
   high = fade_lane(u16(argb >> 16), u16(opacity))
-  u32(low) | (u32(high) << 16)
+  faded = u32(low) | (u32(high) << 16)
+  proof {
+    channels_by_lanes(argb)
+    channels_by_lanes(faded)
+  }
+
+  faded
 }
 
 inline fn to_argb(pixel: u32, format: Format) -> u32 {
+  claim every c in 0..3 { channel(result, c) == channel(pixel, c) }
+  claim channel(result, 3) == if format is :xrgb { 255 } else { channel(pixel, 3) }
+
   pixel | if format is :xrgb { 0xff00_0000 } else { 0 }
 }
 
