@@ -245,7 +245,6 @@ pub proof fn a_window_at_0_changes_no_color(
   )
 
   the_unseen_dont_matter(scene.plan(monitor), background, x, y)
-  prove at % monitor.width == x, at / monitor.width == y
 }
 
 // Ids are counted over all the windows that have buffers, however far away they are.
