@@ -1,6 +1,6 @@
 // Checks the time and memory that damage takes, when crowds of windows list crowds of rectangles.
 
-import hairline { Area, Buffer, Length, Monitor, Scale, Scene, Window }
+import hairline { Area, Buffer, Length, Monitor, Opacity, Scale, Scene, Window }
 import unix
 
 const monitor = Monitor { width: 1920, height: 1080, scale: Scale(1, 1) }
@@ -23,18 +23,18 @@ fn bar(id: Int, x: Int, y: Int, height: Length) -> Window {
 
 // 40 panes fill the monitor. Bars hide the even columns, and dots make each row differ from the
 // last.
-fn crowd(buffer: Buffer, redrawn: [Area]) -> List<Window> {
-  List.filled_by(40, id => Window { id, width: 1920, height: 1080, buffer, redrawn })
+fn crowd(buffer: Buffer, redrawn: [Area], opacity: Opacity) -> List<Window> {
+  List.filled_by(40, id => Window { id, width: 1920, height: 1080, buffer, redrawn, opacity })
     + List.filled_by(1080, y => bar(40 + y, 1, y, 1))
     + List.filled_by(960, x => bar(1120 + x, 2 * x, 0, 1080))
 }
 
-// Each pane's buffer has this size, and is redrawn from clear to gray.
-fn check_crowd(what: Str, width: Length, height: Length, redrawn: [Area]) {
+// Each pane's buffer has this size, and is redrawn from clear to gray, as it goes to this opacity.
+fn check_crowd(what: Str, width: Length, height: Length, redrawn: [Area], opacity: Opacity = 255) {
   clear = List.filled(width * height, u32(0))
   gray = List.filled(width * height, u32(0x8040_4040))
-  before = crowd(Buffer(clear, width, height, :argb), [])
-  after = crowd(Buffer(gray, width, height, :argb), redrawn)
+  before = crowd(Buffer(clear, width, height, :argb), [], 255)
+  after = crowd(Buffer(gray, width, height, :argb), redrawn, opacity)
   var frame = Scene(before).paint_all([monitor])[0]
 
   start = Clock.monotonic()
@@ -64,4 +64,5 @@ fn main() {
   })
 
   check_crowd("10,000 thin rectangles", 1920, 1080, threads)
+  check_crowd("panes that fade, and list nothing", 1920, 1080, [], opacity: 128)
 }

@@ -1,6 +1,6 @@
 // Paints at sizes that are too slow for the unit tests, and on real threads, which those don't use.
 
-import hairline { Buffer, Length, Monitor, Scale, Scene, Window }
+import hairline { Buffer, Length, Monitor, Opacity, Scale, Scene, Window }
 
 type Wrong { monitor: Monitor, what: Text }
 
@@ -31,9 +31,9 @@ fn check_tiles(monitor: Monitor) {
   }
 }
 
-fn paint_full_screen(monitor: Monitor, buffer: Buffer) -> List<u32> {
+fn paint_full_screen(monitor: Monitor, buffer: Buffer, opacity: Opacity = 255) -> List<u32> {
   (width, height) = monitor.logical_size()
-  Scene([Window { id: 0, width, height, buffer }]).paint_all([monitor])[0]
+  Scene([Window { id: 0, width, height, buffer, opacity }]).paint_all([monitor])[0]
 }
 
 fn check_copy(monitor: Monitor) {
@@ -48,6 +48,14 @@ fn check_stretch(monitor: Monitor, width: Length, height: Length) {
   frame = paint_full_screen(monitor, Buffer(pixels, width, height, :argb))
   if frame.any(pixel => pixel != glass_on_black) {
     fail Wrong { monitor, what: "a flat buffer of {width} by {height} changed color" }
+  }
+}
+
+fn check_fade(monitor: Monitor, width: Length, height: Length) {
+  pixels = List.filled(width * height, u32(0x0080_8080))
+  frame = paint_full_screen(monitor, Buffer(pixels, width, height, :xrgb), opacity: 128)
+  if frame.any(pixel => pixel != glass_on_black) {
+    fail Wrong { monitor, what: "a buffer of {width} by {height} was faded wrongly" }
   }
 }
 
@@ -84,5 +92,7 @@ fn main() {
     check_stretch(monitor, 1920, 1080)
     check_stretch(monitor, 1, 1_000_000)
     check_stretch(monitor, 1_000_000, 1)
+    check_fade(monitor, width, height)
+    check_fade(monitor, 1920, 1080)
   }
 }
