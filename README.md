@@ -27,6 +27,8 @@ fn main() {
 ## Using it
 A `Window` has a logical position and size, and may have a `buffer` and `children`, whose positions are relative to it. A `Monitor` has a logical position, a size in pixels and a `Scale`. A `Buffer` borrows pixels of the form 0xAARRGGBB, which are either `:argb`, with premultiplied alpha, or the opaque `:xrgb`. Use `:xrgb` where you can, since nothing behind it has to be painted. Strides are in pixels.
 
+To fade a window and its children, set its `opacity`, which goes from 0 to the default of 255. A child's *effective* opacity is its own times its parent's effective one, over 255. Each window is faded by itself, after it's copied or stretched, so a parent shows through its child, and a faded `:xrgb` buffer hides nothing.
+
 | Call | What it does |
 |-|-|
 | `Scene(windows, background)` | Takes the top-level windows, from back to front. Make one for each frame. |
@@ -36,7 +38,7 @@ A `Window` has a logical position and size, and may have a `buffer` and `childre
 | `scene.damage(monitor, record)` | Lists the areas that have changed since the record, which may be `none`. |
 | `scene.paint_all(monitors)` | Returns a new frame for each monitor. |
 | `scene.advise(monitors)` | Gives each window's best scale and buffer size. |
-| `scene.plan(monitor)` | Lists each buffer's area, and whether it's `:copied` or `:stretched`. |
+| `scene.plan(monitor)` | Lists each buffer's area and effective `opacity`, and whether it's `:copied` or `:stretched`. |
 | `monitor.snap(rect)` | Gives the pixels that a logical rectangle covers. |
 | `monitor.logical_size()` | Gives the size that a window needs to fill the monitor. |
 
@@ -46,7 +48,7 @@ A `Window` has a logical position and size, and may have a `buffer` and `childre
 - **Fine patterns lose accuracy when they're shrunk by tens of times.** One-pixel stripes that should average 128 come out as 142 when they're shrunk 57 times, and as 255 at 512 times.
 
 ## Repainting only what changed
-Put what a window has redrawn since the last scene in its `redrawn`, in its buffer's pixels. `scene.damage` adds what moved, opened, closed or was restacked, and leaves out what's hidden. This loop alternates between two frames, so each is two scenes old when its turn comes, and needs the last two lists.
+Put what a window has redrawn since the last scene in its `redrawn`, in its buffer's pixels. `scene.damage` adds what moved, opened, closed, was restacked or changed its effective opacity, and leaves out what's hidden. This loop alternates between two frames, so each is two scenes old when its turn comes, and needs the last two lists.
 
 ```stet
 import desktop/hairline { Area, Buffer, Monitor, Record, Scale, Scene, Window }
@@ -84,9 +86,11 @@ fn main() {
 These hold for every tree of windows, monitor and scale. The claims are in proved.stet and hairline.stet, and damage/rule.stet has the words for those about damage.
 
 - **Windows that touch have no gap or overlap.** `plan` gives a monitor's pixel to just the windows with buffers that its center is in, from back to front, however they're nested and wherever their parents are. Rectangles that share a logical edge snap to the same pixel edge. That's the nearest one, except that the monitor's last logical edge goes to its last pixel edge.
-- **A buffer that fits isn't filtered.** Each side has to have its snapped length, or the length between the nearest pixel edges. It's `:copied` exactly then, from the window's snapped corner, and `paint` and `paint_all` put each of its pixels in its place. An opaque pixel that's in front arrives bit for bit, and a translucent one is blended once over what's behind it.
+- **A buffer that fits isn't filtered.** Each side has to have its snapped length, or the length between the nearest pixel edges. It's `:copied` exactly then, from the window's snapped corner, and `paint` and `paint_all` put each of its pixels in its place. At an effective opacity of 255, an opaque pixel that's in front arrives bit for bit, and a translucent one is blended once over what's behind it.
 - **A full-screen window is sharp.** If a window with no children has a monitor's position and logical size, a buffer of the monitor's own size is copied to the whole frame. That's the size that it's advised for that monitor.
-- **A stretched buffer of one color has that color right to its edge.** Each pixel's filter weights add up to 256. One color means all 32 bits, even in `:xrgb`.
+- **A stretched buffer of one color has that color right to its edge,** before any fading. Each pixel's filter weights add up to 256. One color means all 32 bits, even in `:xrgb`.
+- **A window is faded by its effective opacity,** which is the one that `plan` gives. Below 255, each channel of a copied buffer, or of a stretched one of one color, is multiplied by it and rounded to the nearest, with an `:xrgb` alpha as 255. The result is blended once over what's behind it.
+- **A window at an effective opacity of 0 changes no color,** whatever its buffer is. This leaves out pixels where some other window shows a stretched buffer of several colors.
 - **`advise` covers just the windows that are on a monitor.** Of the monitors that have a pixel of the window, or of them all if none has, it names the one with the most logical area of it. Ties go to the larger scale, and then to the first in the list. It gives that monitor's scale, and the snapped size, which is copied there. A side that snaps to no pixels is advised to have one.
 - **`paint` and `paint_areas` write nothing outside the areas that they're given,** or in the padding between rows. Inside them, what this list says about colors holds as it does for a whole frame. Where there's no window, they write the background.
 - **`damage` has every pixel that the rule calls damaged.** It has either no others, or just the smallest area around them, and never more than 256 areas.
@@ -100,10 +104,10 @@ These hold for every tree of windows, monitor and scale. The claims are in prove
 `stet add` proves again that nothing panics, which takes a minute or two. It then reports two guards and seven loops as unproved. The package's claims settle those, which `stet prove deps` confirms.
 
 ### Where the proofs stop
-- **The colors of any other stretched buffer are only tested,** including which part of the buffer each one comes from, and so is whatever is blended over them. Frames are compared, pixel for pixel, with a plain version in tests/model.tests, including at extreme positions, sizes and scales.
+- **The colors of any other stretched buffer are only tested,** including which part of the buffer each one comes from, and so are how they fade and whatever is blended over them. Frames are compared, pixel for pixel, with a plain version in tests/model.tests, including at extreme positions, sizes and scales.
 - **That those colors are repainted properly is only tested too.** tests/repaint.tests compares repainted frames with whole ones, and damage/reach.tests checks that the filter spreads a pixel no further than its damage.
 - **The form of the damage is only tested,** which covers its order, how its areas are joined, and when it becomes one area. It's compared with a plain version in tests/damage_model.tests.
-- **Time and total memory aren't proved.** Both grow with the number of windows, so limit how many a client may make. A shrunk buffer is read in full for each window that shows it, even a window of one pixel. test/memory.stet checks that two scenes of about 40 million pieces are painted in under 150 MB, test/damage.stet that 400,000 rectangles in such a scene are found and repainted in under 10 seconds and 150 MB, and slow/memory.stet measures piles of stretched windows. Finding the damage takes up to about 200 bytes for each listed rectangle, while it runs. The list of what can be seen is proved to leave out all that's behind an `:xrgb` buffer, but no claim says that the painter does no other work.
+- **Time and total memory aren't proved.** Both grow with the number of windows, so limit how many a client may make. A shrunk buffer is read in full for each window that shows it, even a window of one pixel. test/memory.stet checks that two scenes of about 40 million pieces are painted in under 150 MB, test/damage.stet that 400,000 rectangles in such a scene are found and repainted in under 10 seconds and 150 MB, and slow/memory.stet measures piles of stretched windows. Finding the damage takes up to about 200 bytes for each listed rectangle, while it runs. The list of what can be seen is proved to leave out all that's behind an `:xrgb` buffer that isn't faded, but no claim says that the painter does no other work.
 - **A number's range is checked at run time,** in your code, when you make a `Window`, a `Monitor`, a `Rect` or a `Scale`, pass a size, or ask for `buffer.row(y)`. One that's out of range panics, so test a client's sizes with `Length.of(n)`. Test an advised size too, since a huge window's can be too large for a buffer.
 - The proofs take the claims of Stet's standard library as given, including that a parallel loop has a plain loop's result. test/large.stet paints on real threads.
 
@@ -118,5 +122,7 @@ These are rough times for a whole 4K frame at 125 percent, on a Xeon with AVX2. 
 | One window, shrunk from 200 percent | 15 ms | 5 ms |
 | 40 large windows, some translucent or stretched | 15 ms | 5 ms |
 | 100,000 tiny windows | 240 ms | 77 ms |
+
+A faded window takes about a quarter longer than a blended one, and one at 0 isn't painted.
 
 Among those 40 windows, making a record, finding two small spots and painting them takes about 0.1 ms. Finding the damage runs on one core, and takes about a microsecond for each window even if nothing has changed. If tens of thousands of windows all move or are restacked, it takes about a second, which is longer than painting the whole frame.
