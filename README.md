@@ -83,31 +83,32 @@ fn main() {
 - **The list has one form.** Its areas don't overlap, and go from top to bottom and then from left to right. If there would be more than 256, it's one area around them all. NOTES.md has the exact rule.
 
 ## What's proved
-These hold for every tree of windows, monitor and scale. The claims are in proved.stet and hairline.stet, and damage/rule.stet has the words for those about damage.
+These hold for every tree of windows, monitor and scale, with one gap: **nothing is proved about the color of a pixel where a stretched buffer of several colors shows,** even if it's seen through another window. The main claims are in proved.stet and hairline.stet.
 
 - **Windows that touch have no gap or overlap.** `plan` gives a monitor's pixel to just the windows with buffers that its center is in, from back to front, however they're nested and wherever their parents are. Rectangles that share a logical edge snap to the same pixel edge. That's the nearest one, except that the monitor's last logical edge goes to its last pixel edge.
-- **A buffer that fits isn't filtered.** Each side has to have its snapped length, or the length between the nearest pixel edges. It's `:copied` exactly then, from the window's snapped corner, and `paint` and `paint_all` put each of its pixels in its place. At an effective opacity of 255, an opaque pixel that's in front arrives bit for bit, and a translucent one is blended once over what's behind it.
+- **A buffer that fits isn't filtered.** A buffer fits if each side has its snapped length, or the length between the window's nearest pixel edges. Just those buffers are `:copied`, from the window's snapped corner, and `paint` and `paint_all` put each of their pixels in its place. At an effective opacity of 255, an opaque pixel that's in front arrives bit for bit, and a translucent one is blended once over what's behind it.
 - **A full-screen window is sharp.** If a window with no children has a monitor's position and logical size, a buffer of the monitor's own size is copied to the whole frame. That's the size that it's advised for that monitor.
-- **A stretched buffer of one color has that color right to its edge,** before any fading. Each pixel's filter weights add up to 256. One color means all 32 bits, even in `:xrgb`.
-- **A window is faded by its effective opacity,** which is the one that `plan` gives. Below 255, each channel of a copied buffer, or of a stretched one of one color, is multiplied by it and rounded to the nearest, with an `:xrgb` alpha as 255. The result is blended once over what's behind it.
-- **A window at an effective opacity of 0 changes no color,** whatever its buffer is. This leaves out pixels where some other window shows a stretched buffer of several colors.
-- **`advise` covers just the windows that are on a monitor.** Of the monitors that have a pixel of the window, or of them all if none has, it names the one with the most logical area of it. Ties go to the larger scale, and then to the first in the list. It gives that monitor's scale, and the snapped size, which is copied there. A side that snaps to no pixels is advised to have one.
+- **A stretched buffer of one color has that color right to its edge,** before any fading. One color means all 32 bits, even in `:xrgb`.
+- **A window is faded by its effective opacity,** which is the one that `plan` gives. Below 255, each channel is multiplied by the opacity over 255, and rounded to the nearest. An `:xrgb` pixel's alpha counts as 255. The result is blended once over what's behind it.
+- **A window at an effective opacity of 0 changes no color,** even if its own buffer is stretched and has several colors.
+- **`advise` covers just the windows that are on a monitor.** It names the monitor with the most logical area of the window, though one that has no pixel of it loses to any that has. Ties go to the larger scale, and then to the first in the list. It gives that monitor's scale, and the snapped size, which is copied there. A side that snaps to no pixels is advised to have one.
 - **`paint` and `paint_areas` write nothing outside the areas that they're given,** or in the padding between rows. Inside them, what this list says about colors holds as it does for a whole frame. Where there's no window, they write the background.
-- **`damage` has every pixel that the rule calls damaged.** It has either no others, or just the smallest area around them, and never more than 256 areas.
-- **A pixel outside the damage already has its color,** if windows list all that they redrew. This leaves out pixels where a stretched buffer of several colors shows, in either scene.
+- **`damage` has every pixel that NOTES.md calls damaged.** The list is either just those pixels, or the smallest single area around them. It never has more than 256 areas.
+- **A pixel outside the damage has the same color as in the recorded scene,** if windows list all that they redrew. The gap above applies to both scenes.
 - **`Buffer`, `paint` and `paint_areas` fail with `BadLayout` exactly when the pixels don't fit** their stated size and stride. A frame that's refused is left alone.
 - **No call panics, overflows the stack or runs forever,** if its numbers are in range and memory doesn't run out. An `Area` can have any numbers, and a window can list any number of them.
-- **The stretches that are prepared together hold at most 64 MB,** unless there's just one, which grows with its buffer. Any more are painted in later passes. This counts the items in their lists, and not spare room.
-- **Windows that cut each other into pieces can't make the list of pieces grow without limit.** Each band of 32 rows keeps at most 65,536 of them. Its other rows are worked out as they're painted, in lists of at most 65,536, or 16 for each window if that's more. This counts finished lists, and not one that's dropped for going over.
+- **The painter's tables for stretching hold at most 64 MB at a time,** however many windows are stretched. A single window whose tables are larger is painted by itself, and they grow with its buffer. This doesn't count spare room in the lists.
+- **Windows that cut each other into pieces can't make the painter's lists of pieces grow without limit.** It keeps at most 65,536 pieces for each 32 rows. Any more are worked out as they're painted, in lists of at most 65,536, or 16 for each window if that's more. This doesn't count a list that's dropped for going over.
 - `logical_size` is the smallest size that reaches a monitor's last row and column.
 
-`stet add` proves again that nothing panics, which takes a minute or two. It then reports two guards and seven loops as unproved. The package's claims settle those, which `stet prove deps` confirms.
+`stet add` proves again that nothing panics or runs forever, which takes a minute or two. It still lists two guards and seven loops as unproved, since that count doesn't use the package's claims. `stet prove deps` confirms that they're safe.
 
 ### Where the proofs stop
-- **The colors of any other stretched buffer are only tested,** including which part of the buffer each one comes from, and so are how they fade and whatever is blended over them. Frames are compared, pixel for pixel, with a plain version in tests/model.tests, including at extreme positions, sizes and scales.
+- **The colors of a stretched buffer of several colors are only tested.** That includes which part of the buffer each comes from, how they fade, and whatever is blended over them. Frames are compared, pixel for pixel, with a plain version in tests/model.tests, including at extreme positions, sizes and scales.
 - **That those colors are repainted properly is only tested too.** tests/repaint.tests compares repainted frames with whole ones, and damage/reach.tests checks that the filter spreads a pixel no further than its damage.
-- **The form of the damage is only tested,** which covers its order, how its areas are joined, and when it becomes one area. It's compared with a plain version in tests/damage_model.tests.
-- **Time and total memory aren't proved.** Both grow with the number of windows, so limit how many a client may make. A shrunk buffer is read in full for each window that shows it, even a window of one pixel. test/memory.stet checks that two scenes of about 40 million pieces are painted in under 150 MB, test/damage.stet that 400,000 rectangles in such a scene are found and repainted in under 10 seconds and 150 MB, and slow/memory.stet measures piles of stretched windows. Finding the damage takes up to about 200 bytes for each listed rectangle, while it runs. The list of what can be seen is proved to leave out all that's behind an `:xrgb` buffer that isn't faded, but no claim says that the painter does no other work.
+- **The form of the damage is only tested,** which covers its order, that its areas don't overlap, how they're joined, and that they're only replaced by one area when there would be more than 256. It's compared with a plain version in tests/damage_model.tests.
+- **Time isn't proved, and a hostile client can stall you,** so limit how many windows it may make, and how large its buffers are. Finding the damage has taken minutes for 4,000 windows that cross each other and are restacked. A shrunk buffer is read in full even for a window of one pixel, and may be read again for each piece that other windows cut it into. REVIEWS.md has both cases. The list of what can be seen is proved to leave out all that's behind an `:xrgb` buffer that isn't faded, but no claim says that the painter does no other work.
+- **Total memory isn't proved,** and grows with the number of windows. test/memory.stet checks that two scenes of about 40 million pieces are painted in under 150 MB, test/damage.stet that 400,000 rectangles in such a scene are found and repainted in under 10 seconds and 150 MB, and slow/memory.stet measures piles of stretched windows. Finding the damage takes up to about 200 bytes for each listed rectangle, while it runs.
 - **A number's range is checked at run time,** in your code, when you make a `Window`, a `Monitor`, a `Rect` or a `Scale`, pass a size, or ask for `buffer.row(y)`. One that's out of range panics, so test a client's sizes with `Length.of(n)`. Test an advised size too, since a huge window's can be too large for a buffer.
 - The proofs take the claims of Stet's standard library as given, including that a parallel loop has a plain loop's result. test/large.stet paints on real threads.
 
