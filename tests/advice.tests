@@ -58,6 +58,42 @@ test "a monitor that has no pixel of a window loses to one that has some" {
     == [Advice { id: 7, monitor: 1, scale: Scale(5, 4), width: 60, height: 500 }]
 }
 
+// The laptop's pixels reach to 1706.67, and its logical size is 1707 by 960.
+const laptop = Monitor { width: 2560, height: 1440, scale: Scale(3, 2) }
+const projector = Monitor { width: 1920, height: 1080, scale: Scale(1, 1) }
+
+// The monitor and the size that a window at the top of the desktop is advised.
+fn advised(x: i32, width: Length, height: Length, monitors: [Monitor]) -> (Int, Int, Int)? {
+  advice = try Scene([Window { id: 7, x, width, height }]).advise(monitors).first()
+  (advice.monitor, advice.width, advice.height)
+}
+
+test "a window that's wholly on a laptop and its mirror is advised the larger scale" {
+  expect advised(0, 1707, 960, [laptop, projector]) == (0, 2560, 1440)
+  expect advised(0, 853, 960, [laptop, projector]) == (0, 1280, 1440)
+  expect advised(853, 854, 960, [laptop, projector]) == (0, 1280, 1440)
+  expect advised(0, 1708, 960, [laptop, projector]) == (1, 1708, 960)
+}
+
+test "a tie goes to the larger scale, even if the window fills the other monitor" {
+  small = Monitor { width: 1366, height: 768, scale: Scale(96, 120) }
+  large = Monitor { width: 3840, height: 2160, scale: Scale(2, 1) }
+  expect advised(0, 1707, 960, [laptop, small]) == (0, 2560, 1440)
+  expect advised(0, 1707, 960, [laptop, large]) == (1, 3414, 1920)
+}
+
+test "a monitor's last logical unit counts in full" {
+  beside = Monitor { ..projector, x: 1707 }
+  expect advised(1307, 800, 600, [laptop, beside]) == (0, 1200, 900)
+  expect advised(1308, 800, 600, [laptop, beside]) == (1, 800, 600)
+}
+
+test "a window that begins at a monitor's last logical edge isn't on it" {
+  monitor = Monitor { ..projector, scale: Scale(7, 4) }
+  expect advised(1096, 100, 100, [monitor]) == (0, 175, 175)
+  expect advised(1097, 100, 100, [monitor]) is none
+}
+
 test "the size depends on where the window is" {
   expect advice_at(0, [coarse], side: 101)?.width == 126
   expect advice_at(1, [coarse], side: 101)?.width == 127
@@ -117,6 +153,6 @@ test "the advice agrees with counting points" (
   })
 
   ranks = monitors.map(monitor => (is_seen(window, monitor), points_shown(window, monitor)))
-  advised = Scene([window]).advise(monitors).first()
-  expect advised.map(given => ranks[given.monitor]) == ranks.filter(rank => rank.1 > 0).max()
+  advice = Scene([window]).advise(monitors).first()
+  expect advice.map(given => ranks[given.monitor]) == ranks.filter(rank => rank.1 > 0).max()
 }
