@@ -31,15 +31,19 @@ spec fn is_main(chosen: Int, rect: Rect, monitors: [Monitor]) -> Bool {
 spec fn beats(a: Monitor, b: Monitor, rect: Rect) -> Bool {
   if has_pixels(a, rect) != has_pixels(b, rect) { return has_pixels(a, rect) }
 
-  (on_a, on_b) = (shown_area(a, rect), shown_area(b, rect))
-  lead = on_a.numerator * on_b.denominator - on_b.numerator * on_a.denominator
+  lead = units_on(a, rect) - units_on(b, rect)
   lead > 0
     or (lead == 0
       and a.scale.numerator * b.scale.denominator > b.scale.numerator * a.scale.denominator)
 }
 
-pub spec fn is_shown(monitor: Monitor, rect: Rect) -> Bool {
-  shown_area(monitor, rect).numerator > 0
+pub spec fn is_shown(monitor: Monitor, rect: Rect) -> Bool { units_on(monitor, rect) > 0 }
+
+// How many of the rectangle's squares of one logical unit are within the monitor's logical size.
+spec fn units_on(monitor: Monitor, rect: Rect) -> Int {
+  (width, height) = monitor.logical_size()
+  count_within(rect.x - monitor.x, rect.width, width)
+    * count_within(rect.y - monitor.y, rect.height, height)
 }
 
 // Returns none if no monitor shows any of the window.

@@ -75,6 +75,25 @@ pub proof fn a_full_screen_window_is_advised_the_monitors_size(window: Window, m
   filling_covers_the_monitor(window, monitor)
 }
 
+// Plugging in more monitors, wherever they are, never makes a full-screen window draw at a smaller
+// scale than its own monitor's.
+pub proof fn no_other_monitor_coarsens_a_full_screen_window(
+  window: Window,
+  monitors: [Monitor],
+  own: Size,
+) {
+  require own < monitors.size, fills(window, monitors[own])
+
+  claim Scene([window]).advise(monitors) is [advised]
+    and advised.scale.numerator * monitors[own].scale.denominator
+      >= monitors[own].scale.numerator * advised.scale.denominator
+    and (if advised.monitor == own {
+      (advised.width, advised.height) == (monitors[own].width, monitors[own].height)
+    })
+
+  filling_covers_the_monitor(window, monitors[own])
+}
+
 pub proof fn a_full_screen_window_is_sharp(window: Window, monitor: Monitor, x: i32, y: i32) {
   require fills(window, monitor), monitor.area().has(x, y)
 
@@ -178,12 +197,9 @@ spec fn shown_on(monitors: [Monitor], all: [Located]) -> List<Located> {
 }
 
 spec fn is_on(monitor: Monitor, located: Located) -> Bool {
-  Scale { numerator, denominator } = monitor.scale
+  (width, height) = monitor.logical_size()
   (x, y) = (located.x - monitor.x, located.y - monitor.y)
-  x + located.window.width > 0
-    and x * numerator < monitor.width * denominator
-    and y + located.window.height > 0
-    and y * numerator < monitor.height * denominator
+  -located.window.width < x < width and -located.window.height < y < height
 }
 
 // What a finished frame has at a pixel, given the front window of those that its center is in.

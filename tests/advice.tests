@@ -115,17 +115,14 @@ type Side = Int where 1 <= it <= 6
 type Term = Int where 1 <= it <= 4
 data SmallRect { x: Position, y: Position, width: Side, height: Side }
 
-// Counts points on a grid of twelfths, which every edge is on if the numerators are at most 4.
-fn points_shown(window: Window, monitor: Monitor) -> Int {
-  Scale { numerator, denominator } = monitor.scale
-  (left, top) = (12 * Int(window.x - monitor.x), 12 * Int(window.y - monitor.y))
+// Counts the window's logical units that are within the monitor's logical size.
+fn units_shown(window: Window, monitor: Monitor) -> Int {
+  (width, height) = monitor.logical_size()
+  (left, top) = (Int(window.x - monitor.x), Int(window.y - monitor.y))
   var count = 0
-  for y in top..top + 12 * window.height {
-    for x in left..left + 12 * window.width {
-      if 0 <= x * numerator < 12 * monitor.width * denominator
-          and 0 <= y * numerator < 12 * monitor.height * denominator {
-        count += 1
-      }
+  for y in top..top + window.height {
+    for x in left..left + window.width {
+      if 0 <= x < width and 0 <= y < height { count += 1 }
     }
   }
 
@@ -137,7 +134,7 @@ fn is_seen(window: Window, monitor: Monitor) -> Bool {
   model.paint([Window { ..window, buffer: Buffer(pixels, 1, 1, :xrgb) }], monitor, 0).has(1)
 }
 
-test "the advice agrees with counting points" (
+test "the advice agrees with counting units" (
   place: SmallRect,
   screens: [(SmallRect, Term, Term); 3],
 ) {
@@ -152,7 +149,13 @@ test "the advice agrees with counting points" (
     }
   })
 
-  ranks = monitors.map(monitor => (is_seen(window, monitor), points_shown(window, monitor)))
+  // Every scale here is a whole number of twelfths.
+  ranks = List.filled_by(3, index => {
+    monitor = monitors[index]
+    twelfths = 12 * monitor.scale.numerator / monitor.scale.denominator
+    (is_seen(window, monitor), units_shown(window, monitor), twelfths, -index)
+  })
+
   advice = Scene([window]).advise(monitors).first()
   expect advice.map(given => ranks[given.monitor]) == ranks.filter(rank => rank.1 > 0).max()
 }
