@@ -87,11 +87,11 @@ These hold for every tree of windows, monitor and scale, with one gap: **nothing
 
 - **Windows that touch have no gap or overlap.** `plan` gives a monitor's pixel to just the windows with buffers that its center is in, from back to front, however they're nested and wherever their parents are. Rectangles that share a logical edge snap to the same pixel edge. That's the nearest one, except that the monitor's last logical edge goes to its last pixel edge.
 - **A buffer that fits isn't filtered.** A buffer fits if each side has its snapped length, or the length between the window's nearest pixel edges. Just those buffers are `:copied`, from the window's snapped corner, and `paint` and `paint_all` put each of their pixels in its place. At an effective opacity of 255, an opaque pixel that's in front arrives bit for bit, and a translucent one is blended once over what's behind it.
-- **A full-screen window is sharp.** If a window with no children has a monitor's position and logical size, a buffer of the monitor's own size is copied to the whole frame. That's the size that it's advised for that monitor.
+- **A full-screen window is sharp.** If a window with no children has a monitor's position and logical size, a buffer of the monitor's own size is copied to the whole frame. That's the size that it's advised, if it's advised that monitor. No other monitor can get it advised a smaller scale.
 - **A stretched buffer of one color has that color right to its edge,** before any fading. One color means all 32 bits, even in `:xrgb`.
 - **A window is faded by its effective opacity,** which is the one that `plan` gives. Below 255, each channel is multiplied by the opacity over 255, and rounded to the nearest. An `:xrgb` pixel's alpha counts as 255. The result is blended once over what's behind it.
 - **A window at an effective opacity of 0 changes no color,** even if its own buffer is stretched and has several colors.
-- **`advise` covers just the windows that are on a monitor.** It names the monitor with the most logical area of the window, though one that has no pixel of it loses to any that has. Ties go to the larger scale, and then to the first in the list. It gives that monitor's scale, and the snapped size, which is copied there. A side that snaps to no pixels is advised to have one.
+- **`advise` covers just the windows that are on a monitor.** It names the monitor whose logical size has most of the window, though one that has no pixel of it loses to any that has. Ties go to the larger scale, and then to the first in the list. It gives that monitor's scale, and the snapped size, which is copied there. A side that snaps to no pixels is advised to have one.
 - **`paint` and `paint_areas` write nothing outside the areas that they're given,** or in the padding between rows. Inside them, what this list says about colors holds as it does for a whole frame. Where there's no window, they write the background.
 - **`damage` has every pixel that NOTES.md calls damaged.** The list is either just those pixels, or the smallest single area around them. It never has more than 256 areas.
 - **A pixel outside the damage has the same color as in the recorded scene,** if windows list all that they redrew. The gap above applies to both scenes.

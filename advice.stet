@@ -4,7 +4,7 @@ must not panic
 
 part proofs/advice
 
-import ./geometry { Monitor, Rect, Scale }
+import ./geometry { Length, Monitor, Rect, Scale }
 
 // `monitor` is a position in the list of monitors, and `width` and `height` are in pixels.
 pub data Advice { id: Int, monitor: Int, scale: Scale, width: Int, height: Int }
@@ -37,7 +37,10 @@ spec fn beats(a: Monitor, b: Monitor, rect: Rect) -> Bool {
       and a.scale.numerator * b.scale.denominator > b.scale.numerator * a.scale.denominator)
 }
 
-pub spec fn is_shown(monitor: Monitor, rect: Rect) -> Bool { units_on(monitor, rect) > 0 }
+pub spec fn is_shown(monitor: Monitor, rect: Rect) -> Bool {
+  (width, height) = monitor.logical_size()
+  -rect.width < rect.x - monitor.x < width and -rect.height < rect.y - monitor.y < height
+}
 
 // How many of the rectangle's squares of one logical unit are within the monitor's logical size.
 spec fn units_on(monitor: Monitor, rect: Rect) -> Int {
@@ -93,8 +96,13 @@ fn main_monitor(rect: Rect, monitors: [Monitor]) -> Size? {
     if is_better(monitor, monitors[best], rect) { best = index }
   }
 
-  proof pixels_have_area(monitors, rect)
-  if shown_area(monitors[best], rect).numerator == 0 { none } else { best }
+  prove every monitor in monitors {
+    if is_shown(monitor, rect) { is_shown(monitors[best], rect) }
+  } by {
+    the_shown_beat_the_rest(monitor, monitors[best], rect)
+  }
+
+  if shown_area(monitors[best], rect) == 0 { none } else { best }
 }
 
 fn is_better(a: Monitor, b: Monitor, rect: Rect) -> Bool {
@@ -104,7 +112,7 @@ fn is_better(a: Monitor, b: Monitor, rect: Rect) -> Bool {
   if has_pixels(a, rect) != has_pixels(b, rect) { return has_pixels(a, rect) }
 
   (on_a, on_b) = (shown_area(a, rect), shown_area(b, rect))
-  on_a.exceeds(on_b) or (not on_b.exceeds(on_a) and is_larger(a.scale, b.scale))
+  on_a > on_b or (on_a == on_b and is_larger(a.scale, b.scale))
 }
 
 fn has_pixels(monitor: Monitor, rect: Rect) -> Bool {
@@ -118,25 +126,13 @@ fn is_larger(a: Scale, b: Scale) -> Bool {
   a.numerator * b.denominator > b.numerator * a.denominator
 }
 
-// Returns the logical area of the part of the rectangle that's on the monitor. A monitor's far
-// edges needn't be at whole positions, so lengths here are multiplied by the scale's numerator.
-fn shown_area(monitor: Monitor, rect: Rect) -> Fraction {
-  // It's the number of cells that are in both, on a grid that's fine enough to have every edge.
-  claim result.numerator
-    == cells_shared(monitor.scale, rect.x - monitor.x, rect.width, monitor.width)
-      * cells_shared(monitor.scale, rect.y - monitor.y, rect.height, monitor.height)
-  claim result.denominator == monitor.scale.numerator * monitor.scale.numerator
+// Returns the area of the part of the rectangle that's within the monitor's logical size.
+fn shown_area(monitor: Monitor, rect: Rect) -> Int {
+  claim result == units_on(monitor, rect)
+  claim if is_shown(monitor, rect) { result > 0 } else { result == 0 }
 
-  Scale { numerator, denominator } = monitor.scale
-  (x, y) = (rect.x - monitor.x, rect.y - monitor.y)
-  width = overlap(x * numerator, rect.width * numerator, u32(monitor.width * denominator))
-  height = overlap(y * numerator, rect.height * numerator, u32(monitor.height * denominator))
-  Fraction { numerator: u64(width) * u64(height), denominator: u32(numerator * numerator) }
-}
-
-// Along one axis, a logical unit has `numerator` cells, and a pixel has `denominator`.
-spec fn cells_shared(scale: Scale, start: Int, length: Int, pixels: Int) -> Int {
-  count_within(start * scale.numerator, length * scale.numerator, pixels * scale.denominator)
+  (width, height) = monitor.logical_size()
+  overlap(rect.x - monitor.x, rect.width, width) * overlap(rect.y - monitor.y, rect.height, height)
 }
 
 spec fn count_within(start: Int, length: Int, limit: Int) -> Int {
@@ -144,15 +140,9 @@ spec fn count_within(start: Int, length: Int, limit: Int) -> Int {
 }
 
 // Returns how much of start..start + length is within 0..limit.
-fn overlap(start: Int, length: Size, limit: u32) -> u32 {
+fn overlap(start: Int, length: Length, limit: Size) -> Int {
   require -(1 << 60) <= start <= 1 << 60
   claim result == count_within(start, length, limit) by { counting_by_ends(start, length, limit) }
 
-  u32(max(min(start + length, Int(limit)) - max(start, 0), 0))
-}
-
-data Fraction { numerator: u64, denominator: u32 where it > 0 }
-
-fn Fraction.exceeds(self, other: Fraction) -> Bool {
-  i128(@numerator) * other.denominator > i128(other.numerator) * @denominator
+  max(min(start + length, limit) - max(start, 0), 0)
 }

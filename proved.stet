@@ -91,7 +91,11 @@ pub proof fn no_other_monitor_coarsens_a_full_screen_window(
       (advised.width, advised.height) == (monitors[own].width, monitors[own].height)
     })
 
+  rect = Rect { x: window.x, y: window.y, width: window.width, height: window.height }
   filling_covers_the_monitor(window, monitors[own])
+  if advise(window.id, rect, monitors) is some(given) {
+    advice.filling_is_the_most(rect, own, monitors, given)
+  }
 }
 
 pub proof fn a_full_screen_window_is_sharp(window: Window, monitor: Monitor, x: i32, y: i32) {

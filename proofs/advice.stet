@@ -14,14 +14,41 @@ proof fn counting_by_ends(start: Int, length: Int, limit: Int) {
 
 proof fn pixels_have_area(monitors: [Monitor], rect: Rect) {
   claim every monitor in monitors {
-    monitor.snap(rect).intersection(monitor.area()).is_empty()
-      or shown_area(monitor, rect).numerator > 0
+    monitor.snap(rect).intersection(monitor.area()).is_empty() or is_shown(monitor, rect)
   } by {
-    if has_pixels(monitor, rect) {
-      Scale { numerator, denominator } = monitor.scale
-      prove (rect.x - monitor.x) * numerator < monitor.width * denominator
-      prove (rect.y - monitor.y) * numerator < monitor.height * denominator
-      prove rect.x + rect.width > monitor.x, rect.y + rect.height > monitor.y
-    }
+    geometry.pixels_are_within_the_logical_size(monitor, rect)
   }
+}
+
+proof fn the_shown_beat_the_rest(a: Monitor, b: Monitor, rect: Rect) {
+  claim if is_shown(a, rect) and not is_shown(b, rect) { beats(a, b, rect) }
+
+  geometry.pixels_are_within_the_logical_size(b, rect)
+  prove if is_shown(a, rect) and not is_shown(b, rect) { shown_area(a, rect) > shown_area(b, rect) }
+}
+
+proof fn smaller_sides_have_less_area(a: Size, b: Size, width: Size, height: Size) {
+  require a <= width, b <= height
+  claim a * b <= width * height
+}
+
+// No monitor has more of a rectangle than one that it fills, so only a larger scale can win.
+pub proof fn filling_is_the_most(rect: Rect, own: Size, monitors: [Monitor], given: Advice) {
+  require own < monitors.size, given.suits(rect, monitors)
+  require (rect.x, rect.y) == (monitors[own].x, monitors[own].y)
+  require (rect.width, rect.height) == monitors[own].logical_size()
+  require monitors[own].snap(rect) == monitors[own].area()
+  claim not is_larger(monitors[own].scale, given.scale)
+
+  main = monitors[given.monitor]
+  prove has_pixels(monitors[own], rect)
+  (width, height) = main.logical_size()
+  smaller_sides_have_less_area(
+    overlap(rect.x - main.x, rect.width, width),
+    overlap(rect.y - main.y, rect.height, height),
+    rect.width,
+    rect.height,
+  )
+  prove shown_area(monitors[own], rect) == rect.width * rect.height
+  prove not beats(monitors[own], main, rect)
 }

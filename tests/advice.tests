@@ -58,6 +58,12 @@ test "a monitor that has no pixel of a window loses to one that has some" {
     == [Advice { id: 7, monitor: 1, scale: Scale(5, 4), width: 60, height: 500 }]
 }
 
+test "so it does if it has more of the window's area" {
+  sliver = Window { id: 7, width: 1, height: 400 }
+  small = Monitor { width: 10, height: 10, scale: Scale(1, 1) }
+  expect Scene([sliver]).advise([Monitor { ..coarse, scale: Scale(1, 4) }, small])[0].monitor == 1
+}
+
 // The laptop's pixels reach to 1706.67, and its logical size is 1707 by 960.
 const laptop = Monitor { width: 2560, height: 1440, scale: Scale(3, 2) }
 const projector = Monitor { width: 1920, height: 1080, scale: Scale(1, 1) }
