@@ -11,3 +11,11 @@ test "a buffer that misstates its size is refused" {
   expect Buffer(pixels, 0x7fff_ffff, 0x7fff_ffff, :argb) fails :too_few_pixels
   expect Buffer(pixels, 2, 2, :argb, stride: 1) fails :stride_too_small
 }
+
+test "so is a width, a height or a stride that's out of range" {
+  most = Int.max_value()
+  (width, height, stride) =
+    each((0, 1, 1), (1, -1, 1), (most, most, most), (1, 1, 0), (1, 1, 2_147_483_648))
+  expect Buffer(pixels, width, height, :xrgb, stride) fails
+  expect Buffer(pixels, 1, 1, :xrgb, stride: 2_147_483_647).row(0) == [1]
+}

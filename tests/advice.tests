@@ -109,6 +109,15 @@ test "a window that snaps to no pixels is advised to have one" {
   expect advice_at(0, [Monitor { ..coarse, scale: Scale(1, 4) }], side: 1)?.width == 1
 }
 
+test "a huge window is advised its size, and a buffer of that size is refused" {
+  monitor = Monitor { ..projector, scale: Scale(5, 4) }
+  advice = Scene([Window { id: 7, width: 2_000_000_000, height: 80 }]).advise([monitor])[0]
+  expect (advice.width, advice.height) == (2_500_000_000, 100)
+
+  pixels = [u32(0); 100]
+  expect Buffer(pixels, advice.width, advice.height, :xrgb) fails
+}
+
 test "a child is advised by its own position" {
   child = Window { id: 2, x: 200, width: 10, height: 10 }
   windows = [Window { id: 1, x: 700, width: 10, height: 10, children: [child] }]
