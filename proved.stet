@@ -3,7 +3,7 @@
 part proofs/repaint, proofs/scene
 
 import ./advice { Advice, advise }
-import ./buffer { Buffer }
+import ./buffer { BadLayout, Buffer, Format }
 import ./damage/record { look_of }
 import ./damage/rule {
   any_reaches, drawn_ids, is_redrawn, is_see_through, looks_of, reaches, showing, spreads_to,
@@ -58,6 +58,36 @@ pub proof fn taking_the_advice_is_sharp(layer: Layer, monitors: [Monitor]) {
       and place(layer, monitors[advised.monitor]) is some(placed) {
     placed.method is :copied
   }
+}
+
+// A caller can pass on any numbers that a client or the advice gives it. They're taken if they're
+// in range and the pixels fit them, and are otherwise refused.
+pub fn any_size_of_buffer_is_safe(
+  pixels: [u32],
+  width: Int,
+  height: Int,
+  format: Format,
+  stride: Int?,
+) -> Buffer fails BadLayout {
+  claim never panics
+  claim succeeds == is_sound(pixels.size, width, height, stride else width)
+
+  Buffer(pixels, width, height, format, stride)
+}
+
+// So can it for a frame's stride.
+pub fn any_stride_of_frame_is_safe(scene: Scene, monitor: Monitor, edit frame: [u32], stride: Int)
+    fails BadLayout {
+  claim never panics
+  claim succeeds == is_sound(frame.size, monitor.width, monitor.height, stride)
+
+  scene.paint(monitor, edit frame, stride)
+}
+
+spec fn is_sound(size: Int, width: Int, height: Int, stride: Int) -> Bool {
+  1 <= width <= stride <= 2_147_483_647
+    and 1 <= height <= 2_147_483_647
+    and (height - 1) * stride + width <= size
 }
 
 spec fn fills(window: Window, monitor: Monitor) -> Bool {
