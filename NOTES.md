@@ -18,11 +18,13 @@ None.
 12. No rectangles that a window lists, however many or wild, crash the compositor.
 13. A window whose effective opacity is 255 is painted exactly as it would be if there were no fading.
 14. A window whose effective opacity is 0 changes no pixel's color.
+15. No size that's given for a buffer crashes the compositor.
 
 Fading isn't filtering. Rules 2, 4, 5, 7 and 8 are about the pixels that come of copying or stretching, which are faded afterward.
 
 ## Other rules
 - An edge goes to the nearest pixel edge, counted from its monitor's corner, and a half goes right or down. But along each axis, the monitor's last logical edge, at the distance that `logical_size` gives, goes to its last pixel edge, for every rectangle that ends or begins there.
+- Advice isn't limited to the sizes that a buffer can have. A buffer's width, height or stride, or a frame's stride, that's outside 1 to 2,147,483,647 is refused as `:out_of_range`, before anything else about the layout is looked at.
 - A buffer is copied exactly when its width and its height both fit. The snapped length fits, and for a window that ends at the last logical edge, so does the one that reaches the nearest pixel edge. A length between those doesn't.
 - A child is in front of its parent, and behind its parent's next sibling. It isn't cut off at its parent's edge.
 - "a times b" is a × b / 255, to the nearest whole number. A top-level window's effective opacity is its own. A child's is its parent's effective opacity times its own, even if the parent has no buffer or is off the monitor, so it's rounded at each level.

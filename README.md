@@ -6,6 +6,9 @@ Add it with `stet add DIR desktop/hairline`, where DIR is this folder.
 ```stet
 import desktop/hairline { Buffer, Monitor, Scale, Scene, Window }
 
+// A client chooses its window's size, so the advice can be far more than you'd want to allocate.
+const max_side = 8192
+
 fn main() {
   monitor = Monitor { width: 1920, height: 1080, scale: Scale(5, 4) }
   window = Window { id: 1, x: 101, y: 0, width: 101, height: 80 }
@@ -13,6 +16,11 @@ fn main() {
   // Ask what size would be sharpest, and draw at that size.
   advice = Scene([window]).advise([monitor])[0]
   Console.print("{advice.width} by {advice.height}, at {advice.scale}")  // 127 by 100, at 5/4
+  if advice.width > max_side or advice.height > max_side {
+    Log.line("that window is too large to draw")
+    return
+  }
+
   pixels = List.filled(advice.width * advice.height, u32(0xff33_66cc))
 
   windows = [Window { ..window, buffer: Buffer(pixels, advice.width, advice.height, :xrgb) }]
@@ -95,7 +103,7 @@ These hold for every tree of windows, monitor and scale, with one gap: **nothing
 - **`paint` and `paint_areas` write nothing outside the areas that they're given,** or in the padding between rows. Inside them, what this list says about colors holds as it does for a whole frame. Where there's no window, they write the background.
 - **`damage` has every pixel that NOTES.md calls damaged.** The list is either just those pixels, or the smallest single area around them. It never has more than 256 areas.
 - **A pixel outside the damage has the same color as in the recorded scene,** if windows list all that they redrew. The gap above applies to both scenes.
-- **`Buffer`, `paint` and `paint_areas` fail with `BadLayout` exactly when the pixels don't fit** their stated size and stride. A frame that's refused is left alone.
+- **`Buffer`, `paint` and `paint_areas` fail with `BadLayout` exactly when a width, height or stride is outside 1 to 2,147,483,647, or the pixels don't fit** that size and stride. No numbers make them panic. A frame that's refused is left alone.
 - **No call panics, overflows the stack or runs forever,** if its numbers are in range and memory doesn't run out. An `Area` can have any numbers, and a window can list any number of them.
 - **The painter's tables for stretching hold at most 64 MB at a time,** however many windows are stretched. A single window whose tables are larger is painted by itself, and they grow with its buffer. This doesn't count spare room in the lists.
 - **Windows that cut each other into pieces can't make the painter's lists of pieces grow without limit.** It keeps at most 65,536 pieces for each 32 rows. Any more are worked out as they're painted, in lists of at most 65,536, or 16 for each window if that's more. This doesn't count a list that's dropped for going over.
@@ -109,7 +117,7 @@ These hold for every tree of windows, monitor and scale, with one gap: **nothing
 - **The form of the damage is only tested,** which covers its order, that its areas don't overlap, how they're joined, and that they're only replaced by one area when there would be more than 256. It's compared with a plain version in tests/damage_model.tests.
 - **Time isn't proved, and a hostile client can stall you,** so limit how many windows it may make, and how large its buffers are. Finding the damage has taken minutes for 4,000 windows that cross each other and are restacked. A shrunk buffer is read in full even for a window of one pixel, and may be read again for each piece that other windows cut it into. REVIEWS.md has both cases. The list of what can be seen is proved to leave out all that's behind an `:xrgb` buffer that isn't faded, but no claim says that the painter does no other work.
 - **Total memory isn't proved,** and grows with the number of windows. test/memory.stet checks that two scenes of about 40 million pieces are painted in under 150 MB, test/damage.stet that 400,000 rectangles in such a scene are found and repainted in under 10 seconds and 150 MB, and slow/memory.stet measures piles of stretched windows. Finding the damage takes up to about 200 bytes for each listed rectangle, while it runs.
-- **A number's range is checked at run time,** in your code, when you make a `Window`, a `Monitor`, a `Rect` or a `Scale`, pass a size, or ask for `buffer.row(y)`. One that's out of range panics, so test a client's sizes with `Length.of(n)`. Test an advised size too, since a huge window's can be too large for a buffer.
+- **A number's range is checked at run time,** in your code, when you make a `Window`, a `Monitor`, a `Rect` or a `Scale`, or ask for `buffer.row(y)`. One that's out of range panics, so test a client's window sizes with `Length.of(n)`.
 - The proofs take the claims of Stet's standard library as given, including that a parallel loop has a plain loop's result. test/large.stet paints on real threads.
 
 ## Speed

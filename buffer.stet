@@ -6,11 +6,12 @@ import ./geometry { Length }
 // byte means nothing and the pixel is opaque. These are Wayland's ARGB8888 and XRGB8888.
 pub type Format = argb | xrgb
 
-pub type BadLayout = stride_too_small | too_few_pixels
+pub type BadLayout = out_of_range | stride_too_small | too_few_pixels
 
 BadLayout is Shown {
   fn text(self) -> Text {
     match self {
+      :out_of_range => "the width, height and stride have to be from 1 to 2,147,483,647"
       :stride_too_small => "the stride is less than the width"
       :too_few_pixels => "there are too few pixels for the width, height and stride"
     }
@@ -27,17 +28,17 @@ pub type Buffer {
 } where (height - 1) * stride + width <= pixels.size
 
 // `stride` is the distance from one row to the next, in pixels and not bytes. By default it's the
-// width. The last row needs no padding.
+// width. The last row needs no padding. The sizes can be any numbers, since they come from clients.
 pub fn Buffer.new(
   pixels: [u32],
-  width: Length,
-  height: Length,
+  width: Int,
+  height: Int,
   format: Format,
-  stride: Length? = none,
+  stride: Int? = none,
 ) -> Buffer fails BadLayout {
   spec step = stride else width
 
-  claim succeeds == (step >= width and (height - 1) * step + width <= pixels.size)
+  claim succeeds == is_layout(pixels.size, width, height, step)
   claim if succeeds {
     (result.width, result.height, result.format) == (width, height, format)
   }
@@ -80,8 +81,19 @@ internal fn Buffer.pixels_from(self, x: Int, y: Int) -> [u32] {
   @pixels[y * @stride + x..]
 }
 
-pub fn check_layout(size: Size, width: Length, height: Length, stride: Length) fails BadLayout {
-  claim succeeds == (stride >= width and (height - 1) * stride + width <= size)
+// Whether each number is a Length, and `size` pixels are enough for them.
+pub spec fn is_layout(size: Int, width: Int, height: Int, stride: Int) -> Bool {
+  1 <= width <= stride <= 2_147_483_647
+    and 1 <= height <= 2_147_483_647
+    and (height - 1) * stride + width <= size
+}
+
+pub fn check_layout(size: Size, width: Int, height: Int, stride: Int) fails BadLayout {
+  claim succeeds == is_layout(size, width, height, stride)
+
+  if Length.of(width) is none or Length.of(height) is none or Length.of(stride) is none {
+    fail :out_of_range
+  }
 
   if stride < width { fail :stride_too_small }
   if (height - 1) * stride + width > size { fail :too_few_pixels }

@@ -16,6 +16,6 @@ test "so is a width, a height or a stride that's out of range" {
   most = Int.max_value()
   (width, height, stride) =
     each((0, 1, 1), (1, -1, 1), (most, most, most), (1, 1, 0), (1, 1, 2_147_483_648))
-  expect Buffer(pixels, width, height, :xrgb, stride) fails
+  expect Buffer(pixels, width, height, :xrgb, stride) fails :out_of_range
   expect Buffer(pixels, 1, 1, :xrgb, stride: 2_147_483_647).row(0) == [1]
 }

@@ -54,13 +54,12 @@ pub fn Scene.paint(
   self,
   monitor: Monitor,
   edit frame: [u32],
-  stride: Length? = none,
+  stride: Int? = none,
   damage: Area? = none,
 ) fails BadLayout {
   spec step = stride else monitor.width
 
-  claim succeeds
-    == (step >= monitor.width and (monitor.height - 1) * step + monitor.width <= frame.size)
+  claim succeeds == buffer.is_layout(frame.size, monitor.width, monitor.height, step)
   claim if succeeds {
     is_painted(
       @plan(monitor),
@@ -85,12 +84,11 @@ pub fn Scene.paint_areas(
   monitor: Monitor,
   edit frame: [u32],
   areas: [Area],
-  stride: Length? = none,
+  stride: Int? = none,
 ) fails BadLayout {
   spec step = stride else monitor.width
 
-  claim succeeds
-    == (step >= monitor.width and (monitor.height - 1) * step + monitor.width <= frame.size)
+  claim succeeds == buffer.is_layout(frame.size, monitor.width, monitor.height, step)
   claim if succeeds {
     is_painted(@plan(monitor), @background, areas, monitor.area(), step, old frame, frame)
   }

@@ -3,7 +3,7 @@
 part proofs/repaint, proofs/scene
 
 import ./advice { Advice, advise }
-import ./buffer { BadLayout, Buffer, Format }
+import ./buffer { BadLayout, Buffer, Format, is_layout }
 import ./damage/record { look_of }
 import ./damage/rule {
   any_reaches, drawn_ids, is_redrawn, is_see_through, looks_of, reaches, showing, spreads_to,
@@ -70,7 +70,7 @@ pub fn any_size_of_buffer_is_safe(
   stride: Int?,
 ) -> Buffer fails BadLayout {
   claim never panics
-  claim succeeds == is_sound(pixels.size, width, height, stride else width)
+  claim succeeds == is_layout(pixels.size, width, height, stride else width)
 
   Buffer(pixels, width, height, format, stride)
 }
@@ -79,15 +79,9 @@ pub fn any_size_of_buffer_is_safe(
 pub fn any_stride_of_frame_is_safe(scene: Scene, monitor: Monitor, edit frame: [u32], stride: Int)
     fails BadLayout {
   claim never panics
-  claim succeeds == is_sound(frame.size, monitor.width, monitor.height, stride)
+  claim succeeds == is_layout(frame.size, monitor.width, monitor.height, stride)
 
   scene.paint(monitor, edit frame, stride)
-}
-
-spec fn is_sound(size: Int, width: Int, height: Int, stride: Int) -> Bool {
-  1 <= width <= stride <= 2_147_483_647
-    and 1 <= height <= 2_147_483_647
-    and (height - 1) * stride + width <= size
 }
 
 spec fn fills(window: Window, monitor: Monitor) -> Bool {

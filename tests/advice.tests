@@ -115,7 +115,7 @@ test "a huge window is advised its size, and a buffer of that size is refused" {
   expect (advice.width, advice.height) == (2_500_000_000, 100)
 
   pixels = [u32(0); 100]
-  expect Buffer(pixels, advice.width, advice.height, :xrgb) fails
+  expect Buffer(pixels, advice.width, advice.height, :xrgb) fails :out_of_range
 }
 
 test "a child is advised by its own position" {

@@ -213,5 +213,6 @@ test "a frame that's too small is refused, and left alone" {
   var frame = [u32(7); 3]
   expect Scene([]).paint(monitor, edit frame) fails :too_few_pixels
   expect Scene([]).paint(monitor, edit frame, stride: 1) fails :stride_too_small
+  expect Scene([]).paint(monitor, edit frame, stride: each(0, -1, 1 << 31)) fails :out_of_range
   expect frame == [7, 7, 7]
 }
