@@ -1,6 +1,7 @@
 // Checks that scenes which any client can make on every frame don't freeze the compositor.
 
 import hairline { Area, Buffer, Format, Length, Monitor, Scale, Scene, Window }
+import random { Rng }
 
 const monitor = Monitor { width: 3840, height: 2160, scale: Scale(1, 1) }
 const gray: [u32] = [0x8040_4040]
@@ -51,4 +52,59 @@ fn check_reversed_columns() {
   )
 }
 
-fn main() { check_reversed_columns() }
+// Windows that don't overlap each other, and fill the area if they have no space between them.
+fn bars(area: Area, is_upright: Bool, width: Length, space: Size, format: Format) -> List<Window> {
+  Area { left, top, right, bottom } = area
+  (start, end) = if is_upright { (left, right) } else { (top, bottom) }
+  List.filled_by((end - start).ceil_div(width + space), i => {
+    at = start + i * (width + space)
+    if is_upright {
+      window(0, at, top, min(width, end - at), bottom - top, format)
+    } else {
+      window(0, left, at, right - left, min(width, end - at), format)
+    }
+  })
+}
+
+// Most of the monitor, or all of it.
+fn any_area(edit rng: Rng) -> Area {
+  if rng.below(3) == 0 { return monitor.area() }
+
+  (left, top) = (rng.below(900), rng.below(500))
+  Area { left, top, right: 3840 - rng.below(900), bottom: 2160 - rng.below(500) }
+}
+
+// About 1,000 windows, in sheets from back to front. Those in one sheet don't overlap.
+fn any_sheets(edit rng: Rng) -> List<List<Window>> {
+  if rng.below(3) == 0 {
+    width = 700 + rng.below(3000)
+    return List.filled_by(500, _ => bars(any_area(edit rng), rng.below(2) == 0, width, 0, :argb))
+  }
+
+  [bars(any_area(edit rng), rng.below(2) == 0, 1, 1 + rng.below(2), Format.all[rng.below(2)])]
+}
+
+// However a crowd is made, it takes little time to find that shuffling its sheets changed nothing,
+// and that a dot in front of it has moved.
+fn check_any_restack(seed: u32) {
+  var rng = random.new(seed), before = List<Window>(), after = List<Window>()
+  while before.size < 4000 {
+    for sheet in any_sheets(edit rng) {
+      var numbered = List.filled_by(sheet.size, i => Window { ..sheet[i], id: before.size + i })
+      before.extend(numbered)
+      rng.shuffle(edit numbered)
+      after.extend(numbered)
+    }
+  }
+
+  (x, y) = (rng.below(3839), rng.below(2160))
+  before.push(window(-1, x, y, 1, 1, :xrgb))
+  after.push(window(-1, x + 1, y, 1, 1, :xrgb))
+  dots = Area { left: x, top: y, right: x + 2, bottom: y + 1 }
+  check_damage("restack {seed}", before, after, [dots])
+}
+
+fn main() {
+  for seed in 0..24 { check_any_restack(u32(seed)) }
+  check_reversed_columns()
+}
