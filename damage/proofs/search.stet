@@ -1,6 +1,6 @@
 part of search
 
-spec fn Piece.is_in(self, area: Area) -> Bool { not @area.intersection(area).is_empty() }
+pub spec fn Piece.is_in(self, area: Area) -> Bool { not @area.intersection(area).is_empty() }
 
 spec fn Piece.hides(self, area: Area) -> Bool {
   @area.encloses(area) and @content is not :translucent(_)
