@@ -2,14 +2,19 @@
 //
 // It cuts the monitor in two at a rectangle's edge, and then each half, keeping just the rectangles
 // that can be seen in it. A half whose stacks are the same is dropped, so the work goes where the
-// changes are.
+// changes are. A band that's crowded isn't cut any further, but is scanned.
 
 part proofs/search
 
 must not panic
 
-import ../geometry { Area }
+import ../geometry { Area, any_covers }
 import ../raster/visibility { Run, any_has, are_in_order, close, columns_of, overlaps }
+import ./scan { scan }
+
+// A cell is crowded if a stack has more pieces than this. Cutting up one that has n can take about
+// n^3 steps, but below this it's usually faster than scanning.
+const uncrowded_pieces = 64
 
 // A number stands for a window that's in both stacks. What's `:changed` is unlike anything else, so
 // it doesn't matter what's behind it.
@@ -46,21 +51,30 @@ spec fn Cell.differs(self, x: Int, y: Int) -> Bool {
   @area.covers(x, y) and differs(@before, @after, x, y)
 }
 
-// The cells that are still to be looked at. The next one is last.
-pub type Search { pending: List<Cell> }
+// The cells that are still to be looked at, and before them the areas that a scan has found. In
+// each list, the next one is last.
+pub type Search { pending: List<Cell>, scanned: List<Area>, max_pieces: Size }
+  claim every area in @scanned { area.is_on_screen() }
 
 // Whether the pixel differs, and hasn't been given out or passed over yet.
-pub spec fn Search.has(self, x: Int, y: Int) -> Bool { any_differs(@pending, x, y) }
+pub spec fn Search.has(self, x: Int, y: Int) -> Bool {
+  any_differs(@pending, x, y) or any_covers(@scanned, x, y)
+}
 
-// The most cells that it can still look at.
+// Gets smaller with each cell or area that it takes. A cell outweighs any list of areas.
 pub spec fn Search.work(self) -> Int {
   claim result >= 0
 
-  @pending.sum(cell => work_in(cell.area))
+  (1 << 60) * @pending.sum(cell => work_in(cell.area)) + @scanned.size
 }
 
 // Both stacks go from front to back.
-pub fn Search.new(before: [Piece], after: [Piece], screen: Area) -> Search {
+pub fn Search.new(
+  before: [Piece],
+  after: [Piece],
+  screen: Area,
+  max_pieces: Size = uncrowded_pieces,
+) -> Search {
   proved require screen.is_on_screen()
   claim every x: Int {
     every y: Int {
@@ -68,7 +82,7 @@ pub fn Search.new(before: [Piece], after: [Piece], screen: Area) -> Search {
     }
   }
 
-  Search { pending: [Cell(before, after, screen)] }
+  Search { pending: [Cell(before, after, screen)], scanned: [], max_pieces }
 }
 
 // Returns an area whose pixels all differ, and may pass over any that are in `known`. The areas go
@@ -86,7 +100,7 @@ pub fn Search.next(edit self, known: Area? = none) -> Area? {
     }
   }
 
-  while @pending.pop() is some(cell) {
+  while @scanned.is_empty() and @pending.pop() is some(cell) {
     invariant @work() <= (old self).work()
     invariant every x: Int {
       every y: Int {
@@ -101,6 +115,12 @@ pub fn Search.next(edit self, known: Area? = none) -> Area? {
     if known is some(skipped) and skipped.encloses(cell.area) { continue }
     if cell.is_unchanged() { continue }
 
+    is_crowded = max(cell.before.size, cell.after.size) > @max_pieces
+    if is_crowded and scan(cell.before, cell.after, cell.area) is some(areas) {
+      @scanned = areas.reversed()
+      continue
+    }
+
     (first, second) = cell.halves() else {
       proof a_filled_cell_differs_all_over(cell)
       return cell.area
@@ -110,7 +130,7 @@ pub fn Search.next(edit self, known: Area? = none) -> Area? {
     @pending.push(Cell(cell.before, cell.after, first))
   }
 
-  none
+  @scanned.pop()
 }
 
 fn Cell.new(before: [Piece], after: [Piece], area: Area) -> Cell {

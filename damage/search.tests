@@ -14,8 +14,13 @@ fn plainly_seen(pieces: [Piece], x: Int, y: Int) -> List<Content> {
   contents
 }
 
-fn all_found(before: [Piece], after: [Piece], known: Area? = none) -> List<Area> {
-  var search = Search(before, after, screen), found = List<Area>()
+fn all_found(
+  before: [Piece],
+  after: [Piece],
+  known: Area? = none,
+  max_pieces: Size = uncrowded_pieces,
+) -> List<Area> {
+  var search = Search(before, after, screen, max_pieces), found = List<Area>()
   while search.next(known) is some(area) { found.push(area) }
   found
 }
@@ -35,7 +40,7 @@ test "each pixel that differs is found once, in order" (
     Piece { area: Area { left, top, right: left + width, bottom: top + height }, content }
   }))
 
-  found = all_found(stacks[0], stacks[1])
+  found = all_found(stacks[0], stacks[1], max_pieces: each(0, 3, uncrowded_pieces))
   for y in -1..=8 {
     for x in -1..=10 {
       (was, now) = (plainly_seen(stacks[0], x, y), plainly_seen(stacks[1], x, y))

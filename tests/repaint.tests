@@ -131,6 +131,24 @@ test "so it is with about as many areas as a list can have" (seed: u32) {
   )
 }
 
+test "so it is in a crowd, which is scanned" {
+  var rng = random.new(u32(each(0..8)))
+  monitor = Monitor { width: 70, height: 40, scale: Scale(2, 1) }
+  earlier = List.filled_by(90, id => {
+    window = Window { id, x: i32(rng.below(25)), y: i32(rng.below(12)), width: 12, height: 9 }
+    format: Format = if id % 30 == 7 { :xrgb } else { :argb }
+    Client { window, pixels: copy noise[id..][..24 * 18], width: 24, height: 18, format }
+  })
+
+  var clients = copy earlier
+  for _ in 0..3 { change(edit clients, edit rng, monitor) }
+
+  check_repaint(
+    Desktop { windows: windows_of(earlier), background: 1, monitor },
+    Desktop { windows: windows_of(clients), background: 1, monitor },
+  )
+}
+
 test "no rectangle, position, size or scale is too extreme" (
   at: [i32; 4],
   size: [Length; 2],
