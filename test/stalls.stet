@@ -104,7 +104,34 @@ fn check_any_restack(seed: u32) {
   check_damage("restack {seed}", before, after, [dots])
 }
 
+fn check_frame(what: Str, windows: [Window], expected: [u32], limit: Duration) {
+  start = Clock.monotonic()
+  frames = Scene(windows).paint_all([monitor])
+  time = Clock.monotonic() - start
+  if frames[0] != expected { fail Wrong { what, problem: "a pixel is wrong" } }
+  if time >= limit { fail Wrong { what, problem: "it took {time}" } }
+}
+
+fn copies(count: Size, original: Window) -> List<Window> {
+  List.filled_by(count, i => Window { ..original, id: 10_000 + i })
+}
+
+fn check_hidden_windows(pixels: [u32]) {
+  buffer = Buffer(pixels, 3840, 2000, :xrgb)
+  stretched = copies(4000, Window { id: 0, width: 900, height: 2160, buffer })
+  wall = [window(-1, 0, 0, 3840, 2160, :xrgb)]
+  halves = [window(-1, 0, 0, 3840, 1080, :xrgb), window(-2, 0, 1080, 3840, 1080, :xrgb)]
+  front = panes(40) + columns()
+  expected = Scene(wall + front).paint_all([monitor])[0]
+  check_frame("stretched windows behind one", stretched + wall + front, expected, 5s)
+  check_frame("stretched windows behind two", stretched + halves + front, expected, 5s)
+  check_frame("100,000 windows behind one", copies(100_000, wall[0]) + wall + front, expected, 5s)
+}
+
 fn main() {
+  pixels = List.filled(16_000_000, gray[0])
+  check_hidden_windows(pixels)
+
   for seed in 0..24 { check_any_restack(u32(seed)) }
   check_reversed_columns()
 }
