@@ -92,6 +92,38 @@ test "a frame is the same however few spans and stretches are kept" (
   expect crowded == usual
 }
 
+fn can_be_seen(plan: [Placement], index: Size, x: Int, y: Int) -> Bool {
+  plan[index].opacity > 0 and plan[index].area.has(x, y) and not plan[index + 1..].any(front => {
+    front.area.has(x, y) and front.buffer.format is :xrgb and front.opacity == 255
+  })
+}
+
+test "just what can be seen is stretched, however few spans are kept" (
+  drawn: [(Edge, Edge, Side, Side, Format, Bool)],
+  max_spans: u8,
+) {
+  plan = drawn.map(((left, top, width, height, format, is_clear)) => {
+    area = Area { left, top, right: left + width, bottom: top + height }
+    buffer = Buffer(noise, 41, 1, format)
+    Placement { id: 0, area, method: :stretched, buffer, opacity: if is_clear { 0 } else { 255 } }
+  })
+
+  region = Area { left: 1, top: 22, right: 12, bottom: 58 }
+  bands = visible_bands(plan, [region], region, each(0, Int(max_spans), spans_kept))
+  pass = prepare_pass(plan, [region], visible_bounds(plan, bands), 0, stretch_bytes_kept)
+  for index, stretch in pass.stretches {
+    var columns = List<Int>()
+    for x in region.left..region.right {
+      for y in region.top..region.bottom {
+        if can_be_seen(plan, index, x, y) { columns.push(x) }
+      }
+    }
+
+    expect (stretch?.part.left, stretch?.part.right)
+      == (columns.first(), columns.last().map(x => x + 1))
+  }
+}
+
 test "a frame is the same if its rows are painted in pieces" {
   region = Area { left: 1, top: 0, right: 300, bottom: 2 }
   glass = List.filled_by(60, at => {

@@ -2,6 +2,7 @@
 
 import hairline { Area, Buffer, Format, Length, Monitor, Scale, Scene, Window }
 import random { Rng }
+import unix
 
 const monitor = Monitor { width: 3840, height: 2160, scale: Scale(1, 1) }
 const gray: [u32] = [0x8040_4040]
@@ -128,8 +129,45 @@ fn check_hidden_windows(pixels: [u32]) {
   check_frame("100,000 windows behind one", copies(100_000, wall[0]) + wall + front, expected, 5s)
 }
 
+// Returns the frame, and the time that all the cores spent on it, which other scripts don't change.
+fn paint_and_count(windows: [Window]) -> (List<u32>, Duration) {
+  start = cpu_time()
+  frame = Scene(windows).paint_all([monitor])[0]
+  (frame, cpu_time() - start)
+}
+
+fn cpu_time() -> Duration {
+  :ok(user, system, _) = Process.resource_usage() else panic("a process can measure itself")
+  Duration.from_ms((user + system) / 1000)
+}
+
+// Windows of any size add little to a frame's time, whatever hides them and whatever is in front.
+fn check_any_hidden(seed: u32, pixels: [u32]) {
+  var rng = random.new(seed)
+  area = any_area(edit rng)
+  wall = bars(area, rng.below(2) == 0, [1, 7, 500][rng.below(3)], 0, :xrgb)
+  shown = wall + panes([0, 3, 20][rng.below(3)]) + columns() + rows()
+  hidden = List.filled_by(50_000, id => {
+    (width, height) = [(1, 1), (3840, 2000), (1, 100_000), (100_000, 1)][rng.below(4)]
+    (x, y) = (area.left + rng.below(900), area.top + rng.below(100))
+    Window {
+      ..window(id, x, y, 1 + rng.below(area.right - x), area.bottom - y - rng.below(100), :argb),
+      buffer: Buffer(pixels, width, height, Format.all[rng.below(2)]),
+    }
+  })
+
+  (expected, alone) = paint_and_count(shown)
+  (frame, time) = paint_and_count(hidden + shown)
+  what = "hidden windows {seed}"
+  if frame != expected { fail Wrong { what, problem: "a pixel is wrong" } }
+  if time > 2 * alone + 500ms {
+    fail Wrong { what, problem: "they made {alone} into {time}" }
+  }
+}
+
 fn main() {
   pixels = List.filled(16_000_000, gray[0])
+  for seed in 0..6 { check_any_hidden(u32(seed), pixels) }
   check_hidden_windows(pixels)
 
   for seed in 0..24 { check_any_restack(u32(seed)) }
