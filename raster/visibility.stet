@@ -3,6 +3,7 @@
 must not panic
 
 import ../geometry { Area, any_covers, parts_within }
+import ./hidden { unhidden }
 
 pub data Shape { area: Area, is_opaque: Bool }
 
@@ -64,7 +65,7 @@ pub spec fn Sight.only_if(self, is_wanted: Bool) -> Sight {
 }
 
 // Like `sight`, for numbered shapes that go from front to back.
-spec fn sight_of(nearby: [(Size, Shape)], x: Int, y: Int) -> Sight {
+pub spec fn sight_of(nearby: [(Size, Shape)], x: Int, y: Int) -> Sight {
   (index, shape) = nearby.last() else return Sight { shapes: [], is_open: true }
   sight_of(nearby[..nearby.size - 1], x, y).then(index, shape.area.covers(x, y), shape.is_opaque)
 }
@@ -117,7 +118,7 @@ pub spec fn end_of(found: [Strip], top: Int) -> Int { found.last()?.bottom else 
 // `shapes` goes from back to front. It leaves out the rows from the first strip that would go over
 // `max_spans`.
 pub fn strips(shapes: [Shape], wanted: [Area], band: Area, max_spans: Int) -> List<Strip> {
-  proved require band.is_on_screen(), max_spans >= 0
+  proved require band.is_on_screen(), band.bottom - band.top <= 32, max_spans >= 0
 
   // Spans can grow as the square of the number of shapes, so no caller may ask for them all. The
   // limits are written out here, so that raising one of the painter's is refused.
@@ -135,23 +136,7 @@ pub fn strips(shapes: [Shape], wanted: [Area], band: Area, max_spans: Int) -> Li
     return [Strip { top: band.top, bottom: band.bottom, spans: [], gaps: [] }]
   }
 
-  var nearby = List<(Size, Shape)>()
-  for index, shape in reverse shapes {
-    invariant nearby.size <= shapes.size - index
-    invariant every (at, near) in nearby {
-      at < shapes.size
-        and near.area == shapes[at].area.intersection(band)
-        and not near.area.is_empty()
-    }
-
-    invariant every y in band.top..band.bottom {
-      every x in band.left..band.right { sight_of(nearby, x, y) == sight(shapes, index, x, y) }
-    }
-
-    area = shape.area.intersection(band)
-    if not area.is_empty() { nearby.push((index, Shape { ..shape, area })) }
-  }
-
+  nearby = unhidden(shapes, band)
   var found = List<Strip>(), top = band.top, room = max_spans
   while top < band.bottom {
     invariant band.top <= top <= band.bottom

@@ -1,0 +1,105 @@
+// Leaves out the shapes that are wholly hidden in a band, so that they cost its rows nothing.
+
+must not panic
+
+import ../geometry { Area }
+import ./visibility {
+  Run, Shape, any_has, are_in_order, close, columns_of, overlaps, sight, sight_of,
+}
+
+// A bit for each row of a band, from the top.
+type Rows = u32
+
+// Whether these are parts of numbered shapes, from front to back, and the band looks the same with
+// just them.
+pub spec fn stand_for(nearby: [(Size, Shape)], shapes: [Shape], band: Area) -> Bool {
+  are_parts(nearby, shapes, band) and every y in band.top..band.bottom {
+    every x in band.left..band.right { sight_of(nearby, x, y) == sight(shapes, 0, x, y) }
+  }
+}
+
+spec fn are_parts(nearby: [(Size, Shape)], shapes: [Shape], band: Area) -> Bool {
+  every (at, near) in nearby {
+    at < shapes.size
+      and near.area.is_on_screen()
+      and shapes[at].area.intersection(band).encloses(near.area)
+  }
+}
+
+// Returns the shapes that show in the band, from front to back. Each is cut to the band, and to the
+// first and last columns where it shows.
+pub fn unhidden(shapes: [Shape], band: Area) -> List<(Size, Shape)> {
+  proved require band.is_on_screen(), band.bottom - band.top <= 32
+  claim stand_for(result, shapes, band)
+
+  // `open` has each column's rows that aren't hidden yet. `gaps` leaves out the columns that have
+  // been found to have none, so a pile of hidden shapes doesn't look through them again and again.
+  var open = List.filled(band.right, rows_between(0, band.bottom - band.top))
+  var gaps: List<Run> = [columns_of(band)], nearby = List<(Size, Shape)>()
+  for index, shape in reverse shapes {
+    invariant open.size == band.right and are_in_order(gaps)
+    invariant are_parts(nearby, shapes, band)
+    invariant every y in band.top..band.bottom {
+      every x in band.left..band.right {
+        seen = sight(shapes, index, x, y)
+        sight_of(nearby, x, y) == seen
+          and (if seen.is_open { has_row(open[x], y - band.top) and any_has(gaps, x) })
+      }
+    }
+
+    area = shape.area.intersection(band)
+    if area.is_empty() or not overlaps(gaps, columns_of(area)) { continue }
+
+    rows = rows_between(area.top - band.top, area.bottom - band.top)
+    (left, right) = open_columns(open, area.left, area.right, rows)
+    if left < right {
+      nearby.push((index, Shape { ..shape, area: Area { ..area, left, right } }))
+      if shape.is_opaque { hide(edit open[left..right], rows) }
+    } else if (area.top, area.bottom) == (band.top, band.bottom) {
+      close(edit gaps, columns_of(area))
+    }
+  }
+
+  nearby
+}
+
+spec fn has_row(rows: Rows, row: Int) -> Bool { 0 <= row < 32 and (rows >> row) & 1 == 1 }
+
+fn rows_between(top: Int, bottom: Int) -> Rows {
+  proved require 0 <= top < bottom <= 32
+  claim every row in 0..32 { has_row(result, row) == (top <= row < bottom) } by bits
+
+  u32((1 << bottom) - (1 << top))
+}
+
+inline fn share_a_row(a: Rows, b: Rows) -> Bool {
+  claim every row in 0..32 { result or not (has_row(a, row) and has_row(b, row)) } by bits
+
+  (a & b) != 0
+}
+
+inline fn without(rows: Rows, hidden: Rows) -> Rows {
+  claim every row in 0..32 {
+    has_row(result, row) == (has_row(rows, row) and not has_row(hidden, row))
+  } by bits
+
+  rows & ~hidden
+}
+
+// Narrows the columns from `start` up to `end` from both sides, until they have one of the rows
+// open.
+simd fn open_columns(open: [Rows], start: Size, end: Size, rows: Rows) -> (Size, Size) {
+  proved require start < end <= open.size
+  claim start <= result.0 <= result.1 <= end
+  claim every x in start..end { result.0 <= x < result.1 or not share_a_row(open[x], rows) }
+
+  first = open[start..end].find_where(column => share_a_row(column, rows)) else return (end, end)
+  last = open[start..end].find_last_where(column => share_a_row(column, rows)) else never
+  (start + first, start + last + 1)
+}
+
+simd fn hide(edit columns: [Rows], rows: Rows) {
+  claim every x, column in columns { column == without((old columns)[x], rows) }
+
+  for edit column in columns { column = without(column, rows) }
+}
