@@ -7,14 +7,17 @@ part proofs/paint, proofs/passes
 
 import parallel
 import ../buffer { Format }
-import ../geometry { Area, Length, any_covers, enclosing }
+import ../geometry { Area, Length, any_covers, enclosing, parts_within }
 import ../opacity { Opacity, is_opaque }
 import ../placement { Placement }
 import ./blend { blend_faded_row, blend_pixel, blend_row, fade_pixel }
+import ./hidden { stand_for, unhidden }
+import ./peel { Peel }
 import ./picture { allows, color_at, is_painted, laid_over }
 import ./stretch { Scratch, Stretch, bytes_to_stretch }
 import ./visibility {
-  Run, Shape, Span, Strip, any_has, are_stacked, end_of, shapes_at, sight, strips,
+  Run, Shape, Span, Strip, any_has, are_stacked, columns_of, end_of, push_spans, shapes_at, sight,
+  sight_of, strips,
 }
 
 const band_height = 32
@@ -23,9 +26,6 @@ const band_height = 32
 // other into a billion spans, which wouldn't fit in memory. The rows past this limit are worked out
 // as they're painted, which is slower. A 4K frame of 100,000 small windows stays under it.
 const spans_kept = 1 << 16
-
-// How many spans those rows keep at once, for each placement. A row with more is painted in pieces.
-const spans_per_placement = 16
 
 // How many bytes of stretches are kept at once. One can take megabytes, and any number of windows
 // can share a buffer. Past this limit a frame is painted in several passes, which is slower.
@@ -246,15 +246,22 @@ fn include_band(edit bounds: [Area?], band: Band, plan: [Placement]) {
   }
 }
 
-// Includes every placement's part of the area, since it isn't known yet which of them are hidden.
+// Includes what can be seen of each placement in some rows that have no strips.
 fn include_area(edit bounds: [Area?], area: Area, plan: [Placement]) {
-  proved require are_inside(bounds, plan), area.is_on_screen()
+  proved require are_inside(bounds, plan),
+    area.is_on_screen(),
+    area.bottom - area.top <= band_height
   claim are_inside(bounds, plan), have_grown(old bounds, bounds)
-  claim enclose_all(bounds, plan, area, plan.size)
+  claim enclose_all(bounds, plan, area)
 
-  for index, placed in plan {
-    part = placed.area.intersection(area)
-    if not part.is_empty() { bounds[index] = enclosing(bounds[index] else part, part) }
+  nearby = unhidden(to_shapes(plan), area)
+  for count, (index, seen) in nearby {
+    invariant are_inside(bounds, plan) and have_grown(old bounds, bounds)
+    invariant every (at, near) in nearby[..count] {
+      bounds[at] is some(bound) and bound.encloses(near.area)
+    }
+
+    bounds[index] = enclosing(bounds[index] else seen.area, seen.area)
   }
 }
 
@@ -304,7 +311,7 @@ fn paint_band(
   rest = band.rest()
   if rest.is_empty() { return }
 
-  shapes = to_shapes(plan)
+  (nearby, parts) = (unhidden(to_shapes(plan), rest), parts_within(pass.wanted, rest))
   for y in rest.top..rest.bottom {
     spec done = Area { ..band.area, bottom: y }
 
@@ -313,23 +320,29 @@ fn paint_band(
     proof one_row(y - band.area.top, stride, pixels.size)
     at = (y - band.area.top) * stride
     edit row = pixels[at..at + rest.right]
-    paint_crowded_row(plan, shapes, pass, background, rest, y, edit row, edit scratch)
+    paint_crowded_row(plan, pass, background, nearby, parts, rest, y, edit row, edit scratch)
   }
 }
 
-// Works out and paints a row of `rest`, in pieces that are narrow enough for their spans to be
-// kept.
+// Works out and paints a row of `rest`, and keeps just one placement's spans at a time. `nearby`
+// and `parts` are the shapes and the wanted areas that are in `rest`.
 fn paint_crowded_row(
   plan: [Placement],
-  shapes: [Shape],
   pass: Pass,
   background: u32,
+  nearby: [(Size, Shape)],
+  parts: [Area],
   rest: Area,
   y: Int,
   edit row: [u32],
   edit scratch: Scratch,
 ) {
-  proved require shapes == shapes_of(plan), pass.is_ready(plan, rest)
+  proved require stand_for(nearby, shapes_of(plan), rest), pass.is_ready(plan, rest)
+  proved require every part in parts { not part.is_empty() and rest.encloses(part) }
+  proved require every x: Int {
+    any_covers(parts, x, y) == (any_covers(pass.wanted, x, y) and rest.covers(x, y))
+  }
+
   proved require rest.is_on_screen(), rest.top <= y < rest.bottom, row.size == rest.right
   claim every x, pixel in row {
     if x >= rest.left {
@@ -339,40 +352,67 @@ fn paint_crowded_row(
     }
   }
 
-  max_spans = spans_per_placement * plan.size
-  var left = rest.left, width = rest.right - rest.left
-  while left < rest.right {
-    invariant rest.left <= left <= rest.right and 1 <= width < 1 << 17
+  var peel = Peel(nearby, parts, rest, y), spans = List<Span>()
+  prove every gap in peel.gaps {
+    gap.has(gap.right - 1) and any_covers(parts, gap.right - 1, y)
+  }
+
+  if pass.first == 0 { fill_gaps(peel.gaps, background, edit row) }
+
+  for count, (index, shape) in reverse nearby {
+    invariant every fewer in 0..=count {
+      every x: Int {
+        peel.is_open(fewer, x)
+          == (any_covers(parts, x, y) and sight_of(nearby[..fewer], x, y).is_open)
+      }
+    }
+
+    // Laying the shapes that are still on over what's there would give each pixel its color.
     invariant every x, pixel in row {
-      if rest.left <= x < left {
-        allows(pass.color_at(plan, background, (old row)[x], x, y), pixel)
+      if any_covers(parts, x, y) {
+        goal = pass.color_at(plan, background, (old row)[x], x, y)
+        goal is none or goal == pass.laid(plan, sight_of(nearby[..count], x, y).shapes, pixel, x, y)
       } else {
         pixel == (old row)[x]
       }
     }
 
-    decreases (rest.right - left) * (1 << 17) + width
+    peel.take_off(count)
+    spans.clear()
+    if pass.has(index) and shape.area.top <= y < shape.area.bottom {
+      _ = push_spans(edit spans, index, columns_of(shape.area), peel.gaps)
+      prove every x: Int {
+        if any_covers(parts, x, y) {
+          sight_of(nearby[..count + 1], x, y).shapes
+            == sight_of(nearby[..count], x, y).shapes + shapes_at(spans, x)
+        } else {
+          shapes_at(spans, x) == []
+        }
+      }
 
-    width = min(width, rest.right - left)
-    piece = Area { left, top: y, right: left + width, bottom: y + 1 }
-    found = strips(shapes, pass.wanted, piece, max_spans)
-    strip = found.first() else {
-      width /= 2
-      continue
+      prove can_paint(plan, pass, spans, y, row.size) by {
+        ready_for_what_shows(plan, pass, nearby, count, rest, spans, y)
+      }
+
+      spec before = row
+      paint_spans(plan, pass, spans, y, edit row, edit scratch)
+      prove every x, pixel in row {
+        front = sight_of(nearby[..count], x, y).shapes
+        whole = pass.laid(plan, front + shapes_at(spans, x), before[x], x, y)
+        whole is none or whole == pass.laid(plan, front, pixel, x, y)
+      } by {
+        laying_in_two(
+          plan,
+          pass,
+          sight_of(nearby[..count], x, y).shapes,
+          shapes_at(spans, x),
+          before[x],
+          pixel,
+          x,
+          y,
+        )
+      }
     }
-
-    paint_row(
-      plan,
-      pass,
-      background,
-      proof_only(piece),
-      strip,
-      y,
-      edit row[..piece.right],
-      edit scratch,
-    )
-    left = piece.right
-    if strip.spans.size <= max_spans / 4 { width *= 2 }
   }
 }
 
@@ -414,7 +454,7 @@ inline fn paint_row(
   edit scratch: Scratch,
 ) {
   proved require strip.fits(shapes_of(plan), band), are_ready(plan, pass, strip)
-  proved require strip.top <= y < strip.bottom, row.size == band.right
+  proved require 0 <= strip.top <= y < strip.bottom <= band.bottom, row.size == band.right
   proved require band.is_on_screen(), strip.shows(shapes_of(plan), pass.wanted, band)
   claim every x, pixel in row {
     if x >= band.left {
@@ -424,33 +464,57 @@ inline fn paint_row(
     }
   }
 
-  if pass.first == 0 {
-    for count, gap in strip.gaps {
-      invariant every x, pixel in row {
-        pixel == if any_has(strip.gaps[..count], x) { background } else { (old row)[x] }
-      }
-
-      prove gap.has(gap.right - 1) and strip.sight(gap.right - 1).is_open
-      row[gap.left..gap.right].fill(background)
-    }
+  prove every gap in strip.gaps {
+    gap.has(gap.right - 1) and strip.sight(gap.right - 1).is_open
   }
 
-  for first, span in reverse strip.spans {
-    invariant every x in 0..band.left { row[x] == (old row)[x] }
+  if pass.first == 0 { fill_gaps(strip.gaps, background, edit row) }
+  paint_spans(plan, pass, strip.spans, y, edit row, edit scratch)
+
+  prove every x in band.left..band.right { strip.sight(x) == pass.sight(plan, x, y) }
+}
+
+inline fn fill_gaps(gaps: [Run], background: u32, edit row: [u32]) {
+  proved require every gap in gaps { gap.right <= row.size }
+
+  claim every x, pixel in row {
+    pixel == if any_has(gaps, x) { background } else { (old row)[x] }
+  }
+
+  for count, gap in gaps {
     invariant every x, pixel in row {
-      behind = if pass.first == 0 and any_has(strip.gaps, x) { background } else { (old row)[x] }
-      laid = between(shapes_at(strip.spans[first..], x), pass.first, pass.end())
-      allows(stacked(plan, laid, behind, x, y), pixel)
+      pixel == if any_has(gaps[..count], x) { background } else { (old row)[x] }
     }
 
-    proof one_more_span(strip.spans, first, pass)
+    row[gap.left..gap.right].fill(background)
+  }
+}
+
+// Paints those of the spans that are in the pass. They go from front to back.
+inline fn paint_spans(
+  plan: [Placement],
+  pass: Pass,
+  spans: [Span],
+  y: Int,
+  edit row: [u32],
+  edit scratch: Scratch,
+) {
+  proved require 0 <= y < 1 << 16, can_paint(plan, pass, spans, y, row.size)
+  claim every x, pixel in row {
+    allows(pass.laid(plan, shapes_at(spans, x), (old row)[x], x, y), pixel)
+  }
+
+  for first, span in reverse spans {
+    invariant every x, pixel in row {
+      allows(pass.laid(plan, shapes_at(spans[first..], x), (old row)[x], x, y), pixel)
+    }
+
+    proof one_more_span(spans, first, pass)
     if not pass.has(span.shape) { continue }
 
     stretch = pass.stretches[span.shape - pass.first]
     paint_run(plan[span.shape], stretch, y, span.run, edit row, edit scratch)
   }
-
-  prove every x in band.left..band.right { strip.sight(x) == pass.sight(plan, x, y) }
 }
 
 fn paint_run(

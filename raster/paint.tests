@@ -124,7 +124,7 @@ test "just what can be seen is stretched, however few spans are kept" (
   }
 }
 
-test "a frame is the same if its rows are painted in pieces" {
+test "a frame is the same if its rows have too many spans to keep" {
   region = Area { left: 1, top: 0, right: 300, bottom: 2 }
   glass = List.filled_by(60, at => {
     Placement {
@@ -138,11 +138,20 @@ test "a frame is the same if its rows are painted in pieces" {
   left = each(0, 100, 201)
   plan =
     glass + List.filled_by(50, bar => stretched_over(left + 2 * bar, left + 2 * bar + 1, :xrgb))
-  expect strips(to_shapes(plan), [region], region, spans_per_placement * plan.size).is_empty()
+  expect strips(to_shapes(plan), [region], region, 2000).is_empty()
 
   var usual = [u32(7); 600], crowded = [u32(7); 600]
   paint(plan, 1, [region], region, edit usual, 300)
-  paint(plan, 1, [region], region, edit crowded, 300, 0, each(50_000, stretch_bytes_kept))
+  paint(
+    plan,
+    1,
+    [region],
+    region,
+    edit crowded,
+    300,
+    each(0, 2000),
+    each(50_000, stretch_bytes_kept),
+  )
   expect crowded == usual
 }
 

@@ -66,6 +66,10 @@ pub spec fn Sight.only_if(self, is_wanted: Bool) -> Sight {
 
 // Like `sight`, for numbered shapes that go from front to back.
 pub spec fn sight_of(nearby: [(Size, Shape)], x: Int, y: Int) -> Sight {
+  claim every index in result.shapes {
+    any (at, near) in nearby { at == index and near.area.covers(x, y) }
+  }
+
   (index, shape) = nearby.last() else return Sight { shapes: [], is_open: true }
   sight_of(nearby[..nearby.size - 1], x, y).then(index, shape.area.covers(x, y), shape.is_opaque)
 }
@@ -118,15 +122,14 @@ pub spec fn end_of(found: [Strip], top: Int) -> Int { found.last()?.bottom else 
 // `shapes` goes from back to front. It leaves out the rows from the first strip that would go over
 // `max_spans`.
 pub fn strips(shapes: [Shape], wanted: [Area], band: Area, max_spans: Int) -> List<Strip> {
-  proved require band.is_on_screen(), band.bottom - band.top <= 32, max_spans >= 0
+  proved require band.is_on_screen(), band.bottom - band.top <= 32
 
   // Spans can grow as the square of the number of shapes, so no caller may ask for them all. The
-  // limits are written out here, so that raising one of the painter's is refused.
-  proved require max_spans <= max(1 << 16, 16 * shapes.size)
+  // limit is written out here, so that raising the painter's is refused.
+  proved require 0 <= max_spans <= 1 << 16
 
   claim are_stacked(result, band.top) and end_of(result, band.top) <= band.bottom
   claim result.sum(strip => strip.spans.size) <= max_spans
-  claim if band.right - band.left == 1 and shapes.size <= max_spans { result.size > 0 }
   claim every strip in result {
     strip.fits(shapes, band) and strip.shows(shapes, wanted, band)
   }
@@ -149,17 +152,14 @@ pub fn strips(shapes: [Shape], wanted: [Area], band: Area, max_spans: Int) -> Li
     for count, (index, shape) in nearby {
       invariant strip.top == top and top < strip.bottom <= band.bottom and strip.fits(shapes, band)
       invariant strip.spans.size <= room
-      invariant if band.right - band.left == 1 { strip.spans.size <= count }
       invariant every y in top..strip.bottom {
         every x in band.left..band.right {
           strip.sight(x) == sight_of(nearby[..count], x, y).only_if(any_covers(wanted, x, y))
         }
       }
 
-      proof one_column(strip, shapes, band)
       strip.put_behind(index, shape)
       prove strip.fits(shapes, band)
-      proof one_column(strip, shapes, band)
       if strip.spans.size > room { return found }
 
       if strip.gaps.is_empty() {
@@ -185,7 +185,7 @@ pub fn strips(shapes: [Shape], wanted: [Area], band: Area, max_spans: Int) -> Li
 
 // Returns a strip that has no shapes yet, so its gaps are the wanted pixels. It begins at `top`,
 // and ends before they change.
-fn bare_strip(wanted: [Area], band: Area, top: Int) -> Strip {
+pub fn bare_strip(wanted: [Area], band: Area, top: Int) -> Strip {
   proved require band.is_on_screen(), band.top <= top < band.bottom
   proved require every area in wanted { not area.is_empty() and band.encloses(area) }
   claim result.top == top and top < result.bottom <= band.bottom and result.spans.is_empty()
@@ -222,13 +222,6 @@ fn bare_strip(wanted: [Area], band: Area, top: Int) -> Strip {
   Strip { top, bottom, spans: [], gaps }
 }
 
-// In a band of one column, every span is seen there, so each shape has at most one.
-proof fn one_column(strip: Strip, shapes: [Shape], band: Area) {
-  claim if band.right - band.left == 1 and strip.fits(shapes, band) {
-    strip.spans.size == strip.sight(band.left).shapes.size
-  }
-}
-
 pub fn columns_of(area: Area) -> Run {
   proved require area.is_on_screen()
 
@@ -260,16 +253,46 @@ fn Strip.show_through_gaps(edit self, shape: Size, run: Run, is_opaque: Bool) {
     }
   }
 
-  first = @gaps.partition_point(gap => gap.right <= run.left)
+  (first, end) = push_spans(edit @spans, shape, run, @gaps)
+  if is_opaque and first < end { cut_out(edit @gaps, first, end, run) }
+}
+
+// Adds a span for each part of a shape's run that's in a gap, and returns the range of those gaps.
+pub inline fn push_spans(
+  edit spans: List<Span>,
+  shape: Size,
+  run: Run,
+  gaps: [Run],
+) -> (Size, Size) {
+  proved require are_in_order(gaps)
+  claim result.0 <= result.1 <= gaps.size and every at, gap in gaps {
+    (at < result.0) == (gap.right <= run.left) and (at < result.1) == (gap.left < run.right)
+  }
+
+  claim old spans.size <= spans.size < old spans.size + (1 << 16)
+  claim spans[..old spans.size] == old spans and are_parts_of(spans[old spans.size..], shape, run)
+
+  claim every x: Int {
+    is_added = run.has(x) and any_has(gaps, x)
+    shapes_at(spans, x) == shapes_at(old spans, x) + (if is_added { [Int(shape)] } else { [] })
+      and is_added == any span in spans[old spans.size..] { span.run.has(x) }
+  }
+
+  first = gaps.partition_point(gap => gap.right <= run.left)
   var end = first
-  while end < @gaps.size and @gaps[end].left < run.right {
+  while end < gaps.size and gaps[end].left < run.right {
+    invariant spans.size == old spans.size + end - first and spans[..old spans.size] == old spans
+    invariant are_parts_of(spans[old spans.size..], shape, run)
+    invariant every span in spans[old spans.size..] { span.run.right <= gaps[end - 1].right }
+
     invariant every x: Int {
-      is_added = run.has(x) and any i in 0..end { @gaps[i].has(x) }
-      shapes_at(@spans, x) == shapes_at(old @spans, x) + if is_added { [Int(shape)] } else { [] }
+      is_added = run.has(x) and any i in 0..end { gaps[i].has(x) }
+      shapes_at(spans, x) == shapes_at(old spans, x) + (if is_added { [Int(shape)] } else { [] })
+        and is_added == any span in spans[old spans.size..] { span.run.has(x) }
     }
 
-    gap = @gaps[end]
-    @spans.push(Span {
+    gap = gaps[end]
+    spans.push(Span {
       shape,
       run: Run { left: max(gap.left, run.left), right: min(gap.right, run.right) },
     })
@@ -277,7 +300,25 @@ fn Strip.show_through_gaps(edit self, shape: Size, run: Run, is_opaque: Bool) {
     end += 1
   }
 
-  if is_opaque and first < end { cut_out(edit @gaps, first, end, run) }
+  proof runs_are_few(gaps)
+  (first, end)
+}
+
+// Whether they're all spans of this shape within the run, from left to right.
+spec fn are_parts_of(spans: [Span], shape: Size, run: Run) -> Bool {
+  every j, span in spans {
+    span.shape == shape
+      and run.left <= span.run.left
+      and span.run.right <= run.right
+      and every i in 0..j { spans[i].run.right <= span.run.left }
+  }
+}
+
+proof fn runs_are_few(runs: [Run]) {
+  require are_in_order(runs)
+  claim runs.size <= (runs.last()?.right else 0)
+
+  if runs.size > 0 { runs_are_few(runs[..runs.size - 1]) }
 }
 
 pub fn overlaps(gaps: [Run], run: Run) -> Bool {
@@ -302,7 +343,7 @@ pub fn close(edit gaps: List<Run>, run: Run) {
 }
 
 // The same, where the gaps from `first` up to `end` are the ones that it overlaps.
-inline fn cut_out(edit gaps: List<Run>, first: Size, end: Size, run: Run) {
+pub inline fn cut_out(edit gaps: List<Run>, first: Size, end: Size, run: Run) {
   proved require are_in_order(gaps), first < end <= gaps.size
   proved require every at, gap in gaps {
     (at < first) == (gap.right <= run.left) and (at < end) == (gap.left < run.right)
@@ -324,4 +365,26 @@ inline fn cut_out(edit gaps: List<Run>, first: Size, end: Size, run: Run) {
 
   // Only the overlapped gaps changed, and what's kept of them is what sticks out of the run.
   prove every x: Int { any_has(kept, x) == (any_has(cut, x) and not run.has(x)) }
+}
+
+// Adds a run to the gaps, and joins it to any that it touches.
+pub fn reopen(edit gaps: List<Run>, run: Run) {
+  proved require are_in_order(gaps)
+  claim are_in_order(gaps)
+  claim every x: Int { any_has(gaps, x) == (any_has(old gaps, x) or run.has(x)) }
+
+  first = gaps.partition_point(gap => gap.right < run.left)
+  end = gaps.partition_point(gap => gap.left <= run.right)
+  spec (before, touched, after) = (gaps[..first], gaps[first..end], gaps[end..])
+  joined = if first < end {
+    Run { left: min(run.left, gaps[first].left), right: max(run.right, gaps[end - 1].right) }
+  } else {
+    run
+  }
+
+  gaps.remove_range(first, end)
+  gaps.insert(first, joined)
+
+  prove gaps == before + [joined] + after and old gaps == before + touched + after
+  prove every x: Int { joined.has(x) == (any_has(touched, x) or run.has(x)) }
 }

@@ -2,6 +2,7 @@ part of paint
 
 spec fn Band.fits(self, plan: [Placement]) -> Bool {
   @area.is_on_screen()
+    and @area.bottom - @area.top <= band_height
     and are_stacked(@strips, @area.top)
     and end_of(@strips, @area.top) <= @area.bottom
     and every strip in @strips { strip.fits(shapes_of(plan), @area) }
@@ -46,10 +47,76 @@ spec fn are_ready(plan: [Placement], pass: Pass, strip: Strip) -> Bool {
   }
 }
 
+// Whether the spans of a row are within it and their placements, and the pass is ready for its own.
+spec fn can_paint(plan: [Placement], pass: Pass, spans: [Span], y: Int, width: Int) -> Bool {
+  require 0 <= y < 1 << 16
+
+  every span in spans {
+    part = Area { left: span.run.left, top: y, right: span.run.right, bottom: y + 1 }
+    span.shape < plan.size
+      and part.right <= width
+      and plan[span.shape].area.encloses(part)
+      and (not pass.has(span.shape)
+        or is_ready(plan[span.shape], pass.stretches[span.shape - pass.first], part))
+  }
+}
+
+// Whether it's ready for each pixel of the area where one of its placements shows.
 spec fn Pass.is_ready(self, plan: [Placement], area: Area) -> Bool {
-  every index, placed in plan {
-    part = placed.area.intersection(area)
-    part.is_empty() or not @has(index) or is_ready(placed, @stretches[index - @first], part)
+  every y in area.top..area.bottom {
+    every x in area.left..area.right {
+      every index in sight(shapes_of(plan), 0, x, y).shapes {
+        pixel = Area { left: x, top: y, right: x + 1, bottom: y + 1 }
+        0 <= index < plan.size
+          and (not @has(index) or is_ready(plan[index], @stretches[index - @first], pixel))
+      }
+    }
+  }
+}
+
+proof fn what_shows_stays_seen(nearby: [(Size, Shape)], count: Int, x: Int, y: Int) {
+  require 0 <= count <= nearby.size
+  claim every index in sight_of(nearby[..count], x, y).shapes {
+    sight_of(nearby, x, y).shapes.has(index)
+  }
+
+  if count < nearby.size {
+    what_shows_stays_seen(nearby[..nearby.size - 1], count, x, y)
+  }
+}
+
+proof fn ready_for_what_shows(
+  plan: [Placement],
+  pass: Pass,
+  nearby: [(Size, Shape)],
+  count: Int,
+  rest: Area,
+  spans: [Span],
+  y: Int,
+) {
+  require rest.is_on_screen(), rest.top <= y < rest.bottom, 0 <= count < nearby.size
+  require stand_for(nearby, shapes_of(plan), rest),
+    pass.is_ready(plan, rest),
+    pass.has(nearby[count].0)
+  require every span in spans {
+    span.shape == nearby[count].0 and every x: Int {
+      if span.run.has(x) {
+        nearby[count].1.area.covers(x, y) and sight_of(nearby[..count], x, y).is_open
+      }
+    }
+  }
+
+  claim can_paint(plan, pass, spans, y, rest.right)
+
+  prove every span in spans {
+    (left, last) = (Int(span.run.left), span.run.right - 1)
+    span.run.has(left)
+      and span.run.has(last)
+      and sight(shapes_of(plan), 0, left, y).shapes.has(span.shape)
+      and sight(shapes_of(plan), 0, last, y).shapes.has(span.shape)
+  } by {
+    what_shows_stays_seen(nearby, count + 1, span.run.left, y)
+    what_shows_stays_seen(nearby, count + 1, span.run.right - 1, y)
   }
 }
 
@@ -87,16 +154,19 @@ spec fn enclose(bounds: [Area?], strip: Strip, count: Int) -> Bool {
   }
 }
 
-// Whether the first `count` bounds have all of their placements' parts of the area.
-spec fn enclose_all(bounds: [Area?], plan: [Placement], area: Area, count: Int) -> Bool {
-  bounds.size == plan.size and every index, placed in plan {
-    part = placed.area.intersection(area)
-    index >= count or part.is_empty() or (bounds[index] is some(bound) and bound.encloses(part))
+// Whether the bounds have each pixel of the area where their placements show.
+spec fn enclose_all(bounds: [Area?], plan: [Placement], area: Area) -> Bool {
+  every y in area.top..area.bottom {
+    every x in area.left..area.right {
+      every index in sight(shapes_of(plan), 0, x, y).shapes {
+        0 <= index < bounds.size and bounds[index] is some(bound) and bound.covers(x, y)
+      }
+    }
   }
 }
 
 spec fn Band.is_within(self, bounds: [Area?], plan: [Placement]) -> Bool {
-  enclose_all(bounds, plan, @rest(), plan.size)
+  enclose_all(bounds, plan, @rest())
     and every strip in @strips { enclose(bounds, strip, strip.spans.size) }
 }
 

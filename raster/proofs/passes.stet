@@ -21,7 +21,12 @@ spec fn Pass.color_at(
 ) -> u32? {
   seen = @sight(plan, x, y)
   behind = if @first == 0 and seen.is_open { background } else { before }
-  stacked(plan, between(seen.shapes, @first, @end()), behind, x, y)
+  @laid(plan, seen.shapes, behind, x, y)
+}
+
+// The color of those of the placements that are in the pass, over `behind`.
+spec fn Pass.laid(self, plan: [Placement], indexes: [Int], behind: u32, x: Int, y: Int) -> u32? {
+  stacked(plan, between(indexes, @first, @end()), behind, x, y)
 }
 
 // Like the plain `is_painted`, for what one pass does.
@@ -204,5 +209,26 @@ proof fn all_passes(
     color_up_to(plan.size, plan, background, x, y) == color_at(plan, background, x, y)
   } by {
     all_passes_at(plan, background, at % stride, at / stride)
+  }
+}
+
+proof fn laying_in_two(
+  plan: [Placement],
+  pass: Pass,
+  front: [Int],
+  back: [Int],
+  behind: u32,
+  middle: u32,
+  x: Int,
+  y: Int,
+) {
+  spec whole = pass.laid(plan, front + back, behind, x, y)
+
+  require allows(pass.laid(plan, back, behind, x, y), middle)
+
+  claim whole is none or whole == pass.laid(plan, front, middle, x, y)
+
+  if front.size > 0 {
+    laying_in_two(plan, pass, front[1..], back, behind, middle, x, y)
   }
 }
