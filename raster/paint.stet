@@ -129,9 +129,12 @@ data Band { area: Area, strips: List<Strip> }
 // Returns the rows that have no strips, because there wasn't room. Normally there are none.
 fn Band.rest(self) -> Area { Area { ..@area, top: @strips.last()?.bottom else @area.top } }
 
+const nowhere = Area { left: 0, top: 0, right: 0, bottom: 0 }
+
+// A window at an opacity of 0 is left out, like one that's hidden.
 fn to_shapes(plan: [Placement]) -> List<Shape> {
   plan.map(placed => Shape {
-    area: placed.area,
+    area: if placed.opacity > 0 { placed.area } else { nowhere },
     is_opaque: is_opaque(placed.buffer.format, placed.opacity),
   })
 }
@@ -528,7 +531,7 @@ fn paint_run(
   spec part = Area { left: run.left, top: y, right: run.right, bottom: y + 1 }
 
   proved require 0 <= y < 1 << 16, run.right <= row.size
-  proved require placed.area.encloses(part), is_ready(placed, stretch, part)
+  proved require placed.opacity > 0, placed.area.encloses(part), is_ready(placed, stretch, part)
   claim every x, pixel in row {
     if run.has(x) {
       allows(laid_over(placed, (old row)[x], x, y), pixel)
@@ -538,8 +541,6 @@ fn paint_run(
   }
 
   Placement { area, buffer, opacity, .. } = placed
-  if opacity == 0 { return }
-
   edit target = row[run.left..run.right]
   if stretch is some(prepared) {
     prepared.row(

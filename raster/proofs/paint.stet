@@ -12,10 +12,11 @@ spec fn Band.shows(self, plan: [Placement], wanted: [Area]) -> Bool {
   @fits(plan) and every strip in @strips { strip.shows(shapes_of(plan), wanted, @area) }
 }
 
-// An `:xrgb` buffer that isn't faded hides what's behind it, so nothing there is painted.
+// An `:xrgb` buffer that isn't faded hides what's behind it, so nothing there is painted. Nor is
+// a buffer at an opacity of 0.
 spec fn shapes_of(plan: [Placement]) -> List<Shape> {
   plan.map(placed => Shape {
-    area: placed.area,
+    area: if placed.opacity > 0 { placed.area } else { nowhere },
     is_opaque: placed.buffer.format is :xrgb and placed.opacity == 255,
   })
 }
@@ -55,6 +56,7 @@ spec fn can_paint(plan: [Placement], pass: Pass, spans: [Span], y: Int, width: I
     part = Area { left: span.run.left, top: y, right: span.run.right, bottom: y + 1 }
     span.shape < plan.size
       and part.right <= width
+      and plan[span.shape].opacity > 0
       and plan[span.shape].area.encloses(part)
       and (not pass.has(span.shape)
         or is_ready(plan[span.shape], pass.stretches[span.shape - pass.first], part))
