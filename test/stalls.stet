@@ -165,8 +165,16 @@ fn check_any_hidden(seed: u32, pixels: [u32]) {
   }
 }
 
+fn check_cut_window(pixels: [u32]) {
+  shrunk = Window { id: -1, width: 3840, height: 1, buffer: Buffer(pixels, 1, 16_000_000, :xrgb) }
+  dots = List.filled_by(1920, i => window(i, 2 * i, 0, 1, 1, :xrgb))
+  expected = List.filled_by(3840 * 2160, at => if at < 3840 { gray[0] } else { 0xff00_0000 })
+  check_frame("a shrunk window behind dots", [shrunk] + dots, expected, 1s)
+}
+
 fn main() {
   pixels = List.filled(16_000_000, gray[0])
+  check_cut_window(pixels)
   for seed in 0..6 { check_any_hidden(u32(seed), pixels) }
   check_hidden_windows(pixels)
 
