@@ -172,8 +172,27 @@ fn check_cut_window(pixels: [u32]) {
   check_frame("a shrunk window behind dots", [shrunk] + dots, expected, 1s)
 }
 
+// Covering parts of shrunk windows adds little to their time, whatever their shapes, however far
+// apart the parts are, and whether or not the row is crowded.
+fn check_any_cut(seed: u32, pixels: [u32]) {
+  var rng = random.new(seed)
+  width = [1, 5, 100, 4000, 16_000_000][Int(seed) % 5]
+  area = Area { ..monitor.area(), bottom: 1 + rng.below(3) }
+  buffer = Buffer(pixels, width, pixels.size / width, :argb)
+  shrunk = copies(6, Window { id: 0, width: 3840, height: area.bottom, buffer })
+  glass = copies([0, 2000][rng.below(2)], window(0, 0, 0, 3840, area.bottom, :argb))
+  cover = glass + bars(area, true, [1, 1, 9, 20, 100][rng.below(5)], 1 + rng.below(2), :xrgb)
+
+  apart = paint_and_count(shrunk).1 + paint_and_count(cover).1
+  time = paint_and_count(shrunk + cover).1
+  if time > 3 * apart + 200ms {
+    fail Wrong { what: "cut windows {seed}", problem: "covering them made {apart} into {time}" }
+  }
+}
+
 fn main() {
   pixels = List.filled(16_000_000, gray[0])
+  for seed in 0..20 { check_any_cut(u32(seed), pixels) }
   check_cut_window(pixels)
   for seed in 0..6 { check_any_hidden(u32(seed), pixels) }
   check_hidden_windows(pixels)
