@@ -93,6 +93,15 @@ fn narrow(buffer: Buffer, rows: Filter, columns: Filter) -> List<u32> {
   narrowed
 }
 
+// Whether it's cheaper to make the columns from `left` up to `right`, and waste them, than to stop
+// and start again after them. Starting again reads some source columns twice, for each source row.
+pub inline fn Stretch.should_bridge(self, left: Int, right: Int) -> Bool {
+  require @part.left <= left <= right < @part.right
+
+  source_columns = @columns.starts[right - @part.left] - @columns.starts[left - @part.left]
+  right - left <= 16 or (right - left <= 16 * @rows.taps and source_columns < 32)
+}
+
 // Passes `receive` the pixels from `left` up to `right` in the monitor's row `y`.
 pub inline fn Stretch.row(
   self,

@@ -216,3 +216,15 @@ test "a frame that's too small is refused, and left alone" {
   expect Scene([]).paint(monitor, edit frame, stride: each(0, -1, 1 << 31)) fails :out_of_range
   expect frame == [7, 7, 7]
 }
+
+test "a window that's cut into pieces is the model's, however far apart they are" {
+  monitor = Monitor { width: 150, height: 2, scale: Scale(1, 1) }
+  (width, height) = each((150, 2), (3, 70), (40, 9), (400, 3), (700, 1))
+  cut = Window { id: 0, width: 150, height: 2, buffer: Buffer(noise, width, height, :argb) }
+  bars = [(1, 1), (3, 16), (21, 17), (45, 2), (48, 90), (141, 3)].map(((x, length)) => {
+    Window { id: 1, x: i32(x), width: length, height: 2, buffer: Buffer(noise, 1, 1, :xrgb) }
+  })
+
+  windows = [cut] + bars
+  expect Scene(windows, 7).paint_all([monitor]) == [model.paint(windows, monitor, 7)]
+}

@@ -48,6 +48,21 @@ spec fn are_ready(plan: [Placement], pass: Pass, strip: Strip) -> Bool {
   }
 }
 
+// Whether there are some, and they're of one shape and go from left to right.
+spec fn is_batch(spans: [Span]) -> Bool {
+  spans.size > 0 and every j, span in spans {
+    span.shape == spans[0].shape and every i in 0..j { spans[i].run.right <= span.run.left }
+  }
+}
+
+spec fn laid_pixel(source: u32, format: Format, opacity: Opacity, behind: u32) -> u32 {
+  if opacity < 255 {
+    return blend_pixel(fade_pixel(source, format, opacity), behind)
+  }
+
+  if format is :xrgb or source >= 0xff00_0000 { source } else { blend_pixel(source, behind) }
+}
+
 // Whether the spans of a row are within it and their placements, and the pass is ready for its own.
 spec fn can_paint(plan: [Placement], pass: Pass, spans: [Span], y: Int, width: Int) -> Bool {
   require 0 <= y < 1 << 16
