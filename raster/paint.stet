@@ -380,9 +380,9 @@ fn paint_crowded_row(
       }
     }
 
-    peel.take_off(count)
-    spans.clear()
     if pass.has(index) and shape.area.top <= y < shape.area.bottom {
+      peel.take_off(count)
+      spans.clear()
       _ = push_spans(edit spans, index, columns_of(shape.area), peel.gaps)
       prove every x: Int {
         if any_covers(parts, x, y) {

@@ -356,9 +356,16 @@ pub inline fn cut_out(edit gaps: List<Run>, first: Size, end: Size, run: Run) {
 
   spec (before, cut, after) = (gaps[..first], gaps[first..end], gaps[end..])
   (left, right) = (gaps[first].left, gaps[end - 1].right)
-  gaps.remove_range(first, end)
-  if run.right < right { gaps.insert(first, Run { left: run.right, right }) }
-  if left < run.left { gaps.insert(first, Run { left, right: run.left }) }
+  if left < run.left and run.right < right {
+    replace_runs(edit gaps, first, end - 1, Run { left, right: run.left })
+    gaps[first + 1] = Run { left: run.right, right }
+  } else if left < run.left {
+    replace_runs(edit gaps, first, end, Run { left, right: run.left })
+  } else if run.right < right {
+    replace_runs(edit gaps, first, end, Run { left: run.right, right })
+  } else {
+    gaps.remove_range(first, end)
+  }
 
   spec kept = gaps[first..gaps.size - after.size]
   prove gaps == before + kept + after and old gaps == before + cut + after
@@ -382,9 +389,21 @@ pub fn reopen(edit gaps: List<Run>, run: Run) {
     run
   }
 
-  gaps.remove_range(first, end)
-  gaps.insert(first, joined)
+  replace_runs(edit gaps, first, end, joined)
 
   prove gaps == before + [joined] + after and old gaps == before + touched + after
   prove every x: Int { joined.has(x) == (any_has(touched, x) or run.has(x)) }
+}
+
+// Puts one run in place of those from `first` up to `end`, and moves the rest at most once.
+inline fn replace_runs(edit runs: List<Run>, first: Size, end: Size, run: Run) {
+  proved require first <= end <= runs.size
+  claim runs == (old runs)[..first] + [run] + (old runs)[end..]
+
+  if first == end {
+    runs.insert(first, run)
+  } else {
+    runs[first] = run
+    if first + 1 < end { runs.remove_range(first + 1, end) }
+  }
 }
