@@ -82,11 +82,12 @@ fn main_monitor(rect: Rect, monitors: [Monitor]) -> Size? {
   if monitors.is_empty() { return none }
 
   var best: Size = 0
-  for index, monitor in monitors {
+  for index in 1..monitors.size {
     invariant best < monitors.size
     invariant every i in 0..index { not beats(monitors[i], monitors[best], rect) }
     invariant every i in 0..best { beats(monitors[best], monitors[i], rect) }
 
+    monitor = monitors[index]
     prove every i in 0..index {
       if beats(monitor, monitors[best], rect) { beats(monitor, monitors[i], rect) }
     } by {
@@ -96,10 +97,10 @@ fn main_monitor(rect: Rect, monitors: [Monitor]) -> Size? {
     if is_better(monitor, monitors[best], rect) { best = index }
   }
 
-  prove every monitor in monitors {
-    if is_shown(monitor, rect) { is_shown(monitors[best], rect) }
+  prove every other in monitors {
+    if is_shown(other, rect) { is_shown(monitors[best], rect) }
   } by {
-    the_shown_beat_the_rest(monitor, monitors[best], rect)
+    the_shown_beat_the_rest(other, monitors[best], rect)
   }
 
   if shown_area(monitors[best], rect) == 0 { none } else { best }
