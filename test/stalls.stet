@@ -192,11 +192,12 @@ fn check_any_cut(seed: u32, pixels: [u32]) {
 
 fn main() {
   pixels = List.filled(16_000_000, gray[0])
-  for seed in 0..20 { check_any_cut(u32(seed), pixels) }
-  check_cut_window(pixels)
   for seed in 0..6 { check_any_hidden(u32(seed), pixels) }
-  check_hidden_windows(pixels)
+  for seed in 0..20 { check_any_cut(u32(seed), pixels) }
 
+  // These go by the clock, so they come last, when the other scripts have finished.
   for seed in 0..24 { check_any_restack(u32(seed)) }
   check_reversed_columns()
+  check_hidden_windows(pixels)
+  check_cut_window(pixels)
 }
