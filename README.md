@@ -106,7 +106,7 @@ These hold for every tree of windows, monitor and scale, with one gap: **nothing
 - **`Buffer`, `paint` and `paint_areas` fail with `BadLayout` exactly when a width, height or stride is outside 1 to 2,147,483,647, or the pixels don't fit** that size and stride. No numbers make them panic. A frame that's refused is left alone.
 - **No call panics, overflows the stack or runs forever,** if its numbers are in range and memory doesn't run out. An `Area` can have any numbers, and a window can list any number of them.
 - **The painter's tables for stretching hold at most 64 MB at a time,** however many windows are stretched. A single window whose tables are larger is painted by itself, and they grow with its buffer. This doesn't count spare room in the lists.
-- **Windows that cut each other into pieces can't make the painter's lists of pieces grow without limit.** It keeps at most 65,536 pieces for each 32 rows. Any more are worked out as they're painted, in lists of at most 65,536, or 16 for each window if that's more. This doesn't count a list that's dropped for going over.
+- **Windows that cut each other into pieces can't make the painter's lists of pieces grow without limit.** It keeps at most 65,536 pieces for each 32 rows. Any more are worked out as they're painted, in lists of at most 65,536. This doesn't count a list that's dropped for going over.
 - `logical_size` is the smallest size that reaches a monitor's last row and column.
 
 `stet add` proves again that nothing panics or runs forever, which takes a minute or two. It still lists two guards and seven loops as unproved, since that count doesn't use the package's claims. `stet prove deps` confirms that they're safe.
@@ -115,8 +115,8 @@ These hold for every tree of windows, monitor and scale, with one gap: **nothing
 - **The colors of a stretched buffer of several colors are only tested.** That includes which part of the buffer each comes from, how they fade, and whatever is blended over them. Frames are compared, pixel for pixel, with a plain version in tests/model.tests, including at extreme positions, sizes and scales.
 - **That those colors are repainted properly is only tested too.** tests/repaint.tests compares repainted frames with whole ones, and damage/reach.tests checks that the filter spreads a pixel no further than its damage.
 - **The form of the damage is only tested,** which covers its order, that its areas don't overlap, how they're joined, and that they're only replaced by one area when there would be more than 256. It's compared with a plain version in tests/damage_model.tests.
-- **Time isn't proved, and a hostile client can stall you,** so limit how many windows it may make, and how large its buffers are. Finding the damage has taken minutes for 4,000 windows that cross each other and are restacked. A shrunk buffer is read in full even for a window of one pixel, and may be read again for each piece that other windows cut it into. REVIEWS.md has both cases. The list of what can be seen is proved to leave out all that's behind an `:xrgb` buffer that isn't faded, but no claim says that the painter does no other work.
-- **Total memory isn't proved,** and grows with the number of windows. test/memory.stet checks that two scenes of about 40 million pieces are painted in under 150 MB, test/damage.stet that 400,000 rectangles in such a scene are found and repainted in under 10 seconds and 150 MB, and slow/memory.stet measures piles of stretched windows. Finding the damage takes up to about 200 bytes for each listed rectangle, while it runs.
+- **Time isn't proved, and a hostile client can stall you,** so limit how many windows it may make, and how large its buffers are. The slowest scenes that we know of are under Speed. test/stalls.stet checks that restacking a crowd of 4,000 windows takes under 5 seconds, that wholly hidden windows add little to a frame's time, and that covering parts of a shrunk window doesn't read its buffer again for each piece. The list of what can be seen is proved to leave out all that's behind an `:xrgb` buffer that isn't faded. That the painter stretches no window that can't be seen is only tested.
+- **Total memory isn't proved,** and grows with the number of windows. test/memory.stet checks that two scenes of about 40 million pieces are painted in under 150 MB, test/damage.stet that 400,000 rectangles in such a scene are found and repainted in under 10 seconds and 150 MB, and slow/memory.stet measures piles of stretched windows. Finding the damage takes up to about 200 bytes for each listed rectangle while it runs, and in a crowd up to about 2.5 KB for each of the monitor's columns.
 - **A number's range is checked at run time,** in your code, when you make a `Window`, a `Monitor`, a `Rect` or a `Scale`, or ask for `buffer.row(y)`. One that's out of range panics, so test a client's window sizes with `Length.of(n)`.
 - The proofs take the claims of Stet's standard library as given, including that a parallel loop has a plain loop's result. test/large.stet paints on real threads.
 
@@ -134,4 +134,24 @@ These are rough times for a whole 4K frame at 125 percent, on a Xeon with AVX2. 
 
 A faded window takes about a quarter longer than a blended one, and one at 0 isn't painted.
 
-Among those 40 windows, making a record, finding two small spots and painting them takes about 0.1 ms. Finding the damage runs on one core, and takes about a microsecond for each window even if nothing has changed. If tens of thousands of windows all move or are restacked, it takes about a second, which is longer than painting the whole frame.
+Among those 40 windows, making a record, finding two small spots and painting them takes about 0.1 ms. Finding the damage takes about a microsecond for each window even if nothing has changed. It runs on one core, except where more than 64 windows and rectangles crowd together.
+
+### The slowest scenes
+These are the slowest that we've managed to make, on a 4K monitor at 1/1 and four cores. Each grows in step with the number of windows, and the package doesn't limit that. To get your own times, build and run bench/hostile.stet.
+
+| Finding the damage of | Time |
+|-|-:|
+| 4,000 large translucent windows that are restacked, behind 1,080 thin rows | 0.15 s |
+| 50,000 of those | 1.6 s |
+| 50,000 scattered translucent windows of 2 by 1000, in reverse order | 0.5 s |
+
+| Painting | Time |
+|-|-:|
+| 100,000 large windows that are wholly hidden | 0.1 s |
+| 1,000 translucent windows that fill the monitor | 2.2 s |
+| The same, behind 1,920 opaque columns | 13 s |
+| 1,000 translucent windows of 900 by 2160, from a buffer of 3840 by 2000 | 3.6 s |
+| The same, behind 40 translucent windows and the columns | 15 s |
+| 1,000 translucent windows of one pixel, from a buffer of 1 by 16,000,000 | 28 s |
+
+So a client can still stall painting with windows that can be seen. Each piece of each row of a window costs about 12 ns of one core, and a shrunk buffer is read in full even for a window of one pixel.

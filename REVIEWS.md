@@ -1,4 +1,5 @@
 # Reviews
+The bugs below have all been fixed. Of the questions for the owner, the first two were fixed too, and the filter for thumbnails stays as it is.
 
 ## 2027-01-08, at 041ed7e
 No wrong pixel, damage list or advice was found. There's one bug, which is about time.
