@@ -83,7 +83,6 @@ fn main_monitor(rect: Rect, monitors: [Monitor]) -> Size? {
 
   var best: Size = 0
   for index in 1..monitors.size {
-    invariant best < monitors.size
     invariant every i in 0..index { not beats(monitors[i], monitors[best], rect) }
     invariant every i in 0..best { beats(monitors[best], monitors[i], rect) }
 

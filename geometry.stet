@@ -174,15 +174,12 @@ pub proof fn pixels_are_within_the_logical_size(monitor: Monitor, rect: Rect) {
   claim monitor.snap(rect).intersection(monitor.area()).is_empty()
     or (-rect.width < rect.x - monitor.x < width and -rect.height < rect.y - monitor.y < height)
 
-  edges_keep_their_side(monitor.scale, monitor.width, rect.x - monitor.x)
-  edges_keep_their_side(monitor.scale, monitor.width, rect.x + rect.width - monitor.x)
-  edges_keep_their_side(monitor.scale, monitor.height, rect.y - monitor.y)
-  edges_keep_their_side(monitor.scale, monitor.height, rect.y + rect.height - monitor.y)
+  far_edges_snap_off_the_monitor(monitor.scale, monitor.width, rect.x - monitor.x)
+  far_edges_snap_off_the_monitor(monitor.scale, monitor.height, rect.y - monitor.y)
 }
 
-proof fn edges_keep_their_side(scale: Scale, pixels: ModeLength, distance: Int) {
+proof fn far_edges_snap_off_the_monitor(scale: Scale, pixels: ModeLength, distance: Int) {
   require -(1 << 42) <= distance <= 1 << 42
-  claim if distance <= 0 { scale.snap_along(pixels, distance) <= 0 }
   claim if distance >= scale.distance_to_reach(pixels) {
     scale.snap_along(pixels, distance) >= pixels
   }

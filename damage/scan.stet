@@ -90,8 +90,6 @@ fn lane_edges(before: [Piece], after: [Piece], area: Area) -> List<Int>? {
 
   var edges: List<Int> = [area.top]
   for y in area.top + 1..area.bottom {
-    invariant 1 <= edges.size <= lane_count and edges[0] == area.top and go_down(edges)
-    invariant every edge in edges { edge < y }
     invariant every done in area.top + 1..y { not is_edge[done - area.top] or edges.has(done) }
 
     if not is_edge[y - area.top] { continue }
@@ -147,7 +145,6 @@ fn steps_for(before: [Piece], after: [Piece], area: Area) -> List<Step>? {
   for count, piece in before {
     invariant is_met.size == after.size and are_met_once(before[..count], after)
     invariant every at, later in after { is_met[at] == has_met(before[..count], later) }
-    invariant every step in steps { step.has_rows_of(before, area) }
     invariant every x: Int {
       every y: Int {
         if area.covers(x, y) {
@@ -171,10 +168,6 @@ fn steps_for(before: [Piece], after: [Piece], area: Area) -> List<Step>? {
   }
 
   for count, piece in after {
-    invariant every step in steps {
-      step.has_rows_of(before, area) or step.has_rows_of(after, area)
-    }
-
     invariant every x: Int {
       every y: Int {
         depth = depth_after(before, after, x, y)

@@ -22,11 +22,6 @@ proof fn filling_covers_the_monitor(window: Window, monitor: Monitor) {
   claim monitor.snap(rect) == monitor.area()
 }
 
-proof fn being_on_is_being_shown(monitor: Monitor, located: Located) {
-  claim is_on(monitor, located)
-    == (located.layer() is some(layer) and advice.is_shown(monitor, layer.rect))
-}
-
 proof fn all_are_advised(all: [Located], monitors: [Monitor]) {
   claim are_advised(
     shown_on(monitors, all),
@@ -38,8 +33,6 @@ proof fn all_are_advised(all: [Located], monitors: [Monitor]) {
     all_are_advised(all[..all.size - 1], monitors)
     prove every monitor in monitors {
       is_on(monitor, last) == (last.layer() is some(layer) and advice.is_shown(monitor, layer.rect))
-    } by {
-      being_on_is_being_shown(monitor, last)
     }
   }
 }

@@ -37,7 +37,6 @@ pub fn unhidden(shapes: [Shape], band: Area) -> List<(Size, Shape)> {
   var open = List.filled(band.right, rows_between(0, band.bottom - band.top))
   var gaps: List<Run> = [columns_of(band)], nearby = List<(Size, Shape)>()
   for index, shape in reverse shapes {
-    invariant open.size == band.right and are_in_order(gaps)
     invariant are_parts(nearby, shapes, band)
     invariant every y in band.top..band.bottom {
       every x in band.left..band.right {

@@ -384,15 +384,6 @@ fn paint_crowded_row(
       peel.take_off(count)
       spans.clear()
       _ = push_spans(edit spans, index, columns_of(shape.area), peel.gaps)
-      prove every x: Int {
-        if any_covers(parts, x, y) {
-          sight_of(nearby[..count + 1], x, y).shapes
-            == sight_of(nearby[..count], x, y).shapes + shapes_at(spans, x)
-        } else {
-          shapes_at(spans, x) == []
-        }
-      }
-
       prove can_paint(plan, pass, spans, y, row.size) by {
         ready_for_what_shows(plan, pass, nearby, count, rest, spans, y)
       }
@@ -484,13 +475,7 @@ inline fn fill_gaps(gaps: [Run], background: u32, edit row: [u32]) {
     pixel == if any_has(gaps, x) { background } else { (old row)[x] }
   }
 
-  for count, gap in gaps {
-    invariant every x, pixel in row {
-      pixel == if any_has(gaps[..count], x) { background } else { (old row)[x] }
-    }
-
-    row[gap.left..gap.right].fill(background)
-  }
+  for gap in gaps { row[gap.left..gap.right].fill(background) }
 }
 
 // Paints those of the spans that are in the pass. They go from front to back.

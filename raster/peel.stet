@@ -57,17 +57,6 @@ pub fn Peel.new(nearby: [(Size, Shape)], wanted: [Area], band: Area, y: Int) -> 
   var gaps = copy bare_strip(wanted, band, y).gaps, covers = List<Span>()
   for done, (_, shape) in nearby {
     invariant are_in_order(gaps) and go_back(covers) and are_apart(covers, gaps)
-    invariant every cover in covers { cover.shape < done }
-    invariant every x: Int {
-      any_has(gaps, x) == (any_covers(wanted, x, y) and sight_of(nearby[..done], x, y).is_open)
-    }
-
-    invariant every count in 0..=done {
-      every x: Int {
-        (any_has(gaps, x) or is_covered(covers, count, x))
-          == (any_covers(wanted, x, y) and sight_of(nearby[..count], x, y).is_open)
-      }
-    }
 
     if shape.is_opaque and shape.area.top <= y < shape.area.bottom {
       cover(edit gaps, edit covers, done, columns_of(shape.area))
@@ -96,10 +85,6 @@ inline fn cover(edit gaps: List<Run>, edit covers: List<Span>, shape: Size, run:
   }
 
   (first, end) = push_spans(edit covers, shape, run, gaps)
-  prove every each in covers[old covers.size..] {
-    each.run.has(each.run.left) and any_has(gaps, each.run.left)
-  }
-
   if first < end { cut_out(edit gaps, first, end, run) }
 }
 
@@ -111,7 +96,6 @@ pub inline fn Peel.take_off(edit self, count: Size) {
   }
 
   while @covers.last() is some(last) and last.shape >= count {
-    invariant are_in_order(@gaps) and go_back(@covers) and @covers.size <= 1 << 16
     invariant every fewer in 0..=count {
       every x: Int {
         (any_has(@gaps, x) or is_covered(@covers, fewer, x)) == (old self).is_open(fewer, x)

@@ -281,8 +281,6 @@ pub inline fn push_spans(
   first = gaps.partition_point(gap => gap.right <= run.left)
   var end = first
   while end < gaps.size and gaps[end].left < run.right {
-    invariant spans.size == old spans.size + end - first and spans[..old spans.size] == old spans
-    invariant are_parts_of(spans[old spans.size..], shape, run)
     invariant every span in spans[old spans.size..] { span.run.right <= gaps[end - 1].right }
 
     invariant every x: Int {
@@ -354,7 +352,7 @@ pub inline fn cut_out(edit gaps: List<Run>, first: Size, end: Size, run: Run) {
     any_has(gaps, x) == (any_has(old gaps, x) and not run.has(x))
   }
 
-  spec (before, cut, after) = (gaps[..first], gaps[first..end], gaps[end..])
+  spec (cut, after) = (gaps[first..end], gaps[end..])
   (left, right) = (gaps[first].left, gaps[end - 1].right)
   if left < run.left and run.right < right {
     replace_runs(edit gaps, first, end - 1, Run { left, right: run.left })
@@ -368,7 +366,6 @@ pub inline fn cut_out(edit gaps: List<Run>, first: Size, end: Size, run: Run) {
   }
 
   spec kept = gaps[first..gaps.size - after.size]
-  prove gaps == before + kept + after and old gaps == before + cut + after
 
   // Only the overlapped gaps changed, and what's kept of them is what sticks out of the run.
   prove every x: Int { any_has(kept, x) == (any_has(cut, x) and not run.has(x)) }
@@ -382,7 +379,6 @@ pub fn reopen(edit gaps: List<Run>, run: Run) {
 
   first = gaps.partition_point(gap => gap.right < run.left)
   end = gaps.partition_point(gap => gap.left <= run.right)
-  spec (before, touched, after) = (gaps[..first], gaps[first..end], gaps[end..])
   joined = if first < end {
     Run { left: min(run.left, gaps[first].left), right: max(run.right, gaps[end - 1].right) }
   } else {
@@ -390,9 +386,6 @@ pub fn reopen(edit gaps: List<Run>, run: Run) {
   }
 
   replace_runs(edit gaps, first, end, joined)
-
-  prove gaps == before + [joined] + after and old gaps == before + touched + after
-  prove every x: Int { joined.has(x) == (any_has(touched, x) or run.has(x)) }
 }
 
 // Puts one run in place of those from `first` up to `end`, and moves the rest at most once.

@@ -177,11 +177,7 @@ proof fn what_is_seen_next(pieces: [Piece], from: Int, x: Int, y: Int) {
   claim view(pieces[..next], x, y) == start
   claim view(pieces, x, y).pieces.get(start.pieces.size) == pieces.get(next)
 
-  if next > from {
-    what_is_seen_next(pieces, from + 1, x, y)
-  } else if from < pieces.size {
-    a_view_goes_on(pieces, from + 1, x, y)
-  }
+  if next > from { what_is_seen_next(pieces, from + 1, x, y) }
 }
 
 proof fn one_step_from_in_step(
@@ -203,23 +199,15 @@ proof fn one_step_from_in_step(
 
   piece = before[count]
   prove not (has_met(before[..count], piece) and has_met(after, piece))
-  if from % 2 == 1 {
-    prove depth == from
-    prove is_in_step(done, after, depth, x, y)
-  } else {
-    next = next_over(after, from / 2, x, y)
+  if from % 2 == 0 {
     what_is_seen_next(after, from / 2, x, y)
     what_is_seen_next(before, count, x, y)
-    a_view_goes_on(before, count + 1, x, y)
-    if after.get(next) == piece and piece.content is not :changed {
-      prove depth == rank(next, piece)
-      prove view(done, x, y) == view(after[..next + 1], x, y)
+
+    // A pixel that's still open stays in step just if this is the piece that it would see next.
+    if after.get(next_over(after, from / 2, x, y)) == piece and piece.content is not :changed {
       prove is_in_step(done, after, depth, x, y)
     } else {
       prove differs(before, after, x, y)
-      prove depth == lost
-        or (next < after.size and next + 1 < depth / 2 and not has_met(done, after[next]))
-      prove has_skipped(done, after, depth, x, y)
     }
   }
 }
@@ -237,12 +225,8 @@ proof fn in_step_or_different(before: [Piece], after: [Piece], count: Int, x: In
   if count > 0 {
     in_step_or_different(before, after, count - 1, x, y)
     from = depth_after(before[..count - 1], after, x, y)
-    if not is_in_step(before[..count - 1], after, from, x, y) {
-      prove has_skipped(done, after, depth, x, y)
-    } else if before[count - 1].area.covers(x, y) {
+    if is_in_step(before[..count - 1], after, from, x, y) and before[count - 1].area.covers(x, y) {
       one_step_from_in_step(before, after, count - 1, from, x, y)
-    } else {
-      prove is_in_step(done, after, depth, x, y)
     }
   }
 }

@@ -97,7 +97,6 @@ proof fn one_more_batch(spans: [Span], first: Int, end: Int, pass: Pass) {
         + between(shapes_at(spans[end..], x), pass.first, pass.end())
   } by {
     a_batch_is_seen_once(spans[first..end], x)
-    prove spans[first..] == spans[first..end] + spans[end..]
   }
 }
 
