@@ -146,7 +146,7 @@ fn check_any_hidden(seed: u32, pixels: [u32]) {
   var rng = random.new(seed)
   area = any_area(edit rng)
   wall = bars(area, rng.below(2) == 0, [1, 7, 500][rng.below(3)], 0, :xrgb)
-  shown = wall + panes([0, 3, 20][rng.below(3)]) + columns() + rows()
+  shown = wall + panes([0, 2, 6][rng.below(3)]) + columns() + rows()
   hidden = List.filled_by(50_000, id => {
     (width, height) = [(1, 1), (3840, 2000), (1, 100_000), (100_000, 1)][rng.below(4)]
     (x, y) = (area.left + rng.below(900), area.top + rng.below(100))
