@@ -109,7 +109,7 @@ These hold for every tree of windows, monitor and scale, with one gap: **nothing
 - **Windows that cut each other into pieces can't make the painter's lists of pieces grow without limit.** It keeps at most 65,536 pieces for each 32 rows. Any more are worked out as they're painted, in lists of at most 65,536. This doesn't count a list that's dropped for going over.
 - `logical_size` is the smallest size that reaches a monitor's last row and column.
 
-`stet add` proves again that nothing panics or runs forever, which takes a minute or two. It still lists two guards and seven loops as unproved, since that count doesn't use the package's claims. `stet prove deps` confirms that they're safe.
+`stet add` proves again that nothing panics or runs forever, which takes a minute or two. It still lists two guards and six loops as unproved, since that count doesn't use the package's claims. `stet prove deps` confirms that they're safe.
 
 ### Where the proofs stop
 - **The colors of a stretched buffer of several colors are only tested.** That includes which part of the buffer each comes from, how they fade, and whatever is blended over them. Frames are compared, pixel for pixel, with a plain version in tests/model.tests, including at extreme positions, sizes and scales.
