@@ -19,3 +19,23 @@ test "so is a width, a height or a stride that's out of range" {
   expect Buffer(pixels, width, height, :xrgb, stride) fails :out_of_range
   expect Buffer(pixels, 1, 1, :xrgb, stride: 2_147_483_647).row(0) == [1]
 }
+
+test "a refusal names the first thing that's wrong" {
+  (height, stride, reason, text) = each(
+    (
+      0,
+      2,
+      BadLayout.out_of_range,
+      "the width, height and stride have to be from 1 to 2,147,483,647",
+    ),
+    (9, 2, BadLayout.stride_too_small, "the stride is less than the width"),
+    (9, 5, BadLayout.too_few_pixels, "there are too few pixels for the width, height and stride"),
+  )
+
+  _ = Buffer(pixels[..1], 5, height, :xrgb, stride) catch refusal {
+    expect refusal == reason and "{refusal}" == text
+    return
+  }
+
+  panic("one pixel should have been refused")
+}

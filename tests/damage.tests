@@ -188,3 +188,57 @@ test "a rectangle can have the largest numbers" {
   expect damage_from(window, [area(least, least, most, most)]) == [area(10, 10, 60, 60)]
   expect damage_from(window, [area(most, most, least, least), area(most - 1, 0, most, 9)]) == []
 }
+
+fn damage_on(screen: Monitor, before: [Window], after: [Window]) -> List<Area> {
+  Scene(after).damage(screen, Scene(before).record(screen))
+}
+
+test "a new stride or a new parent isn't damage" {
+  rows = List.filled_by(64 * 50, at => noise[at / 64 * 50 + at % 64])
+  padded = Window { ..window_a(), buffer: Buffer(rows, 50, 50, :xrgb, stride: 64) }
+  expect damage_between([window_a()], [padded]) == []
+
+  child = Window { ..window_a(), x: 5, y: 3 }
+  parent = Window { id: 2, x: 3, y: 5, width: 1, height: 1, children: [child] }
+  expect damage_between([window_a()], [parent]) == []
+}
+
+test "a move is damage only if it changes the snapped area" {
+  coarse = Monitor { ..monitor, scale: Scale(1, 4) }
+  expect damage_on(coarse, [window_a()], [Window { ..window_a(), x: 9 }]) == []
+  expect damage_on(coarse, [window_a()], [Window { ..window_a(), x: 10 }]) == [area(2, 2, 13, 12)]
+}
+
+test "a window at an opacity of 0 is planned and isn't seen, but moving it is damage" {
+  windows = [Window { ..window_a(), opacity: 0 }]
+  expect Scene(windows).plan(monitor).map(placed => placed.id) == [1]
+  expect Scene(windows).paint_all([monitor])[0].all(pixel => pixel == black)
+  expect damage_between(windows, [Window { ..windows[0], x: 12 }]) == [area(10, 10, 65, 60)]
+}
+
+test "the column that a rounded-up buffer has off the monitor isn't damage" {
+  wide = Monitor { width: 2560, height: 1440, scale: Scale(3, 2) }
+  pixels = List.filled(2561 * 1440, black)
+  game = Window { id: 1, width: 1707, height: 960, buffer: Buffer(pixels, 2561, 1440, :xrgb) }
+  expect damage_on(wide, [game], [Window { ..game, redrawn: [area(2560, 0, 2561, 1440)] }]) == []
+  expect damage_on(wide, [game], [Window { ..game, redrawn: [area(2559, 0, 2561, 2)] }])
+    == [area(2559, 0, 2560, 2)]
+  expect damage_on(wide, [game], [Window { ..game, buffer: Buffer(pixels, 2560, 1440, :xrgb) }])
+    == [wide.area()]
+}
+
+fn swapped(take windows: List<Window>, i: Size, j: Size) -> List<Window> {
+  windows.swap(i, j)
+  windows
+}
+
+test "restacking a crowd damages just where the windows that changed order overlap" {
+  screen = Monitor { ..monitor, scale: Scale(1, 1) }
+  buffer = Buffer(noise, 1, 1, :argb)
+  crowd = List.filled_by(100, id => Window { id, x: i32(id), width: 2, height: 100, buffer })
+  expect damage_on(screen, crowd, swapped(crowd, 63, 64)) == [area(64, 0, 65, 100)]
+  expect damage_on(screen, crowd, swapped(crowd, 10, 12)) == [area(11, 0, 13, 100)]
+  expect damage_on(screen, crowd, swapped(crowd, 0, 99))
+    == [area(1, 0, 2, 100), area(99, 0, 100, 100)]
+  expect damage_on(screen, crowd, crowd.reversed()) == [area(1, 0, 100, 100)]
+}

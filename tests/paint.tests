@@ -203,6 +203,9 @@ test "an empty list paints nothing, but a bad layout is still refused" {
   monitor = Monitor { width: 2, height: 2, scale: Scale(1, 1) }
   var frame = [u32(7); 4]
   Scene([]).paint_areas(monitor, edit frame, [])
+  Scene([]).paint_areas(monitor, edit frame, [], stride: 2)
+  expect Scene([])
+    .paint_areas(monitor, edit frame, [], stride: each(0, 1 << 31)) fails :out_of_range
   expect Scene([]).paint_areas(monitor, edit frame, [], stride: 3) fails :too_few_pixels
   expect Scene([]).paint_areas(monitor, edit frame, [], stride: 1) fails :stride_too_small
   expect frame == [7, 7, 7, 7]
@@ -227,4 +230,23 @@ test "a window that's cut into pieces is the model's, however far apart they are
 
   windows = [cut] + bars
   expect Scene(windows, 7).paint_all([monitor]) == [model.paint(windows, monitor, 7)]
+}
+
+// The colors of a window that fills a monitor of 4 by 1.
+fn four_colors(buffer: Buffer, behind: u32 = 0xff00_0000) -> List<u32> {
+  monitor = Monitor { width: 4, height: 1, scale: Scale(1, 1) }
+  frame = Scene([Window { id: 1, width: 4, height: 1, buffer }], behind).paint_all([monitor])[0]
+  frame.map(pixel => pixel & 0xff_ffff)
+}
+
+test "stripes lose accuracy when they're shrunk by tens of times" {
+  (width, even, odd) = each((228, 116, 139), (684, 86, 169), (2048, 255, 255))
+  stripes = List.filled_by(width, x => if x % 2 == 0 { u32(0xff_ffff) } else { 0 })
+  expect four_colors(Buffer(stripes, width, 1, :xrgb))
+    == [even, odd, even, odd].map(gray => u32(gray * 0x01_0101))
+}
+
+test "a pixel that's brighter than its alpha stops at 255" {
+  pixels = [u32(0x10ff_8000)]
+  expect four_colors(Buffer(pixels, 1, 1, :argb), 0xff80_8080) == List.filled(4, u32(0xff_f878))
 }
