@@ -10,7 +10,7 @@ must not panic
 
 import parallel
 import ../geometry { Area, any_covers }
-import ../raster/visibility { Run, columns_of }
+import ../runs { Run, columns_of }
 import ./search { Piece, differs, view }
 
 // A band's rows are followed side by side, one in each lane. Rows that have no piece's edge between

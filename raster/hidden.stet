@@ -3,9 +3,8 @@
 must not panic
 
 import ../geometry { Area }
-import ./visibility {
-  Run, Shape, any_has, are_in_order, close, columns_of, overlaps, sight, sight_of,
-}
+import ../runs { Run, any_has, close, columns_of, overlaps }
+import ./visibility { Shape, sight, sight_of }
 
 // A bit for each row of a band, from the top.
 type Rows = u32

@@ -10,14 +10,14 @@ import ../buffer { Format }
 import ../geometry { Area, Length, any_covers, enclosing, parts_within }
 import ../opacity { Opacity, is_opaque }
 import ../placement { Placement }
+import ../runs { Run, any_has, columns_of }
 import ./blend { blend_faded_row, blend_pixel, blend_row, fade_pixel }
 import ./hidden { stand_for, unhidden }
 import ./peel { Peel }
 import ./picture { allows, color_at, is_painted, laid_over }
 import ./stretch { Scratch, Stretch, bytes_to_stretch }
 import ./visibility {
-  Run, Shape, Span, Strip, any_has, are_stacked, columns_of, end_of, push_spans, shapes_at, sight,
-  sight_of, strips,
+  Shape, Span, Strip, are_stacked, end_of, push_spans, shapes_at, sight, sight_of, strips,
 }
 
 const band_height = 32

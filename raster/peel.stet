@@ -6,10 +6,8 @@
 must not panic
 
 import ../geometry { Area, any_covers }
-import ./visibility {
-  Run, Shape, Span, any_has, are_in_order, bare_strip, columns_of, cut_out, push_spans, reopen,
-  sight_of,
-}
+import ../runs { Run, any_has, are_in_order, columns_of, cut_out, reopen }
+import ./visibility { Shape, Span, bare_strip, push_spans, sight_of }
 
 // `covers` has what the opaque shapes took out of the gaps, so no two of its spans share a column.
 // A shape is numbered by how many are in front of it.
