@@ -9,7 +9,7 @@ test "just the shapes that show are kept, from their first such column to their 
   })
 
   band = Area { left: 20, top: 2, right: 30, bottom: each(3, 34) }
-  var expected = List<(Size, Shape)>()
+  var expected = List<Unhidden>()
   for index, shape in reverse shapes {
     part = shape.area.intersection(band)
     var columns = List<Int>()
@@ -22,9 +22,10 @@ test "just the shapes that show are kept, from their first such column to their 
     }
 
     if columns.first() is some(left) and columns.last() is some(last) {
-      expected.push((index, Shape { ..shape, area: Area { ..part, left, right: last + 1 } }))
+      area = Area { ..part, left, right: last + 1 }
+      expected.push(Unhidden { index, area, is_opaque: shape.is_opaque })
     }
   }
 
-  expect unhidden(shapes, band) == expected
+  expect unhidden_in(shapes, band) == expected
 }

@@ -8,17 +8,16 @@ part proofs/paint, proofs/passes
 import parallel
 import ../buffer { Format }
 import ../geometry { Area, Length, any_covers, enclosing, parts_within }
-import ../opacity { Opacity, is_opaque }
+import ../opacity { Opacity }
 import ../placement { Placement }
 import ../runs { Run, any_has, columns_of }
 import ./blend { blend_faded_row, blend_pixel, blend_row, fade_pixel }
-import ./hidden { stand_for, unhidden }
+import ./hidden { Unhidden, sight_of, stand_for, unhidden_in, what_shows_stays_seen }
 import ./peel { Peel }
 import ./picture { allows, color_at, is_painted, laid_over }
+import ./shapes { Shape, Sight, shapes_of, sight, to_shapes }
 import ./stretch { Scratch, Stretch, bytes_to_stretch }
-import ./visibility {
-  Shape, Span, Strip, are_stacked, end_of, push_spans, shapes_at, sight, sight_of, strips,
-}
+import ./strips { Span, Strip, are_stacked, end_of, push_spans, shapes_at, strips }
 
 const band_height = 32
 
@@ -128,16 +127,6 @@ data Band { area: Area, strips: List<Strip> }
 
 // Returns the rows that have no strips, because there wasn't room. Normally there are none.
 fn Band.rest(self) -> Area { Area { ..@area, top: @strips.last()?.bottom else @area.top } }
-
-const nowhere = Area { left: 0, top: 0, right: 0, bottom: 0 }
-
-// A window at an opacity of 0 is left out, like one that's hidden.
-fn to_shapes(plan: [Placement]) -> List<Shape> {
-  plan.map(placed => Shape {
-    area: if placed.opacity > 0 { placed.area } else { nowhere },
-    is_opaque: is_opaque(placed.buffer.format, placed.opacity),
-  })
-}
 
 fn visible_bands(plan: [Placement], wanted: [Area], region: Area, max_spans: Size) -> List<Band> {
   proved require region.is_on_screen(), max_spans <= 1 << 16
@@ -257,14 +246,14 @@ fn include_area(edit bounds: [Area?], area: Area, plan: [Placement]) {
   claim are_inside(bounds, plan), have_grown(old bounds, bounds)
   claim enclose_all(bounds, plan, area)
 
-  nearby = unhidden(to_shapes(plan), area)
-  for count, (index, seen) in nearby {
+  unhidden = unhidden_in(to_shapes(plan), area)
+  for count, seen in unhidden {
     invariant are_inside(bounds, plan) and have_grown(old bounds, bounds)
-    invariant every (at, near) in nearby[..count] {
-      bounds[at] is some(bound) and bound.encloses(near.area)
+    invariant every done in unhidden[..count] {
+      bounds[done.index] is some(bound) and bound.encloses(done.area)
     }
 
-    bounds[index] = enclosing(bounds[index] else seen.area, seen.area)
+    bounds[seen.index] = enclosing(bounds[seen.index] else seen.area, seen.area)
   }
 }
 
@@ -314,7 +303,7 @@ fn paint_band(
   rest = band.rest()
   if rest.is_empty() { return }
 
-  (nearby, parts) = (unhidden(to_shapes(plan), rest), parts_within(pass.wanted, rest))
+  (unhidden, parts) = (unhidden_in(to_shapes(plan), rest), parts_within(pass.wanted, rest))
   for y in rest.top..rest.bottom {
     spec done = Area { ..band.area, bottom: y }
 
@@ -323,24 +312,24 @@ fn paint_band(
     proof one_row(y - band.area.top, stride, pixels.size)
     at = (y - band.area.top) * stride
     edit row = pixels[at..at + rest.right]
-    paint_crowded_row(plan, pass, background, nearby, parts, rest, y, edit row, edit scratch)
+    paint_crowded_row(plan, pass, background, unhidden, parts, rest, y, edit row, edit scratch)
   }
 }
 
-// Works out and paints a row of `rest`, and keeps just one placement's spans at a time. `nearby`
+// Works out and paints a row of `rest`, and keeps just one placement's spans at a time. `unhidden`
 // and `parts` are the shapes and the wanted areas that are in `rest`.
 fn paint_crowded_row(
   plan: [Placement],
   pass: Pass,
   background: u32,
-  nearby: [(Size, Shape)],
+  unhidden: [Unhidden],
   parts: [Area],
   rest: Area,
   y: Int,
   edit row: [u32],
   edit scratch: Scratch,
 ) {
-  proved require stand_for(nearby, shapes_of(plan), rest), pass.is_ready(plan, rest)
+  proved require stand_for(unhidden, shapes_of(plan), rest), pass.is_ready(plan, rest)
   proved require every part in parts { not part.is_empty() and rest.encloses(part) }
   proved require every x: Int {
     any_covers(parts, x, y) == (any_covers(pass.wanted, x, y) and rest.covers(x, y))
@@ -355,18 +344,18 @@ fn paint_crowded_row(
     }
   }
 
-  var peel = Peel(nearby, parts, rest, y), spans = List<Span>()
+  var peel = Peel(unhidden, parts, rest, y), spans = List<Span>()
   prove every gap in peel.gaps {
     gap.has(gap.right - 1) and any_covers(parts, gap.right - 1, y)
   }
 
   if pass.first == 0 { fill_gaps(peel.gaps, background, edit row) }
 
-  for count, (index, shape) in reverse nearby {
+  for count, shape in reverse unhidden {
     invariant every fewer in 0..=count {
       every x: Int {
         peel.is_open(fewer, x)
-          == (any_covers(parts, x, y) and sight_of(nearby[..fewer], x, y).is_open)
+          == (any_covers(parts, x, y) and sight_of(unhidden[..fewer], x, y).is_open)
       }
     }
 
@@ -374,31 +363,32 @@ fn paint_crowded_row(
     invariant every x, pixel in row {
       if any_covers(parts, x, y) {
         goal = pass.color_at(plan, background, (old row)[x], x, y)
-        goal is none or goal == pass.laid(plan, sight_of(nearby[..count], x, y).shapes, pixel, x, y)
+        goal is none
+          or goal == pass.laid(plan, sight_of(unhidden[..count], x, y).shapes, pixel, x, y)
       } else {
         pixel == (old row)[x]
       }
     }
 
-    if pass.has(index) and shape.area.top <= y < shape.area.bottom {
+    if pass.has(shape.index) and shape.area.top <= y < shape.area.bottom {
       peel.take_off(count)
       spans.clear()
-      _ = push_spans(edit spans, index, columns_of(shape.area), peel.gaps)
+      _ = push_spans(edit spans, shape.index, columns_of(shape.area), peel.gaps)
       prove can_paint(plan, pass, spans, y, row.size) by {
-        ready_for_what_shows(plan, pass, nearby, count, rest, spans, y)
+        ready_for_what_shows(plan, pass, unhidden, count, rest, spans, y)
       }
 
       spec before = row
       paint_spans(plan, pass, spans, y, edit row, edit scratch)
       prove every x, pixel in row {
-        front = sight_of(nearby[..count], x, y).shapes
+        front = sight_of(unhidden[..count], x, y).shapes
         whole = pass.laid(plan, front + shapes_at(spans, x), before[x], x, y)
         whole is none or whole == pass.laid(plan, front, pixel, x, y)
       } by {
         laying_in_two(
           plan,
           pass,
-          sight_of(nearby[..count], x, y).shapes,
+          sight_of(unhidden[..count], x, y).shapes,
           shapes_at(spans, x),
           before[x],
           pixel,

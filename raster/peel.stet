@@ -7,21 +7,24 @@ must not panic
 
 import ../geometry { Area, any_covers }
 import ../runs { Run, any_has, are_in_order, columns_of, cut_out, reopen }
-import ./visibility { Shape, Span, bare_strip, push_spans, sight_of }
+import ./hidden { Unhidden, sight_of }
+import ./strips { bare_strip }
 
-// `covers` has what the opaque shapes took out of the gaps, so no two of its spans share a column.
-// A shape is numbered by how many are in front of it.
-pub type Peel { pub readonly gaps: List<Run>, covers: List<Span> }
+// Some columns that an opaque shape took out of the gaps, and how many shapes are in front of it.
+type Cover { in_front: Size, run: Run }
+
+// `covers` goes from front to back, and no two of them share a column.
+pub type Peel { pub readonly gaps: List<Run>, covers: List<Cover> }
   claim are_in_order(@gaps) and go_back(@covers) and @covers.size <= 1 << 16
 
-spec fn go_back(covers: [Span]) -> Bool {
+spec fn go_back(covers: [Cover]) -> Bool {
   every j, cover in covers {
-    every i in 0..j { covers[i].shape <= cover.shape }
+    every i in 0..j { covers[i].in_front <= cover.in_front }
   }
 }
 
 // Whether each cover begins in a column of its own, which isn't in a gap.
-spec fn are_apart(covers: [Span], gaps: [Run]) -> Bool {
+spec fn are_apart(covers: [Cover], gaps: [Run]) -> Bool {
   every j, cover in covers {
     not any_has(gaps, cover.run.left) and every i in 0..j { covers[i].run.left != cover.run.left }
   }
@@ -32,28 +35,28 @@ pub spec fn Peel.is_open(self, count: Int, x: Int) -> Bool {
   any_has(@gaps, x) or is_covered(@covers, count, x)
 }
 
-spec fn is_covered(covers: [Span], from: Int, x: Int) -> Bool {
-  any cover in covers { cover.shape >= from and cover.run.has(x) }
+spec fn is_covered(covers: [Cover], from: Int, x: Int) -> Bool {
+  any cover in covers { cover.in_front >= from and cover.run.has(x) }
 }
 
-// Puts shapes on the `wanted` pixels of a band's row `y`. They go from front to back.
-pub fn Peel.new(nearby: [(Size, Shape)], wanted: [Area], band: Area, y: Int) -> Peel {
+// Puts shapes on the `wanted` pixels of a band's row `y`.
+pub fn Peel.new(unhidden: [Unhidden], wanted: [Area], band: Area, y: Int) -> Peel {
   proved require band.is_on_screen(), band.top <= y < band.bottom
   proved require every area in wanted { not area.is_empty() and band.encloses(area) }
-  proved require every (_, shape) in nearby { shape.area.is_on_screen() }
+  proved require every shape in unhidden { shape.area.is_on_screen() }
   claim every x: Int {
-    any_has(result.gaps, x) == (any_covers(wanted, x, y) and sight_of(nearby, x, y).is_open)
+    any_has(result.gaps, x) == (any_covers(wanted, x, y) and sight_of(unhidden, x, y).is_open)
   }
 
-  claim every count in 0..=nearby.size {
+  claim every count in 0..=unhidden.size {
     every x: Int {
       result.is_open(count, x)
-        == (any_covers(wanted, x, y) and sight_of(nearby[..count], x, y).is_open)
+        == (any_covers(wanted, x, y) and sight_of(unhidden[..count], x, y).is_open)
     }
   }
 
-  var gaps = copy bare_strip(wanted, band, y).gaps, covers = List<Span>()
-  for done, (_, shape) in nearby {
+  var gaps = copy bare_strip(wanted, band, y).gaps, covers = List<Cover>()
+  for done, shape in unhidden {
     invariant are_in_order(gaps) and go_back(covers) and are_apart(covers, gaps)
 
     if shape.is_opaque and shape.area.top <= y < shape.area.bottom {
@@ -66,23 +69,49 @@ pub fn Peel.new(nearby: [(Size, Shape)], wanted: [Area], band: Area, y: Int) -> 
 }
 
 // Moves what the gaps have of a run to the covers.
-inline fn cover(edit gaps: List<Run>, edit covers: List<Span>, shape: Size, run: Run) {
-  proved require are_in_order(gaps), go_back(covers), every each in covers { each.shape <= shape }
+inline fn cover(edit gaps: List<Run>, edit covers: List<Cover>, in_front: Size, run: Run) {
+  proved require are_in_order(gaps),
+    go_back(covers),
+    every each in covers { each.in_front <= in_front }
   proved require are_apart(covers, gaps)
   claim are_apart(covers, gaps)
-  claim are_in_order(gaps), go_back(covers), every each in covers { each.shape <= shape }
+  claim are_in_order(gaps), go_back(covers), every each in covers { each.in_front <= in_front }
   claim every x: Int {
     any_has(gaps, x) == (any_has(old gaps, x) and not run.has(x))
   }
 
-  claim every count in 0..=shape {
+  claim every count in 0..=in_front {
     every x: Int {
       is_covered(covers, count, x)
         == (is_covered(old covers, count, x) or (any_has(old gaps, x) and run.has(x)))
     }
   }
 
-  (first, end) = push_spans(edit covers, shape, run, gaps)
+  first = gaps.partition_point(gap => gap.right <= run.left)
+  var end = first
+  while end < gaps.size and gaps[end].left < run.right {
+    invariant first <= end <= gaps.size and covers.size == old covers.size + end - first
+    invariant covers[..old covers.size] == old covers
+    invariant every at in first..end { gaps[at].left < run.right }
+    invariant every at in old covers.size..covers.size {
+      gap = gaps[first + at - old covers.size]
+      covers[at].in_front == in_front
+        and covers[at].run.left == max(gap.left, run.left)
+        and covers[at].run.right == min(gap.right, run.right)
+    }
+
+    invariant every count in 0..=in_front {
+      every x: Int {
+        is_covered(covers, count, x)
+          == (is_covered(old covers, count, x)
+            or (run.has(x) and any at in 0..end { gaps[at].has(x) }))
+      }
+    }
+
+    covers.push(Cover { in_front, run: gaps[end].intersection(run) })
+    end += 1
+  }
+
   if first < end { cut_out(edit gaps, first, end, run) }
 }
 
@@ -93,7 +122,7 @@ pub inline fn Peel.take_off(edit self, count: Size) {
     every x: Int { @is_open(fewer, x) == (old self).is_open(fewer, x) }
   }
 
-  while @covers.last() is some(last) and last.shape >= count {
+  while @covers.last() is some(last) and last.in_front >= count {
     invariant every fewer in 0..=count {
       every x: Int {
         (any_has(@gaps, x) or is_covered(@covers, fewer, x)) == (old self).is_open(fewer, x)

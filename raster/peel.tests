@@ -6,13 +6,13 @@ test "taking shapes off leaves the gaps that there were before they were put on"
 ) {
   band = Area { left: 0, top: 0, right: 20, bottom: 1 }
   wanted = [Area { ..band, right: 5 }, Area { ..band, left: 6 }]
-  nearby = drawn.map(((left, width, is_opaque)) => {
-    (Size(0), Shape { area: Area { ..band, left, right: left + width }, is_opaque })
+  unhidden = drawn.map(((left, width, is_opaque)) => {
+    Unhidden { index: 0, area: Area { ..band, left, right: left + width }, is_opaque }
   })
 
-  var peel = Peel(nearby, wanted, band, 0)
-  for count in reverse 0..nearby.size {
+  var peel = Peel(unhidden, wanted, band, 0)
+  for count in reverse 0..unhidden.size {
     peel.take_off(count)
-    expect peel.gaps == Peel(nearby[..count], wanted, band, 0).gaps
+    expect peel.gaps == Peel(unhidden[..count], wanted, band, 0).gaps
   }
 }

@@ -12,15 +12,6 @@ spec fn Band.shows(self, plan: [Placement], wanted: [Area]) -> Bool {
   @fits(plan) and every strip in @strips { strip.shows(shapes_of(plan), wanted, @area) }
 }
 
-// An `:xrgb` buffer that isn't faded hides what's behind it, so nothing there is painted. Nor is
-// a buffer at an opacity of 0.
-spec fn shapes_of(plan: [Placement]) -> List<Shape> {
-  plan.map(placed => Shape {
-    area: if placed.opacity > 0 { placed.area } else { nowhere },
-    is_opaque: placed.buffer.format is :xrgb and placed.opacity == 255,
-  })
-}
-
 spec fn band_of(region: Area, index: Int) -> Area {
   require region.is_on_screen(), 0 <= index < 1 << 16
 
@@ -91,34 +82,23 @@ spec fn Pass.is_ready(self, plan: [Placement], area: Area) -> Bool {
   }
 }
 
-proof fn what_shows_stays_seen(nearby: [(Size, Shape)], count: Int, x: Int, y: Int) {
-  require 0 <= count <= nearby.size
-  claim every index in sight_of(nearby[..count], x, y).shapes {
-    sight_of(nearby, x, y).shapes.has(index)
-  }
-
-  if count < nearby.size {
-    what_shows_stays_seen(nearby[..nearby.size - 1], count, x, y)
-  }
-}
-
 proof fn ready_for_what_shows(
   plan: [Placement],
   pass: Pass,
-  nearby: [(Size, Shape)],
+  unhidden: [Unhidden],
   count: Int,
   rest: Area,
   spans: [Span],
   y: Int,
 ) {
-  require rest.is_on_screen(), rest.top <= y < rest.bottom, 0 <= count < nearby.size
-  require stand_for(nearby, shapes_of(plan), rest),
+  require rest.is_on_screen(), rest.top <= y < rest.bottom, 0 <= count < unhidden.size
+  require stand_for(unhidden, shapes_of(plan), rest),
     pass.is_ready(plan, rest),
-    pass.has(nearby[count].0)
+    pass.has(unhidden[count].index)
   require every span in spans {
-    span.shape == nearby[count].0 and every x: Int {
+    span.shape == unhidden[count].index and every x: Int {
       if span.run.has(x) {
-        nearby[count].1.area.covers(x, y) and sight_of(nearby[..count], x, y).is_open
+        unhidden[count].area.covers(x, y) and sight_of(unhidden[..count], x, y).is_open
       }
     }
   }
@@ -132,8 +112,8 @@ proof fn ready_for_what_shows(
       and sight(shapes_of(plan), 0, left, y).shapes.has(span.shape)
       and sight(shapes_of(plan), 0, last, y).shapes.has(span.shape)
   } by {
-    what_shows_stays_seen(nearby, count + 1, span.run.left, y)
-    what_shows_stays_seen(nearby, count + 1, span.run.right - 1, y)
+    what_shows_stays_seen(unhidden, count + 1, span.run.left, y)
+    what_shows_stays_seen(unhidden, count + 1, span.run.right - 1, y)
   }
 }
 

@@ -6,7 +6,7 @@ spec fn between(indexes: [Int], first: Int, end: Int) -> List<Int> {
   indexes.filter(index => first <= index < end)
 }
 
-spec fn Pass.sight(self, plan: [Placement], x: Int, y: Int) -> visibility.Sight {
+spec fn Pass.sight(self, plan: [Placement], x: Int, y: Int) -> Sight {
   sight(shapes_of(plan), 0, x, y).only_if(any_covers(@wanted, x, y))
 }
 

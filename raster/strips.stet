@@ -1,14 +1,14 @@
-// Finds which parts of which windows can be seen, so that nothing behind an opaque one is painted.
+// Divides a band into strips of rows that show the same shapes in the same columns, so that nothing
+// behind an opaque shape is painted.
 
 must not panic
 
 import ../geometry { Area, any_covers, parts_within }
 import ../runs { Run, any_has, are_in_order, close, columns_of, cut_out, runs_are_few }
-import ./hidden { unhidden }
+import ./hidden { Unhidden, closed_stays_closed, sight_of, unhidden_in }
+import ./shapes { Shape, Sight, sight }
 
-pub data Shape { area: Area, is_opaque: Bool }
-
-// `shape` is a position in the list of shapes.
+// Some columns where a shape shows. `shape` is its position in the list of shapes.
 pub data Span { shape: Size, run: Run }
 
 // Rows that all show the same spans. `spans` goes from front to back, and `gaps` is where no opaque
@@ -23,47 +23,6 @@ pub type Strip {
 
 pub fn Strip.area_of(self, run: Run) -> Area {
   Area { left: run.left, top: @top, right: run.right, bottom: @bottom }
-}
-
-// What's seen at one pixel: some shapes from front to back, and whether anything shows behind them.
-pub spec data Sight { shapes: List<Int>, is_open: Bool }
-
-spec fn Sight.then(self, index: Int, is_there: Bool, is_opaque: Bool) -> Sight {
-  if @is_open and is_there {
-    Sight { shapes: @shapes + [index], is_open: not is_opaque }
-  } else {
-    self
-  }
-}
-
-// What's seen of the shapes from `first` onward.
-pub spec fn sight(shapes: [Shape], first: Int, x: Int, y: Int) -> Sight {
-  decreases shapes.size - first
-
-  shape = shapes.get(first) else return Sight { shapes: [], is_open: true }
-  sight(shapes, first + 1, x, y).then(first, shape.area.covers(x, y), shape.is_opaque)
-}
-
-// Nothing at all is seen at a pixel that isn't wanted.
-pub spec fn Sight.only_if(self, is_wanted: Bool) -> Sight {
-  if is_wanted { self } else { Sight { shapes: [], is_open: false } }
-}
-
-// Like `sight`, for numbered shapes that go from front to back.
-pub spec fn sight_of(nearby: [(Size, Shape)], x: Int, y: Int) -> Sight {
-  claim every index in result.shapes {
-    any (at, near) in nearby { at == index and near.area.covers(x, y) }
-  }
-
-  (index, shape) = nearby.last() else return Sight { shapes: [], is_open: true }
-  sight_of(nearby[..nearby.size - 1], x, y).then(index, shape.area.covers(x, y), shape.is_opaque)
-}
-
-proof fn closed_stays_closed(nearby: [(Size, Shape)], count: Int, x: Int, y: Int) {
-  require 0 <= count <= nearby.size
-  claim if not sight_of(nearby[..count], x, y).is_open {
-    sight_of(nearby, x, y) == sight_of(nearby[..count], x, y)
-  }
 }
 
 pub spec fn Strip.sight(self, x: Int) -> Sight {
@@ -124,7 +83,7 @@ pub fn strips(shapes: [Shape], wanted: [Area], band: Area, max_spans: Int) -> Li
     return [Strip { top: band.top, bottom: band.bottom, spans: [], gaps: [] }]
   }
 
-  nearby = unhidden(shapes, band)
+  unhidden = unhidden_in(shapes, band)
   var found = List<Strip>(), top = band.top, room = max_spans
   while top < band.bottom {
     invariant band.top <= top <= band.bottom
@@ -134,26 +93,26 @@ pub fn strips(shapes: [Shape], wanted: [Area], band: Area, max_spans: Int) -> Li
     invariant every done in found { done.fits(shapes, band) and done.shows(shapes, wanted, band) }
 
     var strip = bare_strip(parts, band, top)
-    for count, (index, shape) in nearby {
+    for count, shape in unhidden {
       invariant strip.top == top and top < strip.bottom <= band.bottom and strip.fits(shapes, band)
       invariant strip.spans.size <= room
       invariant every y in top..strip.bottom {
         every x in band.left..band.right {
-          strip.sight(x) == sight_of(nearby[..count], x, y).only_if(any_covers(wanted, x, y))
+          strip.sight(x) == sight_of(unhidden[..count], x, y).only_if(any_covers(wanted, x, y))
         }
       }
 
-      strip.put_behind(index, shape)
+      strip.put_behind(shape)
       prove strip.fits(shapes, band)
       if strip.spans.size > room { return found }
 
       if strip.gaps.is_empty() {
         prove every y in top..strip.bottom {
           every x in band.left..band.right {
-            strip.sight(x) == sight_of(nearby, x, y).only_if(any_covers(wanted, x, y))
+            strip.sight(x) == sight_of(unhidden, x, y).only_if(any_covers(wanted, x, y))
           }
         } by {
-          closed_stays_closed(nearby, count + 1, x, y)
+          closed_stays_closed(unhidden, count + 1, x, y)
         }
 
         break
@@ -208,14 +167,14 @@ pub fn bare_strip(wanted: [Area], band: Area, top: Int) -> Strip {
 }
 
 // Adds what shows of a shape through the gaps, and ends the strip where the shape begins or ends.
-inline fn Strip.put_behind(edit self, index: Size, shape: Shape) {
+inline fn Strip.put_behind(edit self, shape: Unhidden) {
   proved require shape.area.is_on_screen()
 
   if shape.area.top > @top {
     @bottom = min(@bottom, shape.area.top)
   } else if shape.area.bottom > @top {
     @bottom = min(@bottom, shape.area.bottom)
-    @show_through_gaps(index, columns_of(shape.area), shape.is_opaque)
+    @show_through_gaps(shape.index, columns_of(shape.area), shape.is_opaque)
   }
 }
 
