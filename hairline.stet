@@ -98,8 +98,11 @@ pub fn Scene.paint_areas(
   row_step = stride else monitor.width
   buffer.check_layout(frame.size, monitor.width, monitor.height, row_step)
   wanted = geometry.parts_within(areas, monitor.area())
-  region = geometry.bounds_of(wanted) else return
-  raster.paint(@plan(monitor), @background, wanted, region, edit frame, row_step)
+
+  // An idle desktop has no damage, and shouldn't pay for a plan.
+  if wanted.is_empty() { return }
+
+  raster.paint(@plan(monitor), @background, wanted, edit frame, row_step)
 }
 
 // Returns a new frame for each monitor. To reuse frames, which is faster, call `paint`.
@@ -111,8 +114,7 @@ pub fn Scene.paint_all(self, monitors: [Monitor]) -> List<List<u32>> {
 
   monitors.map(monitor => {
     var frame = List.filled(monitor.width * monitor.height, u32(0))
-    whole = monitor.area()
-    raster.paint(@plan(monitor), @background, [whole], whole, edit frame, monitor.width)
+    raster.paint(@plan(monitor), @background, [monitor.area()], edit frame, monitor.width)
     frame
   })
 }

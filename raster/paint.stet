@@ -7,7 +7,7 @@ part proofs/paint, proofs/passes
 
 import parallel
 import ../buffer { Format }
-import ../geometry { Area, Length, any_covers, enclosing, parts_within }
+import ../geometry { Area, Length, any_covers, bounds_of, enclosing, parts_within }
 import ../opacity { Opacity }
 import ../placement { Placement }
 import ../runs { Run, any_has, columns_of }
@@ -30,13 +30,11 @@ const spans_kept = 1 << 16
 // can share a buffer. Past this limit a frame is painted in several passes, which is slower.
 const stretch_bytes_kept = 64 << 20
 
-// Paints the `wanted` pixels of `region`, which has to be within the frame. `plan` goes from back
-// to front.
+// Paints the `wanted` pixels, which have to be within the frame. `plan` goes from back to front.
 pub fn paint(
   plan: [Placement],
   background: u32,
   wanted: [Area],
-  region: Area,
   edit frame: [u32],
   stride: Length,
   max_spans: Size = spans_kept,
@@ -44,16 +42,14 @@ pub fn paint(
 ) {
   proved require every placed in plan { placed.is_valid() }
   proved require max_spans <= spans_kept, max_bytes <= stretch_bytes_kept
-  proved require if not region.is_empty() {
-    region.is_on_screen()
-      and region.right <= stride
-      and (region.bottom - 1) * stride + region.right <= frame.size
+  proved require if bounds_of(wanted) is some(region) { is_in_frame(region, stride, frame.size) }
+  claim if bounds_of(wanted) is some(region) {
+    is_painted(plan, background, wanted, region, stride, old frame, frame)
+  } else {
+    frame == old frame
   }
 
-  claim is_painted(plan, background, wanted, region, stride, old frame, frame)
-
-  if region.is_empty() { return }
-
+  region = bounds_of(wanted) else return
   bands = visible_bands(plan, wanted, region, max_spans)
   bounds = visible_bounds(plan, bands)
   var done: Size = 0
@@ -87,8 +83,7 @@ fn paint_pass(
   edit frame: [u32],
   stride: Length,
 ) {
-  proved require region.is_on_screen(), region.right <= stride
-  proved require (region.bottom - 1) * stride + region.right <= frame.size
+  proved require is_in_frame(region, stride, frame.size)
   proved require bands.size == (region.bottom - region.top).ceil_div(band_height)
   proved require every index, band in bands {
     band.area == band_of(region, index) and band.shows(plan, pass.wanted)

@@ -76,19 +76,10 @@ test "a frame is the same however few spans and stretches are kept" (
     Area { left, top, right: left + width, bottom: top + height }
   })
 
-  wanted: List<Area> = if each(true, false) { [region] } else { listed }
+  wanted: List<Area> = if each(true, false) { [region] } else { parts_within(listed, region) }
   var usual = List.filled(21 * 40, u32(7)), crowded = List.filled(21 * 40, u32(7))
-  paint(plan, 1, wanted, region, edit usual, 21)
-  paint(
-    plan,
-    1,
-    wanted,
-    region,
-    edit crowded,
-    21,
-    max_spans,
-    each(0, Int(max_bytes), stretch_bytes_kept),
-  )
+  paint(plan, 1, wanted, edit usual, 21)
+  paint(plan, 1, wanted, edit crowded, 21, max_spans, each(0, Int(max_bytes), stretch_bytes_kept))
   expect crowded == usual
 }
 
@@ -141,17 +132,8 @@ test "a frame is the same if its rows have too many spans to keep" {
   expect strips(to_shapes(plan), [region], region, 2000).is_empty()
 
   var usual = [u32(7); 600], crowded = [u32(7); 600]
-  paint(plan, 1, [region], region, edit usual, 300)
-  paint(
-    plan,
-    1,
-    [region],
-    region,
-    edit crowded,
-    300,
-    each(0, 2000),
-    each(50_000, stretch_bytes_kept),
-  )
+  paint(plan, 1, [region], edit usual, 300)
+  paint(plan, 1, [region], edit crowded, 300, each(0, 2000), each(50_000, stretch_bytes_kept))
   expect crowded == usual
 }
 

@@ -1,5 +1,11 @@
 part of paint
 
+spec fn is_in_frame(region: Area, stride: Int, frame_size: Int) -> Bool {
+  region.is_on_screen()
+    and region.right <= stride
+    and (region.bottom - 1) * stride + region.right <= frame_size
+}
+
 spec fn Band.fits(self, plan: [Placement]) -> Bool {
   @area.is_on_screen()
     and @area.bottom - @area.top <= band_height
