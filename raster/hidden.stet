@@ -13,6 +13,9 @@ pub data Unhidden { index: Size, area: Area, is_opaque: Bool }
 // A bit for each row of a band, from the top.
 type Rows = u32
 
+// The most rows in a band. Each needs a bit of `Rows`, so that has to be widened to raise this.
+pub const band_height = 32
+
 // Like `sight`, for the shapes that aren't hidden.
 pub spec fn sight_of(unhidden: [Unhidden], x: Int, y: Int) -> Sight {
   claim every index in result.shapes {
@@ -60,7 +63,7 @@ spec fn are_parts(unhidden: [Unhidden], shapes: [Shape], band: Area) -> Bool {
 // Returns the shapes that show in the band, from front to back. Each is cut to the band, and to the
 // first and last columns where it shows.
 pub fn unhidden_in(shapes: [Shape], band: Area) -> List<Unhidden> {
-  proved require band.is_on_screen(), band.bottom - band.top <= 32
+  proved require band.is_on_screen(), band.bottom - band.top <= band_height
   claim stand_for(result, shapes, band)
 
   // `open` has each column's rows that aren't hidden yet. `gaps` leaves out the columns that have
@@ -98,23 +101,23 @@ pub fn unhidden_in(shapes: [Shape], band: Area) -> List<Unhidden> {
   unhidden
 }
 
-spec fn has_row(rows: Rows, row: Int) -> Bool { 0 <= row < 32 and (rows >> row) & 1 == 1 }
+spec fn has_row(rows: Rows, row: Int) -> Bool { 0 <= row < band_height and (rows >> row) & 1 == 1 }
 
 fn rows_between(top: Int, bottom: Int) -> Rows {
-  proved require 0 <= top < bottom <= 32
-  claim every row in 0..32 { has_row(result, row) == (top <= row < bottom) } by bits
+  proved require 0 <= top < bottom <= band_height
+  claim every row in 0..band_height { has_row(result, row) == (top <= row < bottom) } by bits
 
   u32((1 << bottom) - (1 << top))
 }
 
 inline fn share_a_row(a: Rows, b: Rows) -> Bool {
-  claim every row in 0..32 { result or not (has_row(a, row) and has_row(b, row)) } by bits
+  claim every row in 0..band_height { result or not (has_row(a, row) and has_row(b, row)) } by bits
 
   (a & b) != 0
 }
 
 inline fn without(rows: Rows, hidden: Rows) -> Rows {
-  claim every row in 0..32 {
+  claim every row in 0..band_height {
     has_row(result, row) == (has_row(rows, row) and not has_row(hidden, row))
   } by bits
 

@@ -7,24 +7,19 @@ part proofs/paint, proofs/passes
 
 import parallel
 import ../buffer { Format }
-import ../geometry { Area, Length, any_covers, bounds_of, enclosing, parts_within }
+import ../geometry { Area, Length, any_covers, bounds_of, parts_within }
 import ../opacity { Opacity }
 import ../placement { Placement }
 import ../runs { Run, any_has, columns_of }
+import ./bands { Band, Crowd, band_of, spans_kept, visible_bands }
 import ./blend { blend_faded_row, blend_pixel, blend_row, fade_pixel }
-import ./hidden { Unhidden, sight_of, stand_for, unhidden_in, what_shows_stays_seen }
+import ./bounds { Bounds, visible_bounds }
+import ./hidden { Unhidden, band_height, sight_of, stand_for, what_shows_stays_seen }
 import ./peel { Peel }
 import ./picture { allows, color_at, is_painted, laid_over }
 import ./shapes { Shape, Sight, shapes_of, sight, to_shapes }
 import ./stretch { Scratch, Stretch, bytes_to_stretch }
-import ./strips { Span, Strip, are_stacked, end_of, push_spans, shapes_at, strips }
-
-const band_height = 32
-
-// How many spans a band keeps while it waits to be painted. A few thousand windows can cut each
-// other into a billion spans, which wouldn't fit in memory. The rows past this limit are worked out
-// as they're painted, which is slower. A 4K frame of 100,000 small windows stays under it.
-const spans_kept = 1 << 16
+import ./strips { Span, Strip, end_of, push_spans, shapes_at, strips }
 
 // How many bytes of stretches are kept at once. One can take megabytes, and any number of windows
 // can share a buffer. Past this limit a frame is painted in several passes, which is slower.
@@ -50,8 +45,9 @@ pub fn paint(
   }
 
   region = bounds_of(wanted) else return
-  bands = visible_bands(plan, wanted, region, max_spans)
-  bounds = visible_bounds(plan, bands)
+  shapes = to_shapes(plan)
+  bands = visible_bands(shapes, wanted, region, max_spans)
+  bounds = visible_bounds(shapes, bands)
   var done: Size = 0
   loop {
     // Passes go from back to front, and each is laid over what the others have painted.
@@ -86,10 +82,10 @@ fn paint_pass(
   proved require is_in_frame(region, stride, frame.size)
   proved require bands.size == (region.bottom - region.top).ceil_div(band_height)
   proved require every index, band in bands {
-    band.area == band_of(region, index) and band.shows(plan, pass.wanted)
+    band.area == band_of(region, index) and band.shows(shapes_of(plan), pass.wanted)
   }
 
-  proved require every band in bands { band.is_ready(plan, pass) }
+  proved require every band in bands { is_ready_for_band(plan, pass, band) }
 
   claim pass.is_painted(plan, background, region, 0, stride, old frame, frame)
 
@@ -117,29 +113,6 @@ fn paint_pass(
   })
 }
 
-// Some rows of the region, and what can be seen in them.
-data Band { area: Area, strips: List<Strip> }
-
-// Returns the rows that have no strips, because there wasn't room. Normally there are none.
-fn Band.rest(self) -> Area { Area { ..@area, top: @strips.last()?.bottom else @area.top } }
-
-fn visible_bands(plan: [Placement], wanted: [Area], region: Area, max_spans: Size) -> List<Band> {
-  proved require region.is_on_screen(), max_spans <= 1 << 16
-  claim result.size == (region.bottom - region.top).ceil_div(band_height)
-  claim every index, band in result {
-    band.area == band_of(region, index) and band.shows(plan, wanted)
-  }
-
-  claim every band in result { band.strips.sum(strip => strip.spans.size) <= max_spans }
-
-  shapes = to_shapes(plan)
-  parallel.filled_by((region.bottom - region.top).ceil_div(band_height), index => {
-    top = region.top + index * band_height
-    area = Area { ..region, top, bottom: min(top + band_height, region.bottom) }
-    Band { area, strips: strips(shapes, wanted, area, max_spans) }
-  })
-}
-
 // Placements that are painted together into the `wanted` pixels, from `first` onward. Each has an
 // item in `stretches`, which is none if it's copied or can't be seen. Normally one pass has them
 // all.
@@ -153,16 +126,18 @@ fn Pass.has(self, index: Int) -> Bool { @first <= index < @end() }
 fn prepare_pass(
   plan: [Placement],
   wanted: [Area],
-  bounds: [Area?],
+  bounds: Bounds,
   first: Size,
   max_bytes: Size,
 ) -> Pass {
   proved require every placed in plan { placed.is_valid() }
-  proved require are_inside(bounds, plan), first <= plan.size, max_bytes <= 64 << 20
+  proved require bounds.are_inside(shapes_of(plan)), first <= plan.size, max_bytes <= 64 << 20
   claim result.wanted == wanted
   claim result.first == first and min(first + 1, plan.size) <= result.end() <= plan.size
   claim every index in first..result.end() {
-    if bounds[index] is some(seen) { is_ready(plan[index], result.stretches[index - first], seen) }
+    if bounds.areas[index] is some(seen) {
+      is_ready(plan[index], result.stretches[index - first], seen)
+    }
   }
 
   claim result.stretches.size == 1 or result.stretches.sum(made => bytes_of(made)) <= max_bytes
@@ -173,10 +148,10 @@ fn prepare_pass(
     invariant first <= end <= plan.size and counted.size == end - first
     invariant room == max_bytes - counted.sum() and (room >= 0 or end == first + 1)
     invariant every at, bytes in counted {
-      bytes == bytes_needed(plan[first + at], bounds[first + at])
+      bytes == bytes_needed(plan[first + at], bounds.areas[first + at])
     }
 
-    needed = bytes_needed(plan[end], bounds[end])
+    needed = bytes_needed(plan[end], bounds.areas[end])
     if needed > room and end > first { break }
 
     spec counted = counted + [needed]
@@ -184,8 +159,10 @@ fn prepare_pass(
     end += 1
   }
 
-  stretches =
-    parallel.filled_by(end - first, at => prepare_stretch(plan[first + at], bounds[first + at]))
+  stretches = parallel.filled_by(
+    end - first,
+    at => prepare_stretch(plan[first + at], bounds.areas[first + at]),
+  )
   proof within_their_counts(stretches, counted)
   Pass { wanted, first, stretches }
 }
@@ -210,67 +187,6 @@ inline fn prepare_stretch(placed: Placement, bound: Area?) -> Stretch? {
   }
 }
 
-// Returns an area for each placement, around all of it that can be seen.
-fn visible_bounds(plan: [Placement], bands: [Band]) -> List<Area?> {
-  proved require every band in bands { band.fits(plan) }
-  claim are_inside(result, plan)
-  claim every band in bands { band.is_within(result, plan) }
-
-  var bounds = List<Area?>.filled(plan.size, none)
-  for band in bands { include_band(edit bounds, band, plan) }
-  bounds
-}
-
-fn include_band(edit bounds: [Area?], band: Band, plan: [Placement]) {
-  proved require are_inside(bounds, plan), band.fits(plan)
-  claim are_inside(bounds, plan), have_grown(old bounds, bounds), band.is_within(bounds, plan)
-
-  rest = band.rest()
-  if not rest.is_empty() { include_area(edit bounds, rest, plan) }
-
-  for strip in band.strips {
-    include_strip(edit bounds, strip, proof_only(plan), proof_only(band.area))
-  }
-}
-
-// Includes what can be seen of each placement in some rows that have no strips.
-fn include_area(edit bounds: [Area?], area: Area, plan: [Placement]) {
-  proved require are_inside(bounds, plan),
-    area.is_on_screen(),
-    area.bottom - area.top <= band_height
-  claim are_inside(bounds, plan), have_grown(old bounds, bounds)
-  claim enclose_all(bounds, plan, area)
-
-  unhidden = unhidden_in(to_shapes(plan), area)
-  for count, seen in unhidden {
-    invariant are_inside(bounds, plan) and have_grown(old bounds, bounds)
-    invariant every done in unhidden[..count] {
-      bounds[done.index] is some(bound) and bound.encloses(done.area)
-    }
-
-    bounds[seen.index] = enclosing(bounds[seen.index] else seen.area, seen.area)
-  }
-}
-
-inline fn include_strip(
-  edit bounds: [Area?],
-  strip: Strip,
-  plan: ProofOnly<[Placement]>,
-  band: ProofOnly<Area>,
-) {
-  proved require are_inside(bounds, plan),
-    band.is_on_screen(),
-    strip.top < strip.bottom,
-    strip.fits(shapes_of(plan), band)
-  claim are_inside(bounds, plan) and enclose(bounds, strip, strip.spans.size)
-  claim have_grown(old bounds, bounds)
-
-  for span in strip.spans {
-    seen = strip.area_of(span.run)
-    bounds[span.shape] = enclosing(bounds[span.shape] else seen, seen)
-  }
-}
-
 // `pixels` begins at the band's first row.
 fn paint_band(
   plan: [Placement],
@@ -280,7 +196,7 @@ fn paint_band(
   edit pixels: [u32],
   stride: Length,
 ) {
-  proved require band.shows(plan, pass.wanted), band.is_ready(plan, pass)
+  proved require band.shows(shapes_of(plan), pass.wanted), is_ready_for_band(plan, pass, band)
   proved require band.area.right <= stride
   proved require (band.area.bottom - band.area.top - 1) * stride + band.area.right <= pixels.size
 
@@ -295,10 +211,10 @@ fn paint_band(
     paint_strip(plan, pass, background, band.area, strip, edit pixels, stride, edit scratch)
   }
 
-  rest = band.rest()
-  if rest.is_empty() { return }
+  if band.crowded_area().is_empty() { return }
 
-  (unhidden, parts) = (unhidden_in(to_shapes(plan), rest), parts_within(pass.wanted, rest))
+  Crowd { area: rest, unhidden } = band.crowd(to_shapes(plan)) else never
+  parts = parts_within(pass.wanted, rest)
   for y in rest.top..rest.bottom {
     spec done = Area { ..band.area, bottom: y }
 

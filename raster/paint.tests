@@ -11,7 +11,7 @@ fn stretched_over(left: Int, right: Int, format: Format) -> Placement {
 
 // Lists what gets painted as (placement, left, right), from front to back. The background is -1.
 fn work_for(plan: [Placement]) -> List<(Int, u16, u16)> {
-  strip = visible_bands(plan, [screen], screen, spans_kept)[0].strips[0]
+  strip = visible_bands(to_shapes(plan), [screen], screen, spans_kept)[0].strips[0]
   strip.spans.map(span => (Int(span.shape), span.run.left, span.run.right))
     + strip.gaps.map(gap => (-1, gap.left, gap.right))
 }
@@ -33,15 +33,17 @@ test "everything behind a faded buffer is painted" {
 
 test "no filter is made for a buffer that's hidden" {
   plan = [stretched_over(2, 6, :xrgb), stretched_over(0, 8, :xrgb)]
-  bounds = visible_bounds(plan, visible_bands(plan, [screen], screen, spans_kept))
+  bounds =
+    visible_bounds(to_shapes(plan), visible_bands(to_shapes(plan), [screen], screen, spans_kept))
   stretches = prepare_pass(plan, [screen], bounds, 0, stretch_bytes_kept).stretches
   expect stretches.map(stretch => stretch is not none) == [false, true]
 }
 
 test "a pass takes all the stretches that fit its limit, and at least one" {
   plan = List.filled(5, stretched_over(0, 8, :argb))
-  bounds = visible_bounds(plan, visible_bands(plan, [screen], screen, spans_kept))
-  one = bytes_needed(plan[0], bounds[0])
+  bounds =
+    visible_bounds(to_shapes(plan), visible_bands(to_shapes(plan), [screen], screen, spans_kept))
+  one = bytes_needed(plan[0], bounds.areas[0])
   ends = [0, 3 * one - 1, 3 * one, 9 * one].map(
     limit => prepare_pass(plan, [screen], bounds, 1, limit).end()
   )
@@ -100,8 +102,8 @@ test "just what can be seen is stretched, however few spans are kept" (
   })
 
   region = Area { left: 1, top: 22, right: 12, bottom: 58 }
-  bands = visible_bands(plan, [region], region, each(0, Int(max_spans), spans_kept))
-  pass = prepare_pass(plan, [region], visible_bounds(plan, bands), 0, stretch_bytes_kept)
+  bands = visible_bands(to_shapes(plan), [region], region, each(0, Int(max_spans), spans_kept))
+  pass = prepare_pass(plan, [region], visible_bounds(to_shapes(plan), bands), 0, stretch_bytes_kept)
   for index, stretch in pass.stretches {
     var columns = List<Int>()
     for x in region.left..region.right {
@@ -140,7 +142,8 @@ test "a frame is the same if its rows have too many spans to keep" {
 test "a band keeps just the strips that fit its limit" {
   low = Placement { ..stretched_over(4, 8, :argb), area: Area { ..screen, top: 1 } }
   plan = [stretched_over(0, 6, :xrgb), low]
-  first_left_out =
-    [0, 1, 2, 3].map(limit => visible_bands(plan, [screen], screen, limit)[0].rest().top)
+  first_left_out = [0, 1, 2, 3].map(
+    limit => visible_bands(to_shapes(plan), [screen], screen, limit)[0].crowded_area().top
+  )
   expect first_left_out == [0, 1, 1, 2]
 }

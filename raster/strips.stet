@@ -5,7 +5,7 @@ must not panic
 
 import ../geometry { Area, any_covers, parts_within }
 import ../runs { Run, any_has, are_in_order, close, columns_of, cut_out, runs_are_few }
-import ./hidden { Unhidden, closed_stays_closed, sight_of, unhidden_in }
+import ./hidden { Unhidden, band_height, closed_stays_closed, sight_of, unhidden_in }
 import ./shapes { Shape, Sight, sight }
 
 // Some columns where a shape shows. `shape` is its position in the list of shapes.
@@ -66,7 +66,7 @@ pub spec fn end_of(found: [Strip], top: Int) -> Int { found.last()?.bottom else 
 // `shapes` goes from back to front. It leaves out the rows from the first strip that would go over
 // `max_spans`.
 pub fn strips(shapes: [Shape], wanted: [Area], band: Area, max_spans: Int) -> List<Strip> {
-  proved require band.is_on_screen(), band.bottom - band.top <= 32
+  proved require band.is_on_screen(), band.bottom - band.top <= band_height
 
   // Spans can grow as the square of the number of shapes, so no caller may ask for them all. The
   // limit is written out here, so that raising the painter's is refused.

@@ -6,25 +6,6 @@ spec fn is_in_frame(region: Area, stride: Int, frame_size: Int) -> Bool {
     and (region.bottom - 1) * stride + region.right <= frame_size
 }
 
-spec fn Band.fits(self, plan: [Placement]) -> Bool {
-  @area.is_on_screen()
-    and @area.bottom - @area.top <= band_height
-    and are_stacked(@strips, @area.top)
-    and end_of(@strips, @area.top) <= @area.bottom
-    and every strip in @strips { strip.fits(shapes_of(plan), @area) }
-}
-
-spec fn Band.shows(self, plan: [Placement], wanted: [Area]) -> Bool {
-  @fits(plan) and every strip in @strips { strip.shows(shapes_of(plan), wanted, @area) }
-}
-
-spec fn band_of(region: Area, index: Int) -> Area {
-  require region.is_on_screen(), 0 <= index < 1 << 16
-
-  top = region.top + index * band_height
-  Area { ..region, top, bottom: min(top + band_height, region.bottom) }
-}
-
 // Whether `stretch` is what it takes to paint that part of the placement.
 spec fn is_ready(placed: Placement, stretch: Stretch?, part: Area) -> Bool {
   prepared = stretch else return placed.matches()
@@ -123,8 +104,9 @@ proof fn ready_for_what_shows(
   }
 }
 
-spec fn Band.is_ready(self, plan: [Placement], pass: Pass) -> Bool {
-  pass.is_ready(plan, @rest()) and every strip in @strips { are_ready(plan, pass, strip) }
+spec fn is_ready_for_band(plan: [Placement], pass: Pass, band: Band) -> Bool {
+  pass.is_ready(plan, band.crowded_area())
+    and every strip in band.strips { are_ready(plan, pass, strip) }
 }
 
 spec fn bytes_of(stretch: Stretch?) -> Int {
@@ -138,44 +120,6 @@ proof fn within_their_counts(stretches: [Stretch?], counts: [Int]) {
 
   if counts.size > 0 {
     within_their_counts(stretches[..counts.size - 1], counts[..counts.size - 1])
-  }
-}
-
-spec fn are_inside(bounds: [Area?], plan: [Placement]) -> Bool {
-  bounds.size == plan.size and every index, bound in bounds {
-    if bound is some(area) { area.is_on_screen() and plan[index].area.encloses(area) }
-  }
-}
-
-// Whether each of the strip's first `count` spans is within its placement's bound.
-spec fn enclose(bounds: [Area?], strip: Strip, count: Int) -> Bool {
-  every at, span in strip.spans {
-    at >= count
-      or (span.shape < bounds.size
-        and bounds[span.shape] is some(area)
-        and area.encloses(strip.area_of(span.run)))
-  }
-}
-
-// Whether the bounds have each pixel of the area where their placements show.
-spec fn enclose_all(bounds: [Area?], plan: [Placement], area: Area) -> Bool {
-  every y in area.top..area.bottom {
-    every x in area.left..area.right {
-      every index in sight(shapes_of(plan), 0, x, y).shapes {
-        0 <= index < bounds.size and bounds[index] is some(bound) and bound.covers(x, y)
-      }
-    }
-  }
-}
-
-spec fn Band.is_within(self, bounds: [Area?], plan: [Placement]) -> Bool {
-  enclose_all(bounds, plan, @rest())
-    and every strip in @strips { enclose(bounds, strip, strip.spans.size) }
-}
-
-spec fn have_grown(before: [Area?], after: [Area?]) -> Bool {
-  after.size == before.size and every index, bound in before {
-    if bound is some(was) { after[index] is some(now) and now.encloses(was) }
   }
 }
 
