@@ -6,26 +6,6 @@ spec fn is_in_frame(region: Area, stride: Int, frame_size: Int) -> Bool {
     and (region.bottom - 1) * stride + region.right <= frame_size
 }
 
-// Whether `stretch` is what it takes to paint that part of the placement.
-spec fn is_ready(placed: Placement, stretch: Stretch?, part: Area) -> Bool {
-  prepared = stretch else return placed.matches()
-  not placed.matches()
-    and identical(prepared.buffer, placed.buffer)
-    and prepared.part.encloses(part)
-}
-
-spec fn are_ready(plan: [Placement], pass: Pass, strip: Strip) -> Bool {
-  every span in strip.spans {
-    span.shape < plan.size
-      and (not pass.has(span.shape)
-        or is_ready(
-          plan[span.shape],
-          pass.stretches[span.shape - pass.first],
-          strip.area_of(span.run),
-        ))
-  }
-}
-
 // Whether there are some, and they're of one shape and go from left to right.
 spec fn is_batch(spans: [Span]) -> Bool {
   spans.size > 0 and every j, span in spans {
@@ -41,36 +21,7 @@ spec fn laid_pixel(source: u32, format: Format, opacity: Opacity, behind: u32) -
   if format is :xrgb or source >= 0xff00_0000 { source } else { blend_pixel(source, behind) }
 }
 
-// Whether the spans of a row are within it and their placements, and the pass is ready for its own.
-spec fn can_paint(plan: [Placement], pass: Pass, spans: [Span], y: Int, width: Int) -> Bool {
-  require 0 <= y < 1 << 16
-
-  every span in spans {
-    part = Area { left: span.run.left, top: y, right: span.run.right, bottom: y + 1 }
-    span.shape < plan.size
-      and part.right <= width
-      and plan[span.shape].opacity > 0
-      and plan[span.shape].area.encloses(part)
-      and (not pass.has(span.shape)
-        or is_ready(plan[span.shape], pass.stretches[span.shape - pass.first], part))
-  }
-}
-
-// Whether it's ready for each pixel of the area where one of its placements shows.
-spec fn Pass.is_ready(self, plan: [Placement], area: Area) -> Bool {
-  every y in area.top..area.bottom {
-    every x in area.left..area.right {
-      every index in sight(shapes_of(plan), 0, x, y).shapes {
-        pixel = Area { left: x, top: y, right: x + 1, bottom: y + 1 }
-        0 <= index < plan.size
-          and (not @has(index) or is_ready(plan[index], @stretches[index - @first], pixel))
-      }
-    }
-  }
-}
-
 proof fn ready_for_what_shows(
-  plan: [Placement],
   pass: Pass,
   unhidden: [Unhidden],
   count: Int,
@@ -79,8 +30,8 @@ proof fn ready_for_what_shows(
   y: Int,
 ) {
   require rest.is_on_screen(), rest.top <= y < rest.bottom, 0 <= count < unhidden.size
-  require stand_for(unhidden, shapes_of(plan), rest),
-    pass.is_ready(plan, rest),
+  require stand_for(unhidden, pass.job.shapes, rest),
+    pass.bounds.has_crowd(pass.job.shapes, rest),
     pass.has(unhidden[count].index)
   require every span in spans {
     span.shape == unhidden[count].index and every x: Int {
@@ -90,43 +41,18 @@ proof fn ready_for_what_shows(
     }
   }
 
-  claim can_paint(plan, pass, spans, y, rest.right)
+  claim are_paintable(spans, pass, y, rest.right)
 
   prove every span in spans {
     (left, last) = (Int(span.run.left), span.run.right - 1)
     span.run.has(left)
       and span.run.has(last)
-      and sight(shapes_of(plan), 0, left, y).shapes.has(span.shape)
-      and sight(shapes_of(plan), 0, last, y).shapes.has(span.shape)
+      and sight(pass.job.shapes, 0, left, y).shapes.has(span.shape)
+      and sight(pass.job.shapes, 0, last, y).shapes.has(span.shape)
   } by {
     what_shows_stays_seen(unhidden, count + 1, span.run.left, y)
     what_shows_stays_seen(unhidden, count + 1, span.run.right - 1, y)
   }
-}
-
-spec fn is_ready_for_band(plan: [Placement], pass: Pass, band: Band) -> Bool {
-  pass.is_ready(plan, band.crowded_area())
-    and every strip in band.strips { are_ready(plan, pass, strip) }
-}
-
-spec fn bytes_of(stretch: Stretch?) -> Int {
-  if stretch is some(made) { made.bytes() } else { 0 }
-}
-
-proof fn within_their_counts(stretches: [Stretch?], counts: [Int]) {
-  require stretches.size == counts.size
-  require every at, made in stretches { bytes_of(made) <= counts[at] }
-  claim stretches.sum(made => bytes_of(made)) <= counts.sum()
-
-  if counts.size > 0 {
-    within_their_counts(stretches[..counts.size - 1], counts[..counts.size - 1])
-  }
-}
-
-// The color of some of the placements, which go from front to back, over `behind`.
-spec fn stacked(plan: [Placement], indexes: [Int], behind: u32?, x: Int, y: Int) -> u32? {
-  front = indexes.first() else return behind
-  laid_over(try plan.get(front), stacked(plan, indexes[1..], behind, x, y), x, y)
 }
 
 proof fn one_more_behind(
@@ -185,5 +111,16 @@ proof fn skipping_rows(rows: Int, stride: Int) {
       (at - rows * stride) / stride == at / stride - rows
         and (at - rows * stride) % stride == at % stride
     }
+  }
+}
+
+// Whether the spans of a row are within its width, and within the bounds that the pass is prepared
+// for.
+spec fn are_paintable(spans: [Span], pass: Pass, y: Int, width: Int) -> Bool {
+  require 0 <= y < 1 << 16
+
+  every span in spans {
+    part = Area { left: span.run.left, top: y, right: span.run.right, bottom: y + 1 }
+    part.right <= width and pass.bounds.has_part(span.shape, part)
   }
 }

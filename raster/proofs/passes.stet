@@ -2,67 +2,21 @@
 
 part of paint
 
-spec fn between(indexes: [Int], first: Int, end: Int) -> List<Int> {
-  indexes.filter(index => first <= index < end)
-}
-
-spec fn Pass.sight(self, plan: [Placement], x: Int, y: Int) -> Sight {
-  sight(shapes_of(plan), 0, x, y).only_if(any_covers(@wanted, x, y))
-}
-
-// What the pass makes of a pixel that was `before`. The first pass paints the background too.
-spec fn Pass.color_at(
-  self,
-  plan: [Placement],
-  background: u32,
-  before: u32,
-  x: Int,
-  y: Int,
-) -> u32? {
-  seen = @sight(plan, x, y)
-  behind = if @first == 0 and seen.is_open { background } else { before }
-  @laid(plan, seen.shapes, behind, x, y)
-}
-
-// The color of those of the placements that are in the pass, over `behind`.
-spec fn Pass.laid(self, plan: [Placement], indexes: [Int], behind: u32, x: Int, y: Int) -> u32? {
-  stacked(plan, between(indexes, @first, @end()), behind, x, y)
-}
-
-// Like the plain `is_painted`, for what one pass does.
-spec fn Pass.is_painted(
-  self,
-  plan: [Placement],
-  background: u32,
-  region: Area,
-  top: Int,
-  stride: Int,
-  before: [u32],
-  after: [u32],
-) -> Bool {
-  require stride > 0
-
-  after.size == before.size and every at, pixel in after {
-    (x, y) = (at % stride, top + at / stride)
-    if region.covers(x, y) {
-      allows(@color_at(plan, background, before[at], x, y), pixel)
-    } else {
-      pixel == before[at]
-    }
-  }
-}
-
 // A pixel's color once what's seen of the placements before `end` is painted.
-spec fn color_up_to(end: Int, plan: [Placement], background: u32, x: Int, y: Int) -> u32? {
-  seen = sight(shapes_of(plan), 0, x, y)
-  stacked(plan, between(seen.shapes, 0, end), if seen.is_open { background } else { none }, x, y)
+spec fn color_up_to(end: Int, job: Job, x: Int, y: Int) -> u32? {
+  seen = sight(job.shapes, 0, x, y)
+  stacked(
+    job.plan,
+    between(seen.shapes, 0, end),
+    if seen.is_open { job.background } else { none },
+    x,
+    y,
+  )
 }
 
 spec fn is_painted_up_to(
   end: Int,
-  plan: [Placement],
-  background: u32,
-  wanted: [Area],
+  job: Job,
   region: Area,
   stride: Int,
   before: [u32],
@@ -72,8 +26,8 @@ spec fn is_painted_up_to(
 
   after.size == before.size and every at, pixel in after {
     (x, y) = (at % stride, at / stride)
-    if region.covers(x, y) and any_covers(wanted, x, y) {
-      allows(color_up_to(end, plan, background, x, y), pixel)
+    if region.covers(x, y) and any_covers(job.wanted, x, y) {
+      allows(color_up_to(end, job, x, y), pixel)
     } else {
       pixel == before[at]
     }
@@ -141,87 +95,68 @@ proof fn stacking_in_two(
   }
 }
 
-proof fn one_more_pass_at(
-  plan: [Placement],
-  pass: Pass,
-  background: u32,
-  before: u32,
-  x: Int,
-  y: Int,
-) {
-  spec whole = color_up_to(pass.end(), plan, background, x, y)
+proof fn one_more_pass_at(pass: Pass, before: u32, x: Int, y: Int) {
+  spec whole = color_up_to(pass.end(), pass.job, x, y)
 
-  require any_covers(pass.wanted, x, y)
-  require pass.first == 0 or allows(color_up_to(pass.first, plan, background, x, y), before)
+  require any_covers(pass.job.wanted, x, y)
+  require pass.first == 0 or allows(color_up_to(pass.first, pass.job, x, y), before)
 
-  claim whole is none or whole == pass.color_at(plan, background, before, x, y)
+  claim whole is none or whole == pass.color_at(before, x, y)
 
-  seen = sight(shapes_of(plan), 0, x, y)
-  behind: u32? = if seen.is_open { background } else { none }
-  middle = if pass.first == 0 and seen.is_open { background } else { before }
-  sights_go_backward(shapes_of(plan), 0, x, y)
-  stacking_in_two(plan, seen.shapes, pass.first, pass.end(), behind, middle, x, y)
+  seen = sight(pass.job.shapes, 0, x, y)
+  behind: u32? = if seen.is_open { pass.job.background } else { none }
+  middle = if pass.first == 0 and seen.is_open { pass.job.background } else { before }
+  sights_go_backward(pass.job.shapes, 0, x, y)
+  stacking_in_two(pass.job.plan, seen.shapes, pass.first, pass.end(), behind, middle, x, y)
 }
 
 proof fn one_more_pass(
-  plan: [Placement],
   pass: Pass,
-  background: u32,
   region: Area,
   stride: Int,
   original: [u32],
   before: [u32],
   after: [u32],
 ) {
-  require stride > 0, pass.is_painted(plan, background, region, 0, stride, before, after)
+  require stride > 0, pass.has_painted(region, 0, stride, before, after)
   require if pass.first == 0 {
     before == original
   } else {
-    is_painted_up_to(pass.first, plan, background, pass.wanted, region, stride, original, before)
+    is_painted_up_to(pass.first, pass.job, region, stride, original, before)
   }
 
-  claim is_painted_up_to(pass.end(), plan, background, pass.wanted, region, stride, original, after)
+  claim is_painted_up_to(pass.end(), pass.job, region, stride, original, after)
 
   prove every at, pixel in after {
     if region.covers(at % stride, at / stride)
-        and any_covers(pass.wanted, at % stride, at / stride) {
-      allows(color_up_to(pass.end(), plan, background, at % stride, at / stride), pixel)
+        and any_covers(pass.job.wanted, at % stride, at / stride) {
+      allows(color_up_to(pass.end(), pass.job, at % stride, at / stride), pixel)
     }
   } by {
-    one_more_pass_at(plan, pass, background, before[at], at % stride, at / stride)
+    one_more_pass_at(pass, before[at], at % stride, at / stride)
   }
 }
 
-proof fn all_passes_at(plan: [Placement], background: u32, x: Int, y: Int) {
-  claim color_up_to(plan.size, plan, background, x, y) == color_at(plan, background, x, y)
+proof fn all_passes_at(job: Job, x: Int, y: Int) {
+  claim color_up_to(job.plan.size, job, x, y) == color_at(job.plan, job.background, x, y)
 
-  sights_go_backward(shapes_of(plan), 0, x, y)
-  hidden_shapes_dont_matter(plan, background, 0, x, y)
+  sights_go_backward(job.shapes, 0, x, y)
+  hidden_shapes_dont_matter(job.plan, job.background, 0, x, y)
 }
 
-proof fn all_passes(
-  plan: [Placement],
-  background: u32,
-  wanted: [Area],
-  region: Area,
-  stride: Int,
-  before: [u32],
-  after: [u32],
-) {
-  require stride > 0,
-    is_painted_up_to(plan.size, plan, background, wanted, region, stride, before, after)
-  claim is_painted(plan, background, wanted, region, stride, before, after)
+proof fn all_passes(job: Job, region: Area, stride: Int, before: [u32], after: [u32]) {
+  require stride > 0, is_painted_up_to(job.plan.size, job, region, stride, before, after)
+  claim is_painted(job.plan, job.background, job.wanted, region, stride, before, after)
 
   prove every at in 0..after.size {
     (x, y) = (at % stride, at / stride)
-    color_up_to(plan.size, plan, background, x, y) == color_at(plan, background, x, y)
+    color_up_to(job.plan.size, job, x, y) == color_at(job.plan, job.background, x, y)
   } by {
-    all_passes_at(plan, background, at % stride, at / stride)
+    all_passes_at(job, at % stride, at / stride)
   }
 }
 
 proof fn laying_in_two(
-  plan: [Placement],
   pass: Pass,
   front: [Int],
   back: [Int],
@@ -230,13 +165,11 @@ proof fn laying_in_two(
   x: Int,
   y: Int,
 ) {
-  spec whole = pass.laid(plan, front + back, behind, x, y)
+  spec whole = pass.laid(front + back, behind, x, y)
 
-  require allows(pass.laid(plan, back, behind, x, y), middle)
+  require allows(pass.laid(back, behind, x, y), middle)
 
-  claim whole is none or whole == pass.laid(plan, front, middle, x, y)
+  claim whole is none or whole == pass.laid(front, middle, x, y)
 
-  if front.size > 0 {
-    laying_in_two(plan, pass, front[1..], back, behind, middle, x, y)
-  }
+  if front.size > 0 { laying_in_two(pass, front[1..], back, behind, middle, x, y) }
 }
