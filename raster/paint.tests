@@ -1,6 +1,7 @@
-import ../buffer { Buffer }
+import ../buffer { Buffer, Format }
 import ./samples { Edge, Side, noise, stretched_over }
 import ./shapes { to_shapes }
+import ../opacity { Opacity }
 
 test "a frame is the same however few spans and stretches are kept" (
   drawn: [(Edge, Edge, Side, Side, Format, Bool, Opacity?)],

@@ -6,21 +6,6 @@ spec fn is_in_frame(region: Area, stride: Int, frame_size: Int) -> Bool {
     and (region.bottom - 1) * stride + region.right <= frame_size
 }
 
-// Whether there are some, and they're of one shape and go from left to right.
-spec fn is_batch(spans: [Span]) -> Bool {
-  spans.size > 0 and every j, span in spans {
-    span.shape == spans[0].shape and every i in 0..j { spans[i].run.right <= span.run.left }
-  }
-}
-
-spec fn laid_pixel(source: u32, format: Format, opacity: Opacity, behind: u32) -> u32 {
-  if opacity < 255 {
-    return blend_pixel(fade_pixel(source, format, opacity), behind)
-  }
-
-  if format is :xrgb or source >= 0xff00_0000 { source } else { blend_pixel(source, behind) }
-}
-
 proof fn ready_for_what_shows(
   pass: Pass,
   unhidden: [Unhidden],
@@ -111,16 +96,5 @@ proof fn skipping_rows(rows: Int, stride: Int) {
       (at - rows * stride) / stride == at / stride - rows
         and (at - rows * stride) % stride == at % stride
     }
-  }
-}
-
-// Whether the spans of a row are within its width, and within the bounds that the pass is prepared
-// for.
-spec fn are_paintable(spans: [Span], pass: Pass, y: Int, width: Int) -> Bool {
-  require 0 <= y < 1 << 16
-
-  every span in spans {
-    part = Area { left: span.run.left, top: y, right: span.run.right, bottom: y + 1 }
-    part.right <= width and pass.bounds.has_part(span.shape, part)
   }
 }

@@ -34,26 +34,6 @@ spec fn is_painted_up_to(
   }
 }
 
-proof fn a_batch_is_seen_once(spans: [Span], x: Int) {
-  require is_batch(spans)
-  claim shapes_at(spans, x)
-    == if any span in spans { span.run.has(x) } { [Int(spans[0].shape)] } else { [] }
-
-  if spans.size > 1 { a_batch_is_seen_once(spans[..spans.size - 1], x) }
-}
-
-proof fn one_more_batch(spans: [Span], first: Int, end: Int, pass: Pass) {
-  require 0 <= first < end <= spans.size, is_batch(spans[first..end])
-  claim every x: Int {
-    is_laid = pass.has(spans[first].shape) and any span in spans[first..end] { span.run.has(x) }
-    between(shapes_at(spans[first..], x), pass.first, pass.end())
-      == (if is_laid { [Int(spans[first].shape)] } else { [] })
-        + between(shapes_at(spans[end..], x), pass.first, pass.end())
-  } by {
-    a_batch_is_seen_once(spans[first..end], x)
-  }
-}
-
 spec fn go_backward(indexes: [Int]) -> Bool {
   every j in 0..indexes.size {
     every i in 0..j { indexes[i] > indexes[j] }
