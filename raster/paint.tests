@@ -1,7 +1,9 @@
 import ../buffer { Buffer, Format }
+import ../geometry { parts_within }
+import ../opacity { Opacity }
 import ./samples { Edge, Side, noise, stretched_over }
 import ./shapes { to_shapes }
-import ../opacity { Opacity }
+import ./strips { strips }
 
 test "a frame is the same however few spans and stretches are kept" (
   drawn: [(Edge, Edge, Side, Side, Format, Bool, Opacity?)],

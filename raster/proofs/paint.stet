@@ -1,43 +1,11 @@
+// Where a band's rows are in the frame, and why leaving out what's hidden changes no color.
+
 part of paint
 
 spec fn is_in_frame(region: Area, stride: Int, frame_size: Int) -> Bool {
   region.is_on_screen()
     and region.right <= stride
     and (region.bottom - 1) * stride + region.right <= frame_size
-}
-
-proof fn ready_for_what_shows(
-  pass: Pass,
-  unhidden: [Unhidden],
-  count: Int,
-  rest: Area,
-  spans: [Span],
-  y: Int,
-) {
-  require rest.is_on_screen(), rest.top <= y < rest.bottom, 0 <= count < unhidden.size
-  require stand_for(unhidden, pass.job.shapes, rest),
-    pass.bounds.has_crowd(pass.job.shapes, rest),
-    pass.has(unhidden[count].index)
-  require every span in spans {
-    span.shape == unhidden[count].index and every x: Int {
-      if span.run.has(x) {
-        unhidden[count].area.covers(x, y) and sight_of(unhidden[..count], x, y).is_open
-      }
-    }
-  }
-
-  claim are_paintable(spans, pass, y, rest.right)
-
-  prove every span in spans {
-    (left, last) = (Int(span.run.left), span.run.right - 1)
-    span.run.has(left)
-      and span.run.has(last)
-      and sight(pass.job.shapes, 0, left, y).shapes.has(span.shape)
-      and sight(pass.job.shapes, 0, last, y).shapes.has(span.shape)
-  } by {
-    what_shows_stays_seen(unhidden, count + 1, span.run.left, y)
-    what_shows_stays_seen(unhidden, count + 1, span.run.right - 1, y)
-  }
 }
 
 proof fn one_more_behind(
@@ -75,17 +43,6 @@ proof fn hidden_shapes_dont_matter(plan: [Placement], background: u32, first: In
     in_front = sight(shapes_of(plan), first + 1, x, y).shapes
     one_more_behind(plan, in_front, first, none, x, y)
     one_more_behind(plan, in_front, first, color_at(plan[..first], background, x, y), x, y)
-  }
-}
-
-proof fn one_row(row: Int, stride: Int, size: Int) {
-  require row >= 0, stride > 0
-  claim every at in 0..size {
-    if 0 <= at - row * stride < stride {
-      at / stride == row and at % stride == at - row * stride
-    } else {
-      at / stride != row
-    }
   }
 }
 

@@ -135,21 +135,3 @@ proof fn all_passes(job: Job, region: Area, stride: Int, before: [u32], after: [
     all_passes_at(job, at % stride, at / stride)
   }
 }
-
-proof fn laying_in_two(
-  pass: Pass,
-  front: [Int],
-  back: [Int],
-  behind: u32,
-  middle: u32,
-  x: Int,
-  y: Int,
-) {
-  spec whole = pass.laid(front + back, behind, x, y)
-
-  require allows(pass.laid(back, behind, x, y), middle)
-
-  claim whole is none or whole == pass.laid(front, middle, x, y)
-
-  if front.size > 0 { laying_in_two(pass, front[1..], back, behind, middle, x, y) }
-}
