@@ -1,26 +1,18 @@
 // Checks that windows which cost a client little can't make painting take a lot of memory.
 
 import hairline { Buffer, Length, Monitor, Scale, Scene, Window }
-import unix
+import ../test/support/checks { check_peak_memory }
 
 const monitor = Monitor { width: 3840, height: 2160, scale: Scale(1, 1) }
 const buffer_sizes = [(2, 2), (4000, 2000), (4_000_000, 1), (1, 4_000_000)]
 const window_sizes = [(1, 1), (3840, 1), (1, 2160), (900, 2160), (3840, 2160)]
 
-// For the whole process, whose frame and buffer take 64 MB.
+// For the whole process, whose frame and buffer take 65 MB.
 const max_megabytes = 400
-
-type TooLarge { what: Text, megabytes: Int }
-
-TooLarge is Shown {
-  fn text(self) -> Text { "{@what} took {@megabytes} MB" }
-}
 
 fn check_painting(windows: [Window], edit frame: [u32], what: Str) {
   Scene(windows).paint(monitor, edit frame)
-  :ok(_, _, peak) = Process.resource_usage() else panic("a process can measure itself")
-  megabytes = peak >> 20
-  if megabytes > max_megabytes { fail TooLarge { what, megabytes } }
+  check_peak_memory(what, max_megabytes)
 }
 
 // Shows one translucent buffer in as many windows as can be painted in about a second.

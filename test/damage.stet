@@ -1,7 +1,7 @@
 // Checks the time and memory that damage takes, when crowds of windows list crowds of rectangles.
 
 import hairline { Area, Buffer, Length, Monitor, Opacity, Scale, Scene, Window }
-import unix
+import ./support/checks { Wrong, check_peak_memory, check_time }
 
 const monitor = Monitor { width: 1920, height: 1080, scale: Scale(1, 1) }
 const max_time = 10s
@@ -10,12 +10,6 @@ const max_time = 10s
 const max_megabytes = 150
 
 const opaque: [u32] = [0xff11_2233]
-
-type Wrong { what: Text, problem: Text }
-
-Wrong is Shown {
-  fn text(self) -> Text { "{@what}: {@problem}" }
-}
 
 fn bar(id: Int, x: Int, y: Int, height: Length) -> Window {
   Window { id, x: i32(x), y: i32(y), width: 1, height, buffer: Buffer(opaque, 1, 1, :xrgb) }
@@ -43,9 +37,8 @@ fn check_crowd(what: Str, width: Length, height: Length, redrawn: [Area], opacit
   scene.paint_areas(monitor, edit frame, damage)
   time = Clock.monotonic() - start
 
-  :ok(_, _, peak) = Process.resource_usage() else panic("a process can measure itself")
-  if time >= max_time { fail Wrong { what, problem: "it took {time}" } }
-  if peak >= max_megabytes * 1_000_000 { fail Wrong { what, problem: "it took {peak} bytes" } }
+  check_time(what, time, max_time)
+  check_peak_memory(what, max_megabytes)
   if damage != [Area { ..monitor.area(), left: 3 }] {
     fail Wrong { what, problem: "the damage was {damage}" }
   }

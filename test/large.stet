@@ -1,17 +1,14 @@
 // Paints at sizes that are too slow for the unit tests, and on real threads, which those don't use.
 
 import hairline { Buffer, Length, Monitor, Opacity, Scale, Scene, Window }
-
-type Wrong { monitor: Monitor, what: Text }
-
-Wrong is Shown {
-  fn text(self) -> Text {
-    "{@what}, on a monitor of {@monitor.width} by {@monitor.height}"
-  }
-}
+import ./support/checks { Wrong }
 
 const glass: u32 = 0x8040_4040
 const glass_on_black: u32 = 0xff40_4040
+
+fn wrong_on(monitor: Monitor, problem: Str) -> Wrong {
+  Wrong { what: "a monitor of {monitor.width} by {monitor.height}", problem }
+}
 
 // Covers the monitor with rows of small translucent windows. A gap or an overlap changes the color.
 fn check_tiles(monitor: Monitor) {
@@ -27,7 +24,7 @@ fn check_tiles(monitor: Monitor) {
   })
 
   if Scene(rows).paint_all([monitor])[0].any(pixel => pixel != glass_on_black) {
-    fail Wrong { monitor, what: "tiles have a seam" }
+    fail wrong_on(monitor, "tiles have a seam")
   }
 }
 
@@ -39,7 +36,7 @@ fn paint_full_screen(monitor: Monitor, buffer: Buffer, opacity: Opacity = 255) -
 fn check_copy(monitor: Monitor) {
   pixels = List.filled_by(monitor.width * monitor.height, at => u32.wrap(at * 2_654_435_761))
   if paint_full_screen(monitor, Buffer(pixels, monitor.width, monitor.height, :xrgb)) != pixels {
-    fail Wrong { monitor, what: "a matching buffer was changed" }
+    fail wrong_on(monitor, "a matching buffer was changed")
   }
 }
 
@@ -47,7 +44,7 @@ fn check_stretch(monitor: Monitor, width: Length, height: Length) {
   pixels = List.filled(width * height, glass)
   frame = paint_full_screen(monitor, Buffer(pixels, width, height, :argb))
   if frame.any(pixel => pixel != glass_on_black) {
-    fail Wrong { monitor, what: "a flat buffer of {width} by {height} changed color" }
+    fail wrong_on(monitor, "a flat buffer of {width} by {height} changed color")
   }
 }
 
@@ -55,7 +52,7 @@ fn check_fade(monitor: Monitor, width: Length, height: Length) {
   pixels = List.filled(width * height, u32(0x0080_8080))
   frame = paint_full_screen(monitor, Buffer(pixels, width, height, :xrgb), opacity: 128)
   if frame.any(pixel => pixel != glass_on_black) {
-    fail Wrong { monitor, what: "a buffer of {width} by {height} was faded wrongly" }
+    fail wrong_on(monitor, "a buffer of {width} by {height} was faded wrongly")
   }
 }
 
@@ -72,7 +69,7 @@ fn check_crowd() {
 
   expected = List.filled_by(width * height, at => if at % 2 == 0 { u32(1) } else { glass_on_black })
   if Scene(windows).paint_all([monitor]) != [expected] {
-    fail Wrong { monitor, what: "a crowd of windows was painted wrongly" }
+    fail wrong_on(monitor, "a crowd of windows was painted wrongly")
   }
 }
 

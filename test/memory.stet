@@ -2,24 +2,16 @@
 // slow/memory.stet also tries piles of stretched windows, which take longer.
 
 import hairline { Buffer, Length, Monitor, Scale, Scene, Window }
-import unix
+import ./support/checks { check_peak_memory }
 
 // For the whole process.
 const max_megabytes = 150
 
 const glass = List.filled(3840, u32(0x8040_4040))
 
-type TooLarge { what: Text, megabytes: Int }
-
-TooLarge is Shown {
-  fn text(self) -> Text { "{@what} took {@megabytes} MB" }
-}
-
 fn check_painting(windows: [Window], width: Length, height: Length, what: Str) {
   _ = Scene(windows).paint_all([Monitor { width, height, scale: Scale(1, 1) }])
-  :ok(_, _, peak) = Process.resource_usage() else panic("a process can measure itself")
-  megabytes = peak / 1_000_000
-  if megabytes >= max_megabytes { fail TooLarge { what, megabytes } }
+  check_peak_memory(what, max_megabytes)
 }
 
 fn bar(x: Int, y: Int, height: Length) -> Window {

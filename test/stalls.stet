@@ -2,16 +2,10 @@
 
 import hairline { Area, Buffer, Format, Length, Monitor, Scale, Scene, Window }
 import random { Rng }
-import unix
+import ./support/checks { Wrong, check_time, cpu_time }
 
 const monitor = Monitor { width: 3840, height: 2160, scale: Scale(1, 1) }
 const gray: [u32] = [0x8040_4040]
-
-type Wrong { what: Text, problem: Text }
-
-Wrong is Shown {
-  fn text(self) -> Text { "{@what}: {@problem}" }
-}
 
 fn window(id: Int, x: Int, y: Int, width: Length, height: Length, format: Format) -> Window {
   Window { id, x: i32(x), y: i32(y), width, height, buffer: Buffer(gray, 1, 1, format) }
@@ -35,7 +29,7 @@ fn check_damage(what: Str, before: [Window], after: [Window], expected: [Area]) 
   damage = Scene(after).damage(monitor, record)
   time = Clock.monotonic() - start
   if damage != expected { fail Wrong { what, problem: "the damage was {damage}" } }
-  if time >= 5s { fail Wrong { what, problem: "it took {time}" } }
+  check_time(what, time, 5s)
 }
 
 fn check_reversed_columns() {
@@ -110,7 +104,7 @@ fn check_frame(what: Str, windows: [Window], expected: [u32], limit: Duration) {
   frames = Scene(windows).paint_all([monitor])
   time = Clock.monotonic() - start
   if frames[0] != expected { fail Wrong { what, problem: "a pixel is wrong" } }
-  if time >= limit { fail Wrong { what, problem: "it took {time}" } }
+  check_time(what, time, limit)
 }
 
 fn copies(count: Size, original: Window) -> List<Window> {
@@ -129,16 +123,11 @@ fn check_hidden_windows(pixels: [u32]) {
   check_frame("100,000 windows behind one", copies(100_000, wall[0]) + wall + front, expected, 5s)
 }
 
-// Returns the frame, and the time that all the cores spent on it, which other scripts don't change.
+// Returns the frame, and the time that all the cores spent on it.
 fn paint_and_count(windows: [Window]) -> (List<u32>, Duration) {
   start = cpu_time()
   frame = Scene(windows).paint_all([monitor])[0]
   (frame, cpu_time() - start)
-}
-
-fn cpu_time() -> Duration {
-  :ok(user, system, _) = Process.resource_usage() else panic("a process can measure itself")
-  Duration.from_ms((user + system) / 1000)
 }
 
 // Windows of any size add little to a frame's time, whatever hides them and whatever is in front.
