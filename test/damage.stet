@@ -1,34 +1,21 @@
 // Checks the time and memory that damage takes, when crowds of windows list crowds of rectangles.
 
-import hairline { Area, Buffer, Length, Monitor, Opacity, Scale, Scene, Window }
+import hairline { Area, Buffer, Length, Opacity, Scene, Window }
 import ./support/checks { Wrong, check_peak_memory, check_time }
+import ./support/scenes { crowded_frame, glass, monitor_1080 }
 
-const monitor = Monitor { width: 1920, height: 1080, scale: Scale(1, 1) }
+const monitor = monitor_1080
 const max_time = 10s
-
-// For the whole process.
 const max_megabytes = 150
-
-const opaque: [u32] = [0xff11_2233]
-
-fn bar(id: Int, x: Int, y: Int, height: Length) -> Window {
-  Window { id, x: i32(x), y: i32(y), width: 1, height, buffer: Buffer(opaque, 1, 1, :xrgb) }
-}
-
-// 40 panes fill the monitor. Bars hide the even columns, and dots make each row differ from the
-// last.
-fn crowd(buffer: Buffer, redrawn: [Area], opacity: Opacity) -> List<Window> {
-  List.filled_by(40, id => Window { id, width: 1920, height: 1080, buffer, redrawn, opacity })
-    + List.filled_by(1080, y => bar(40 + y, 1, y, 1))
-    + List.filled_by(960, x => bar(1120 + x, 2 * x, 0, 1080))
-}
 
 // Each pane's buffer has this size, and is redrawn from clear to gray, as it goes to this opacity.
 fn check_crowd(what: Str, width: Length, height: Length, redrawn: [Area], opacity: Opacity = 255) {
   clear = List.filled(width * height, u32(0))
-  gray = List.filled(width * height, u32(0x8040_4040))
-  before = crowd(Buffer(clear, width, height, :argb), [], 255)
-  after = crowd(Buffer(gray, width, height, :argb), redrawn, opacity)
+  gray = List.filled(width * height, glass)
+  pane = Window { id: 0, width: 1920, height: 1080, buffer: Buffer(clear, width, height, :argb) }
+  before = crowded_frame(pane)
+  after =
+    crowded_frame(Window { ..pane, buffer: Buffer(gray, width, height, :argb), redrawn, opacity })
   var frame = Scene(before).paint_all([monitor])[0]
 
   start = Clock.monotonic()

@@ -1,9 +1,9 @@
 // Paints at sizes that are too slow for the unit tests, and on real threads, which those don't use.
 
-import hairline { Buffer, Length, Monitor, Opacity, Scale, Scene, Window }
+import hairline { Area, Buffer, Length, Monitor, Opacity, Scale, Scene, Window }
 import ./support/checks { Wrong }
+import ./support/scenes { bars, columns, glass, panes, solid }
 
-const glass: u32 = 0x8040_4040
 const glass_on_black: u32 = 0xff40_4040
 
 fn wrong_on(monitor: Monitor, problem: Str) -> Wrong {
@@ -61,13 +61,10 @@ fn check_fade(monitor: Monitor, width: Length, height: Length) {
 fn check_crowd() {
   (width, height) = (8000, 200)
   monitor = Monitor { width, height, scale: Scale(1, 1) }
-  pixels = [glass, 1]
-  bar = Window { id: 0, width: 1, height, buffer: Buffer(pixels[1..], 1, 1, :xrgb) }
-  windows = [Window { id: 0, width, height, buffer: Buffer(pixels, 1, 1, :argb) }]
-    + List.filled_by(width / 2, x => Window { ..bar, x: i32(2 * x) })
-    + List.filled_by(height / 2, y => Window { ..bar, y: i32(2 * y), height: 1 })
-
-  expected = List.filled_by(width * height, at => if at % 2 == 0 { u32(1) } else { glass_on_black })
+  screen = monitor.area()
+  dots = bars(Area { ..screen, right: 1 }, :level, 1, 1, :xrgb)
+  windows = panes(1, screen) + columns(screen) + dots
+  expected = List.filled_by(width * height, at => if at % 2 == 0 { solid } else { glass_on_black })
   if Scene(windows).paint_all([monitor]) != [expected] {
     fail wrong_on(monitor, "a crowd of windows was painted wrongly")
   }

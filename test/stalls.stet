@@ -1,27 +1,14 @@
 // Checks that scenes which any client can make on every frame don't freeze the compositor.
 
-import hairline { Area, Buffer, Format, Length, Monitor, Scale, Scene, Window }
+import hairline { Area, Buffer, Format, Scene, Window }
 import random { Rng }
 import ./support/checks { Wrong, check_time, cpu_time }
-
-const monitor = Monitor { width: 3840, height: 2160, scale: Scale(1, 1) }
-const gray: [u32] = [0x8040_4040]
-
-fn window(id: Int, x: Int, y: Int, width: Length, height: Length, format: Format) -> Window {
-  Window { id, x: i32(x), y: i32(y), width, height, buffer: Buffer(gray, 1, 1, format) }
+import ./support/scenes {
+  Direction, bars, columns, glass, monitor_4k, numbered, panes, rows, solid, window,
 }
 
-fn columns() -> List<Window> {
-  List.filled_by(1920, i => window(i, 2 * i, 0, 1, 2160, :xrgb))
-}
-
-fn rows() -> List<Window> {
-  List.filled_by(1080, i => window(2000 + i, 0, 2 * i, 3840, 1, :argb))
-}
-
-fn panes(count: Size) -> List<Window> {
-  List.filled_by(count, i => window(4000 + i, 0, 0, 3840, 2160, :argb))
-}
+const monitor = monitor_4k
+const screen = monitor.area()
 
 fn check_damage(what: Str, before: [Window], after: [Window], expected: [Area]) {
   record = Scene(before).record(monitor)
@@ -33,37 +20,26 @@ fn check_damage(what: Str, before: [Window], after: [Window], expected: [Area]) 
 }
 
 fn check_reversed_columns() {
-  front = rows() + panes(1000)
-  check_damage("reversed columns", columns() + front, columns().reversed() + front, [])
+  back = numbered(columns(screen))
+  front = numbered(rows(screen) + panes(1000, screen), first_id: back.size)
+  check_damage("reversed columns", back + front, back.reversed() + front, [])
 
-  dot = [window(-1, 5, 5, 1, 1, :xrgb)]
-  var moved = columns()
+  dot = [window(5, 5, 1, 1, :xrgb, id: -1)]
+  var moved = copy back
   moved[0].x = 1
   check_damage(
     "reversed columns, of which one has moved",
-    columns() + front + dot,
+    back + front + dot,
     moved.reversed() + front + dot,
     [Area { left: 0, top: 0, right: 2, bottom: 2160 }],
   )
 }
 
-// Windows that don't overlap each other, and fill the area if they have no space between them.
-fn bars(area: Area, is_upright: Bool, width: Length, space: Size, format: Format) -> List<Window> {
-  Area { left, top, right, bottom } = area
-  (start, end) = if is_upright { (left, right) } else { (top, bottom) }
-  List.filled_by((end - start).ceil_div(width + space), i => {
-    at = start + i * (width + space)
-    if is_upright {
-      window(0, at, top, min(width, end - at), bottom - top, format)
-    } else {
-      window(0, left, at, right - left, min(width, end - at), format)
-    }
-  })
-}
+fn any_direction(edit rng: Rng) -> Direction { Direction.all[rng.below(2)] }
 
 // Most of the monitor, or all of it.
 fn any_area(edit rng: Rng) -> Area {
-  if rng.below(3) == 0 { return monitor.area() }
+  if rng.below(3) == 0 { return screen }
 
   (left, top) = (rng.below(900), rng.below(500))
   Area { left, top, right: 3840 - rng.below(900), bottom: 2160 - rng.below(500) }
@@ -73,10 +49,13 @@ fn any_area(edit rng: Rng) -> Area {
 fn any_sheets(edit rng: Rng) -> List<List<Window>> {
   if rng.below(3) == 0 {
     width = 700 + rng.below(3000)
-    return List.filled_by(500, _ => bars(any_area(edit rng), rng.below(2) == 0, width, 0, :argb))
+    return List.filled_by(
+      500,
+      _ => bars(any_area(edit rng), any_direction(edit rng), width, 0, :argb),
+    )
   }
 
-  [bars(any_area(edit rng), rng.below(2) == 0, 1, 1 + rng.below(2), Format.all[rng.below(2)])]
+  [bars(any_area(edit rng), any_direction(edit rng), 1, 1 + rng.below(2), Format.all[rng.below(2)])]
 }
 
 // However a crowd is made, it takes little time to find that shuffling its sheets changed nothing,
@@ -85,16 +64,16 @@ fn check_any_restack(seed: u32) {
   var rng = random.new(seed), before = List<Window>(), after = List<Window>()
   while before.size < 4000 {
     for sheet in any_sheets(edit rng) {
-      var numbered = List.filled_by(sheet.size, i => Window { ..sheet[i], id: before.size + i })
-      before.extend(numbered)
-      rng.shuffle(edit numbered)
-      after.extend(numbered)
+      var windows = numbered(sheet, first_id: before.size)
+      before.extend(windows)
+      rng.shuffle(edit windows)
+      after.extend(windows)
     }
   }
 
   (x, y) = (rng.below(3839), rng.below(2160))
-  before.push(window(-1, x, y, 1, 1, :xrgb))
-  after.push(window(-1, x + 1, y, 1, 1, :xrgb))
+  before.push(window(x, y, 1, 1, :xrgb, id: -1))
+  after.push(window(x + 1, y, 1, 1, :xrgb, id: -1))
   dots = Area { left: x, top: y, right: x + 2, bottom: y + 1 }
   check_damage("restack {seed}", before, after, [dots])
 }
@@ -107,20 +86,18 @@ fn check_frame(what: Str, windows: [Window], expected: [u32], limit: Duration) {
   check_time(what, time, limit)
 }
 
-fn copies(count: Size, original: Window) -> List<Window> {
-  List.filled_by(count, i => Window { ..original, id: 10_000 + i })
-}
-
 fn check_hidden_windows(pixels: [u32]) {
   buffer = Buffer(pixels, 3840, 2000, :xrgb)
-  stretched = copies(4000, Window { id: 0, width: 900, height: 2160, buffer })
-  wall = [window(-1, 0, 0, 3840, 2160, :xrgb)]
-  halves = [window(-1, 0, 0, 3840, 1080, :xrgb), window(-2, 0, 1080, 3840, 1080, :xrgb)]
-  front = panes(40) + columns()
+  stretched = List.filled(4000, Window { id: 0, width: 900, height: 2160, buffer })
+  wall = [window(0, 0, 3840, 2160, :xrgb)]
+  halves = [window(0, 0, 3840, 1080, :xrgb), window(0, 1080, 3840, 1080, :xrgb)]
+  front = panes(40, screen) + columns(screen)
   expected = Scene(wall + front).paint_all([monitor])[0]
   check_frame("stretched windows behind one", stretched + wall + front, expected, 5s)
   check_frame("stretched windows behind two", stretched + halves + front, expected, 5s)
-  check_frame("100,000 windows behind one", copies(100_000, wall[0]) + wall + front, expected, 5s)
+
+  pile = List.filled(100_000, wall[0])
+  check_frame("100,000 windows behind one", pile + wall + front, expected, 5s)
 }
 
 // Returns the frame, and the time that all the cores spent on it.
@@ -134,13 +111,13 @@ fn paint_and_count(windows: [Window]) -> (List<u32>, Duration) {
 fn check_any_hidden(seed: u32, pixels: [u32]) {
   var rng = random.new(seed)
   area = any_area(edit rng)
-  wall = bars(area, rng.below(2) == 0, [1, 7, 500][rng.below(3)], 0, :xrgb)
-  shown = wall + panes([0, 2, 6][rng.below(3)]) + columns() + rows()
-  hidden = List.filled_by(50_000, id => {
+  wall = bars(area, any_direction(edit rng), [1, 7, 500][rng.below(3)], 0, :xrgb)
+  shown = wall + panes([0, 2, 6][rng.below(3)], screen) + columns(screen) + rows(screen)
+  hidden = List.filled_by(50_000, _ => {
     (width, height) = [(1, 1), (3840, 2000), (1, 100_000), (100_000, 1)][rng.below(4)]
     (x, y) = (area.left + rng.below(900), area.top + rng.below(100))
     Window {
-      ..window(id, x, y, 1 + rng.below(area.right - x), area.bottom - y - rng.below(100), :argb),
+      ..window(x, y, 1 + rng.below(area.right - x), area.bottom - y - rng.below(100), :argb),
       buffer: Buffer(pixels, width, height, Format.all[rng.below(2)]),
     }
   })
@@ -155,9 +132,10 @@ fn check_any_hidden(seed: u32, pixels: [u32]) {
 }
 
 fn check_cut_window(pixels: [u32]) {
-  shrunk = Window { id: -1, width: 3840, height: 1, buffer: Buffer(pixels, 1, 16_000_000, :xrgb) }
-  dots = List.filled_by(1920, i => window(i, 2 * i, 0, 1, 1, :xrgb))
-  expected = List.filled_by(3840 * 2160, at => if at < 3840 { gray[0] } else { 0xff00_0000 })
+  shrunk = Window { id: 0, width: 3840, height: 1, buffer: Buffer(pixels, 1, 16_000_000, :xrgb) }
+  dots = columns(Area { ..screen, bottom: 1 })
+  top_row = List.filled_by(3840, x => if x % 2 == 0 { solid } else { glass })
+  expected = top_row + List.filled(3840 * 2159, u32(0xff00_0000))
   check_frame("a shrunk window behind dots", [shrunk] + dots, expected, 1s)
 }
 
@@ -166,11 +144,11 @@ fn check_cut_window(pixels: [u32]) {
 fn check_any_cut(seed: u32, pixels: [u32]) {
   var rng = random.new(seed)
   width = [1, 5, 100, 4000, 16_000_000][Int(seed) % 5]
-  area = Area { ..monitor.area(), bottom: 1 + rng.below(3) }
+  area = Area { ..screen, bottom: 1 + rng.below(3) }
   buffer = Buffer(pixels, width, pixels.size / width, :argb)
-  shrunk = copies(6, Window { id: 0, width: 3840, height: area.bottom, buffer })
-  glass = copies([0, 2000][rng.below(2)], window(0, 0, 0, 3840, area.bottom, :argb))
-  cover = glass + bars(area, true, [1, 1, 9, 20, 100][rng.below(5)], 1 + rng.below(2), :xrgb)
+  shrunk = List.filled(6, Window { id: 0, width: 3840, height: area.bottom, buffer })
+  pile = panes([0, 2000][rng.below(2)], area)
+  cover = pile + bars(area, :upright, [1, 1, 9, 20, 100][rng.below(5)], 1 + rng.below(2), :xrgb)
 
   apart = paint_and_count(shrunk).1 + paint_and_count(cover).1
   time = paint_and_count(shrunk + cover).1
@@ -180,7 +158,7 @@ fn check_any_cut(seed: u32, pixels: [u32]) {
 }
 
 fn main() {
-  pixels = List.filled(16_000_000, gray[0])
+  pixels = List.filled(16_000_000, glass)
   for seed in 0..6 { check_any_hidden(u32(seed), pixels) }
   for seed in 0..20 { check_any_cut(u32(seed), pixels) }
 
