@@ -1,4 +1,4 @@
-// Finds where two stacks differ in a crowded band, by following each pixel down the earlier stack.
+// Finds where two stacks differ in a crowded cell, by following each pixel down the earlier stack.
 //
 // Cutting up a crowd can make a cell for each pixel, with a list of all the pieces over it. Here a
 // pixel has just a depth, which says how far down the later stack it has got. It differs if it
@@ -13,11 +13,11 @@ import ../geometry { Area, any_covers }
 import ../runs { Run, columns_of }
 import ./search { Piece, differs, view }
 
-// A band's rows are followed side by side, one in each lane. Rows that have no piece's edge between
-// them share a lane.
+// A cell's rows are followed side by side, one in each lane of a vector. Rows that have no piece's
+// edge between them share a lane, so a cell of any height will do if it has few enough edges.
 const lane_count = 32
 
-type Lanes = [u32; lane_count]
+type PerLane = [u32; lane_count]
 
 // The cores share the tiles. A step that goes right across one is taken once, and not for each
 // column.
@@ -27,11 +27,16 @@ const tile_width = 64
 // known to differ, it's this for good.
 const lost: u32 = 0xffff_ffff
 
-// What a piece does to the pixels that it covers. It loses those that are deeper than `limit`, and
-// takes the others to `depth`, unless it's hidden there.
+// What a piece does to the pixels that it covers, which is to `advance` each of them.
 type Step { columns: Run, top: u16, bottom: u16, limit: u32, depth: u32 }
   claim @limit <= @depth
 
+// Returns a pixel's new depth, when a piece covers it at the depth `from`.
+// - If it's deeper than `limit`, it has already seen something that's behind this piece in the
+//   later stack. So the stacks differ there, and it's lost.
+// - If not, and it's odd, it has stopped at an opaque piece that hides this one in both stacks.
+// - Otherwise the piece shows, and takes it to `depth`.
+// It never goes back up, so a limit of `lost` and a depth of 0 leave any pixel as it is.
 inline fn advance(from: u32, limit: u32, depth: u32) -> u32 {
   if from > limit { lost } else if from % 2 == 1 { from } else { max(from, depth) }
 }
@@ -153,18 +158,18 @@ fn steps_for(before: [Piece], after: [Piece], area: Area) -> List<Step>? {
       }
     }
 
-    var depth = lost
+    var later_rank = lost
     if number_of(piece) is some(number)
         and positions.get(number) is some(at)
         and after[at] == piece {
       if is_met[at] { return none }
 
       is_met[at] = true
-      depth = rank(at, piece)
+      later_rank = rank(at, piece)
     }
 
-    prove depth == rank_in(after, piece)
-    steps.push(Step(piece, area, depth, depth))
+    prove later_rank == rank_in(after, piece)
+    steps.push(Step.for_earlier(piece, area, later_rank))
   }
 
   for count, piece in after {
@@ -178,7 +183,7 @@ fn steps_for(before: [Piece], after: [Piece], area: Area) -> List<Step>? {
       }
     }
 
-    if not is_met[count] { steps.push(Step(piece, area, rank(count, piece), lost)) }
+    if not is_met[count] { steps.push(Step.for_unmet(piece, area, rank(count, piece))) }
   }
 
   prove every x: Int {
@@ -218,6 +223,21 @@ fn number_of(piece: Piece) -> Size? {
   }
 }
 
+// An earlier piece takes a pixel to its rank in the later stack, unless the pixel is past that
+// already. If it isn't in that stack, its rank is `lost`, so it loses each pixel where it shows.
+fn Step.for_earlier(piece: Piece, area: Area, later_rank: u32) -> Step {
+  proved require area.is_on_screen(), piece.is_in(area)
+
+  Step(piece, area, limit: later_rank, depth: later_rank)
+}
+
+// A piece that's only in the later stack loses each pixel that didn't stop in front of it.
+fn Step.for_unmet(piece: Piece, area: Area, later_rank: u32) -> Step {
+  proved require area.is_on_screen(), piece.is_in(area)
+
+  Step(piece, area, limit: later_rank, depth: lost)
+}
+
 fn Step.new(piece: Piece, area: Area, limit: u32, depth: u32) -> Step {
   proved require area.is_on_screen(), piece.is_in(area), limit <= depth
 
@@ -231,10 +251,10 @@ fn lost_in(steps: [Step], edges: [Int], tile: Area) -> List<Area> {
   proved require every step in steps { edges.has(step.top) and edges.has(step.bottom) }
   claim are_lost(result, steps, tile)
 
-  var rows: Lanes = [0; lane_count]
+  var rows: PerLane = [0; lane_count]
   for lane in 0..edges.size - 1 { rows[lane] = u32(edges[lane]) }
 
-  var columns: [Lanes; tile_width] = [[0; lane_count]; tile_width]
+  var columns: [PerLane; tile_width] = [[0; lane_count]; tile_width]
   follow(steps, rows, tile.left, edit columns[..tile.right - tile.left])
 
   var found = List<Area>()
@@ -250,7 +270,7 @@ fn lost_in(steps: [Step], edges: [Int], tile: Area) -> List<Area> {
 }
 
 // Adds the runs of a lane's pixels that are lost. `strip` is where the lane is.
-fn push_lost(edit found: List<Area>, columns: [Lanes], lane: Size, strip: Area) {
+fn push_lost(edit found: List<Area>, columns: [PerLane], lane: Size, strip: Area) {
   proved require strip.is_on_screen(), columns.size == strip.right - strip.left, lane < lane_count
   proved require every part in found { part.is_on_screen() }
   claim every part in found { part.is_on_screen() }
@@ -283,7 +303,7 @@ fn push_lost(edit found: List<Area>, columns: [Lanes], lane: Size, strip: Area) 
 }
 
 // Takes all the steps in some columns, which begin at `left`. `rows` says where each lane is.
-simd fn follow(steps: [Step], rows: Lanes, left: Size, edit columns: [Lanes]) {
+simd fn follow(steps: [Step], rows: PerLane, left: Size, edit columns: [PerLane]) {
   proved require left < 1 << 16, 0 < columns.size <= tile_width
   proved require every column in columns {
     every lane in 0..lane_count { column[lane] == 0 }
@@ -320,9 +340,9 @@ simd fn follow(steps: [Step], rows: Lanes, left: Size, edit columns: [Lanes]) {
 }
 
 // What some steps in a row do to each lane. By default, that's nothing.
-data Move { limits: Lanes = [lost; lane_count], depths: Lanes = [0; lane_count] }
+data Move { limits: PerLane = [lost; lane_count], depths: PerLane = [0; lane_count] }
 
-inline fn Move.new(step: Step, rows: Lanes) -> Move {
+inline fn Move.new(step: Step, rows: PerLane) -> Move {
   claim every lane in 0..lane_count {
     (result.limits[lane], result.depths[lane])
       == if step.top <= rows[lane] < step.bottom { (step.limit, step.depth) } else { (lost, 0) }
@@ -350,7 +370,7 @@ inline fn Move.add(edit self, next: Move) {
   }
 }
 
-inline fn Move.make(self, edit columns: [Lanes]) {
+inline fn Move.make(self, edit columns: [PerLane]) {
   claim every at, column in columns {
     every lane in 0..lane_count { column[lane] == @moved((old columns)[at], lane) }
   }

@@ -19,19 +19,19 @@ fn plainly_seen(pieces: [Piece], x: Int, y: Int) -> List<Piece> {
   copy over.first_items(last + 1)
 }
 
-test "a band of several tiles has each pixel that differs once, in order" (seed: u32) {
+test "a cell of several tiles has each pixel that differs once, in order" (seed: u32) {
   var rng = random.new(seed)
-  band = Area { left: 3, top: 2, right: 140, bottom: 34 }
+  cell = Area { left: 3, top: 2, right: 140, bottom: 34 }
   before = List.filled_by(1 + rng.below(12), number => any_piece(edit rng, number))
   var after = copy before
   for _ in 0..rng.below(4) { after.swap(rng.below(after.size), rng.below(after.size)) }
   if rng.below(3) == 0 { after[rng.below(after.size)] = any_piece(edit rng, 99) }
 
-  found = scan(before, after, band) else panic("32 rows fit in the lanes")
+  found = scan(before, after, cell) else panic("32 rows fit in the lanes")
   for _ in 0..150 {
     (x, y) = (rng.below(143), rng.below(36))
     (was, now) = (plainly_seen(before, x, y), plainly_seen(after, x, y))
-    is_different = band.has(x, y) and (was != now or now.any(piece => piece.content is :changed))
+    is_different = cell.has(x, y) and (was != now or now.any(piece => piece.content is :changed))
     expect found.count(area => area.has(x, y)) == Int(is_different)
   }
 

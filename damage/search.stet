@@ -2,7 +2,7 @@
 //
 // It cuts the monitor in two at a rectangle's edge, and then each half, keeping just the rectangles
 // that can be seen in it. A half whose stacks are the same is dropped, so the work goes where the
-// changes are. A band that's crowded isn't cut any further, but is scanned.
+// changes are. A cell that's crowded is scanned instead, once its rows fit in the scan's lanes.
 
 part proofs/search
 

@@ -93,13 +93,30 @@ fn narrow(buffer: Buffer, rows: Filter, columns: Filter) -> List<u32> {
   narrowed
 }
 
+// These three are rough costs, which only decide the speed and never a pixel.
+//
+// Columns are mixed in blocks of 8. Stopping and starting again can waste most of a block on each
+// side of a gap, so it saves nothing on one that's up to two blocks wide.
+const always_bridged = 16
+
+// Starting again also goes back to each source row that's mixed, and reads some columns twice. That
+// counts as this many columns for each row, since a gap's are made once however many rows there
+// are.
+const bridged_per_source_row = 16
+
+// But the source under a gap is read in each of those rows, which is only cheap while it's less
+// than a couple of cache lines.
+const cheap_source_columns = 32
+
 // Whether it's cheaper to make the columns from `left` up to `right`, and waste them, than to stop
-// and start again after them. Starting again reads some source columns twice, for each source row.
+// and start again after them.
 pub inline fn Stretch.should_bridge(self, left: Int, right: Int) -> Bool {
   require @part.left <= left <= right < @part.right
 
   source_columns = @columns.starts[right - @part.left] - @columns.starts[left - @part.left]
-  right - left <= 16 or (right - left <= 16 * @rows.taps and source_columns < 32)
+  right - left <= always_bridged
+    or (right - left <= bridged_per_source_row * @rows.taps
+      and source_columns < cheap_source_columns)
 }
 
 // Passes `receive` the pixels from `left` up to `right` in the monitor's row `y`.

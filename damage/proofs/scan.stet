@@ -21,7 +21,7 @@ spec fn are_lost(areas: [Area], steps: [Step], within: Area) -> Bool {
   }
 }
 
-spec fn Move.moved(self, column: Lanes, lane: Int) -> u32 {
+spec fn Move.moved(self, column: PerLane, lane: Int) -> u32 {
   require 0 <= lane < lane_count
 
   advance(column[lane], @limits[lane], @depths[lane])
