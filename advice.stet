@@ -19,7 +19,7 @@ pub spec fn Advice.suits(self, rect: Rect, monitors: [Monitor]) -> Bool {
     and @height == max(area.bottom - area.top, 1)
 }
 
-// Whether no monitor shows more of the rectangle than the chosen one. Of those that show as much,
+// Whether no monitor has more of the rectangle than the chosen one. Of those that have as much,
 // none has a larger scale, and none before it has an equal one.
 spec fn is_main(chosen: Int, rect: Rect, monitors: [Monitor]) -> Bool {
   main = monitors.get(chosen) else return false
@@ -37,7 +37,8 @@ spec fn beats(a: Monitor, b: Monitor, rect: Rect) -> Bool {
       and a.scale.numerator * b.scale.denominator > b.scale.numerator * a.scale.denominator)
 }
 
-pub spec fn is_shown(monitor: Monitor, rect: Rect) -> Bool {
+// Whether any of the rectangle is within the monitor's logical size, even if it snaps to no pixels.
+pub spec fn has_logical_area(monitor: Monitor, rect: Rect) -> Bool {
   (width, height) = monitor.logical_size()
   -rect.width < rect.x - monitor.x < width and -rect.height < rect.y - monitor.y < height
 }
@@ -49,9 +50,9 @@ spec fn units_on(monitor: Monitor, rect: Rect) -> Int {
     * count_within(rect.y - monitor.y, rect.height, height)
 }
 
-// Returns none if no monitor shows any of the window.
+// Returns none if none of the window is within any monitor's logical size.
 pub fn advise(id: Int, rect: Rect, monitors: [Monitor]) -> Advice? {
-  claim (result is none) == every monitor in monitors { not is_shown(monitor, rect) }
+  claim (result is none) == every monitor in monitors { not has_logical_area(monitor, rect) }
   claim if result is some(advice) { advice.id == id and advice.suits(rect, monitors) }
   claim if result is some(advice) { advice.width >= 1 and advice.height >= 1 }
 
@@ -73,10 +74,10 @@ pub fn advise(id: Int, rect: Rect, monitors: [Monitor]) -> Advice? {
   Advice { id, monitor: index, scale: monitors[index].scale, width, height }
 }
 
-// Finds the monitor that shows most of the rectangle. A tie goes to the larger scale, since a
+// Finds the monitor that has most of the rectangle. A tie goes to the larger scale, since a
 // buffer looks better shrunk than enlarged, and then to the first in the list.
 fn main_monitor(rect: Rect, monitors: [Monitor]) -> Size? {
-  claim (result is none) == every monitor in monitors { not is_shown(monitor, rect) }
+  claim (result is none) == every monitor in monitors { not has_logical_area(monitor, rect) }
   claim if result is some(chosen) { is_main(chosen, rect, monitors) }
 
   if monitors.is_empty() { return none }
@@ -97,12 +98,12 @@ fn main_monitor(rect: Rect, monitors: [Monitor]) -> Size? {
   }
 
   prove every other in monitors {
-    if is_shown(other, rect) { is_shown(monitors[best], rect) }
+    if has_logical_area(other, rect) { has_logical_area(monitors[best], rect) }
   } by {
-    the_shown_beat_the_rest(other, monitors[best], rect)
+    some_area_beats_none(other, monitors[best], rect)
   }
 
-  if shown_area(monitors[best], rect) == 0 { none } else { best }
+  if logical_area_on(monitors[best], rect) == 0 { none } else { best }
 }
 
 fn is_better(a: Monitor, b: Monitor, rect: Rect) -> Bool {
@@ -111,7 +112,7 @@ fn is_better(a: Monitor, b: Monitor, rect: Rect) -> Bool {
   // A long sliver can have a large area and still snap to no pixels, and then it isn't seen.
   if has_pixels(a, rect) != has_pixels(b, rect) { return has_pixels(a, rect) }
 
-  (on_a, on_b) = (shown_area(a, rect), shown_area(b, rect))
+  (on_a, on_b) = (logical_area_on(a, rect), logical_area_on(b, rect))
   on_a > on_b or (on_a == on_b and is_larger(a.scale, b.scale))
 }
 
@@ -127,9 +128,9 @@ fn is_larger(a: Scale, b: Scale) -> Bool {
 }
 
 // Returns the area of the part of the rectangle that's within the monitor's logical size.
-fn shown_area(monitor: Monitor, rect: Rect) -> Int {
+fn logical_area_on(monitor: Monitor, rect: Rect) -> Int {
   claim result == units_on(monitor, rect)
-  claim if is_shown(monitor, rect) { result > 0 } else { result == 0 }
+  claim if has_logical_area(monitor, rect) { result > 0 } else { result == 0 }
 
   (width, height) = monitor.logical_size()
   overlap(rect.x - monitor.x, rect.width, width) * overlap(rect.y - monitor.y, rect.height, height)

@@ -8,6 +8,7 @@ must terminate
 import ./advice
 import ./buffer
 import ./damage/record as records
+import ./damage/rule { is_damage }
 import ./geometry
 import ./opacity
 import ./placement
@@ -132,7 +133,7 @@ pub fn Scene.record(self, monitor: Monitor) -> Record {
 pub fn Scene.damage(self, monitor: Monitor, record: read Record?) -> List<Area> {
   claim result.size <= 256
   claim if record is some(earlier) {
-    records.is_damage(result, earlier, @record(monitor), @layers, monitor)
+    is_damage(result, earlier, @record(monitor), @layers, monitor)
   } else {
     result == [monitor.area()]
   }
@@ -150,7 +151,7 @@ pub fn Scene.plan(self, monitor: Monitor) -> List<Placement> {
   @layers.filter_map(layer => placement.place(layer, monitor))
 }
 
-// Tells each window the scale of the monitor that shows most of it, and the size of buffer that
+// Tells each window the scale of the monitor that has most of it, and the size of buffer that
 // would be copied there. A window that's on no monitor gets no advice, and should keep its last.
 pub fn Scene.advise(self, monitors: [Monitor]) -> List<Advice> {
   @layers.filter_map(layer => advice.advise(layer.window.id, layer.rect, monitors))

@@ -198,13 +198,13 @@ spec fn has_center(located: Located, monitor: Monitor, x: Int, y: Int) -> Bool {
 }
 
 // Each window that's on a monitor gets one piece of advice, which suits it, and no other gets any.
-pub proof fn every_shown_window_is_advised(
+pub proof fn every_window_on_a_monitor_is_advised(
   windows: [Window],
   background: u32,
   monitors: [Monitor],
 ) {
   claim are_advised(
-    shown_on(monitors, locate(windows)),
+    on_any_of(monitors, locate(windows)),
     Scene(windows, background).advise(monitors),
     monitors,
   )
@@ -212,15 +212,15 @@ pub proof fn every_shown_window_is_advised(
   all_are_advised(locate(windows), monitors)
 }
 
-spec fn are_advised(shown: [Located], given: [Advice], monitors: [Monitor]) -> Bool {
-  given.size == shown.size and every index, located in shown {
+spec fn are_advised(all: [Located], given: [Advice], monitors: [Monitor]) -> Bool {
+  given.size == all.size and every index, located in all {
     located.layer() is some(layer)
       and given[index].id == layer.window.id
       and given[index].suits(layer.rect, monitors)
   }
 }
 
-spec fn shown_on(monitors: [Monitor], all: [Located]) -> List<Located> {
+spec fn on_any_of(monitors: [Monitor], all: [Located]) -> List<Located> {
   all.filter(located => any monitor in monitors { is_on(monitor, located) })
 }
 

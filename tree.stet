@@ -7,7 +7,8 @@ import ./geometry { Area, Coordinate, Length, Rect }
 import ./opacity { Opacity, times }
 
 pub data Window {
-  // The caller's name for the window, which is only passed back.
+  // The caller's name for the window, which plans and advice pass back. Damage matches windows from
+  // one scene to the next by it, so each window with a buffer should keep one of its own.
   id: Int,
 
   // Its logical position, from its parent's top left corner, or on the desktop if it has no parent.

@@ -5,13 +5,15 @@ part proofs/record
 must not panic
 
 import ../buffer { Format }
-import ../geometry { Area, Length, Monitor, any_covers }
+import ../geometry { Area, Length, Monitor }
 import ../opacity { Opacity, is_opaque }
 import ../placement { Placement, place }
 import ../tree { Layer }
 import ./outline { differences, is_difference }
 import ./reach { reach }
-import ./rule { any_reaches, drawn_ids, is_redrawn, is_see_through, looks_of, showing }
+import ./rule {
+  any_reaches, drawn_ids, is_damage, is_damaged, is_redrawn, is_see_through, looks_of, showing,
+}
 import ./search { Content, Piece, View, view }
 
 // All that decides what a window paints, apart from its pixels.
@@ -31,7 +33,12 @@ pub fn look_of(placed: Placement) -> Look {
 
 // What a scene showed on a monitor. It borrows nothing, so it outlives the windows and their
 // pixels.
-pub type Record { screen: Area, background: u32, looks: List<Look>, shared_ids: Set<Int> }
+pub type Record {
+  internal readonly screen: Area,
+  internal readonly background: u32,
+  internal readonly looks: List<Look>,
+  internal readonly shared_ids: Set<Int>,
+}
 
 pub spec fn is_record_of(
   made: Record,
@@ -70,54 +77,6 @@ fn repeated(ids: [Int]) -> Set<Int> {
   }
 
   again
-}
-
-pub spec fn is_damaged(
-  earlier: Record,
-  now: Record,
-  layers: [Layer],
-  monitor: Monitor,
-  x: Int,
-  y: Int,
-) -> Bool {
-  (was, shown) = (showing(earlier.looks, x, y), showing(now.looks, x, y))
-  now.screen.covers(x, y)
-    and (earlier.screen != now.screen
-      or was.looks != shown.looks
-      or (shown.has_background and earlier.background != now.background)
-      or is_redrawn(layers, monitor, x, y)
-      or any look in shown.looks {
-        earlier.shared_ids.has(look.id) or now.shared_ids.has(look.id)
-      })
-}
-
-// Whether the areas have just the damaged pixels, or are the smallest area that encloses those.
-pub spec fn is_damage(
-  areas: [Area],
-  earlier: Record,
-  now: Record,
-  layers: [Layer],
-  monitor: Monitor,
-) -> Bool {
-  (every x: Int {
-    every y: Int {
-      if is_damaged(earlier, now, layers, monitor, x, y) { any_covers(areas, x, y) }
-    }
-  })
-    and ((every x: Int {
-      every y: Int {
-        if any_covers(areas, x, y) { is_damaged(earlier, now, layers, monitor, x, y) }
-      }
-    })
-      or (areas is [bounds]
-        and (any x: Int { is_damaged(earlier, now, layers, monitor, x, bounds.top) })
-        and (any x: Int {
-          is_damaged(earlier, now, layers, monitor, x, bounds.bottom - 1)
-        })
-        and (any y: Int { is_damaged(earlier, now, layers, monitor, bounds.left, y) })
-        and (any y: Int {
-          is_damaged(earlier, now, layers, monitor, bounds.right - 1, y)
-        })))
 }
 
 // `now` is the record of these layers on this monitor.

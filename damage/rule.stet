@@ -1,11 +1,60 @@
 // When a pixel is damaged, in the words that the claims use.
 
 import ../buffer { Format }
-import ../geometry { Area, Monitor }
+import ../geometry { Area, Monitor, any_covers }
 import ../opacity { Opacity }
 import ../placement { Placement, place }
 import ../tree { Layer }
-import ./record { Look, look_of }
+import ./record { Look, Record, look_of }
+
+// The rule that NOTES.md gives. `now` is the record of these layers on this monitor.
+pub spec fn is_damaged(
+  earlier: Record,
+  now: Record,
+  layers: [Layer],
+  monitor: Monitor,
+  x: Int,
+  y: Int,
+) -> Bool {
+  (was, shown) = (showing(earlier.looks, x, y), showing(now.looks, x, y))
+  now.screen.covers(x, y)
+    and (earlier.screen != now.screen
+      or was.looks != shown.looks
+      or (shown.has_background and earlier.background != now.background)
+      or is_redrawn(layers, monitor, x, y)
+      or any look in shown.looks {
+        earlier.shared_ids.has(look.id) or now.shared_ids.has(look.id)
+      })
+}
+
+// Whether the areas have just the damaged pixels, or are the smallest area that encloses those.
+pub spec fn is_damage(
+  areas: [Area],
+  earlier: Record,
+  now: Record,
+  layers: [Layer],
+  monitor: Monitor,
+) -> Bool {
+  (every x: Int {
+    every y: Int {
+      if is_damaged(earlier, now, layers, monitor, x, y) { any_covers(areas, x, y) }
+    }
+  })
+    and ((every x: Int {
+      every y: Int {
+        if any_covers(areas, x, y) { is_damaged(earlier, now, layers, monitor, x, y) }
+      }
+    })
+      or (areas is [bounds]
+        and (any x: Int { is_damaged(earlier, now, layers, monitor, x, bounds.top) })
+        and (any x: Int {
+          is_damaged(earlier, now, layers, monitor, x, bounds.bottom - 1)
+        })
+        and (any y: Int { is_damaged(earlier, now, layers, monitor, bounds.left, y) })
+        and (any y: Int {
+          is_damaged(earlier, now, layers, monitor, bounds.right - 1, y)
+        })))
+}
 
 pub spec fn looks_of(layers: [Layer], monitor: Monitor) -> List<Look> {
   layers.filter_map(layer => place(layer, monitor).map(placed => look_of(placed)))

@@ -14,17 +14,19 @@ proof fn counting_by_ends(start: Int, length: Int, limit: Int) {
 
 proof fn pixels_have_area(monitors: [Monitor], rect: Rect) {
   claim every monitor in monitors {
-    monitor.snap(rect).intersection(monitor.area()).is_empty() or is_shown(monitor, rect)
+    monitor.snap(rect).intersection(monitor.area()).is_empty() or has_logical_area(monitor, rect)
   } by {
     geometry.pixels_are_within_the_logical_size(monitor, rect)
   }
 }
 
-proof fn the_shown_beat_the_rest(a: Monitor, b: Monitor, rect: Rect) {
-  claim if is_shown(a, rect) and not is_shown(b, rect) { beats(a, b, rect) }
+proof fn some_area_beats_none(a: Monitor, b: Monitor, rect: Rect) {
+  claim if has_logical_area(a, rect) and not has_logical_area(b, rect) { beats(a, b, rect) }
 
   geometry.pixels_are_within_the_logical_size(b, rect)
-  prove if is_shown(a, rect) and not is_shown(b, rect) { shown_area(a, rect) > shown_area(b, rect) }
+  prove if has_logical_area(a, rect) and not has_logical_area(b, rect) {
+    logical_area_on(a, rect) > logical_area_on(b, rect)
+  }
 }
 
 proof fn smaller_sides_have_less_area(a: Size, b: Size, width: Size, height: Size) {
@@ -49,6 +51,6 @@ pub proof fn filling_is_the_most(rect: Rect, own: Size, monitors: [Monitor], giv
     rect.width,
     rect.height,
   )
-  prove shown_area(monitors[own], rect) == rect.width * rect.height
+  prove logical_area_on(monitors[own], rect) == rect.width * rect.height
   prove not beats(monitors[own], main, rect)
 }

@@ -24,7 +24,7 @@ proof fn filling_covers_the_monitor(window: Window, monitor: Monitor) {
 
 proof fn all_are_advised(all: [Located], monitors: [Monitor]) {
   claim are_advised(
-    shown_on(monitors, all),
+    on_any_of(monitors, all),
     layers_of(all).filter_map(layer => advise(layer.window.id, layer.rect, monitors)),
     monitors,
   )
@@ -32,7 +32,8 @@ proof fn all_are_advised(all: [Located], monitors: [Monitor]) {
   if all.last() is some(last) {
     all_are_advised(all[..all.size - 1], monitors)
     prove every monitor in monitors {
-      is_on(monitor, last) == (last.layer() is some(layer) and advice.is_shown(monitor, layer.rect))
+      is_on(monitor, last)
+        == (last.layer() is some(layer) and advice.has_logical_area(monitor, layer.rect))
     }
   }
 }

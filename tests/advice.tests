@@ -41,13 +41,13 @@ test "a window gets the same advice once it has a buffer" {
     == [Advice { id: 7, monitor: 1, scale: Scale(2, 1), width: 200, height: 200 }]
 }
 
-test "a window that no monitor shows gets no advice" {
+test "a window that's on no monitor gets no advice" {
   expect advice_at(0, []) is none
   expect advice_at(each(-100, 800), [coarse]) is none
   expect advice_at(each(-99, 799), [coarse])?.monitor == 0
 }
 
-test "a monitor that has no pixel of a window loses to one that has some" {
+test "a window that begins where two monitors meet is advised the second" {
   // The left one's pixels run out at 2194, where the right one begins, though it's 2194.29 wide.
   left = Monitor { width: 3840, height: 2160, scale: Scale(7, 4) }
   right = Monitor { x: 2194, width: 1920, height: 1080, scale: Scale(5, 4) }
@@ -58,10 +58,13 @@ test "a monitor that has no pixel of a window loses to one that has some" {
     == [Advice { id: 7, monitor: 1, scale: Scale(5, 4), width: 60, height: 500 }]
 }
 
-test "so it does if it has more of the window's area" {
+test "a monitor that has no pixel of a window loses to one that has some, despite its area" {
   sliver = Window { id: 7, width: 1, height: 400 }
   small = Monitor { width: 10, height: 10, scale: Scale(1, 1) }
-  expect Scene([sliver]).advise([Monitor { ..coarse, scale: Scale(1, 4) }, small])[0].monitor == 1
+  large = Monitor { ..coarse, scale: Scale(1, 4) }
+  expect units_on(sliver, large) > units_on(sliver, small)
+  expect not is_seen(sliver, large)
+  expect Scene([sliver]).advise([large, small])[0].monitor == 1
 }
 
 // The laptop's pixels reach to 1706.67, and its logical size is 1707 by 960.
@@ -131,7 +134,7 @@ type Term = Int where 1 <= it <= 4
 data SmallRect { x: Position, y: Position, width: Side, height: Side }
 
 // Counts the window's logical units that are within the monitor's logical size.
-fn units_shown(window: Window, monitor: Monitor) -> Int {
+fn units_on(window: Window, monitor: Monitor) -> Int {
   (width, height) = monitor.logical_size()
   (left, top) = (Int(window.x - monitor.x), Int(window.y - monitor.y))
   var count = 0
@@ -168,7 +171,7 @@ test "the advice agrees with counting units" (
   ranks = List.filled_by(3, index => {
     monitor = monitors[index]
     twelfths = 12 * monitor.scale.numerator / monitor.scale.denominator
-    (is_seen(window, monitor), units_shown(window, monitor), twelfths, -index)
+    (is_seen(window, monitor), units_on(window, monitor), twelfths, -index)
   })
 
   advice = Scene([window]).advise(monitors).first()
