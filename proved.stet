@@ -1,6 +1,7 @@
-// The rules that compare several calls.
+// The rules that compare several calls, by subject. Those about one call are claims on the methods
+// in hairline.stet. proofs/terms.stet defines the words here, and the other parts have lemmas.
 
-part proofs/repaint, proofs/scene
+part proofs/terms, proofs/scene, proofs/repaint
 
 import ./advice { Advice, advise }
 import ./buffer { BadLayout, Buffer, Format, is_layout }
@@ -16,10 +17,7 @@ import ./raster/blend { blend_pixel, fade_pixel }
 import ./raster/picture { allows, color_at, own_color }
 import ./tree { Layer, Located, Window, distant_ids_of, layers_of, locate }
 
-pub proof fn neighbors_share_an_edge(monitor: Monitor, a: Rect, b: Rect) {
-  claim if a.x + a.width == b.x { monitor.snap(a).right == monitor.snap(b).left }
-  claim if a.y + a.height == b.y { monitor.snap(a).bottom == monitor.snap(b).top }
-}
+// ---- Snapping ----
 
 // A monitor's pixel goes to just those rectangles that its center is in. So however windows tile a
 // part of the desktop, no pixel there is left out, and none is given to two of them.
@@ -30,137 +28,6 @@ pub proof fn a_pixel_goes_by_its_center(monitor: Monitor, rect: Rect, x: i32, y:
   claim if monitor.area().has(x, y) {
     monitor.snap(rect).has(x, y) == monitor.round(rect).has(x, y)
   }
-}
-
-// The last logical edge goes to the last pixel edge, and every other goes to the nearest.
-pub proof fn only_the_last_edge_is_moved(monitor: Monitor, rect: Rect) {
-  spec (snapped, rounded) = (monitor.snap(rect), monitor.round(rect))
-  spec (last_x, last_y) =
-    (monitor.x + monitor.logical_size().0, monitor.y + monitor.logical_size().1)
-
-  claim snapped.left == if rect.x == last_x { monitor.width } else { rounded.left }
-  claim snapped.top == if rect.y == last_y { monitor.height } else { rounded.top }
-  claim snapped.right == if rect.x + rect.width == last_x { monitor.width } else { rounded.right }
-  claim snapped.bottom
-    == if rect.y + rect.height == last_y { monitor.height } else { rounded.bottom }
-}
-
-// Whether start < (pixel + 1/2) / scale <= start + length.
-spec fn holds_center(scale: Scale, start: Int, length: Int, pixel: Int) -> Bool {
-  center = (2 * pixel + 1) * scale.denominator
-  2 * start * scale.numerator < center <= 2 * (start + length) * scale.numerator
-}
-
-pub proof fn taking_the_advice_is_sharp(layer: Layer, monitors: [Monitor]) {
-  claim if advise(layer.window.id, layer.rect, monitors) is some(advised)
-      and layer.window.buffer is some(drawn)
-      and (drawn.width, drawn.height) == (advised.width, advised.height)
-      and place(layer, monitors[advised.monitor]) is some(placed) {
-    placed.method is :copied
-  }
-}
-
-// A caller can pass on any numbers that a client or the advice gives it. They're taken if they're
-// in range and the pixels fit them, and are otherwise refused.
-pub fn any_size_of_buffer_is_safe(
-  pixels: [u32],
-  width: Int,
-  height: Int,
-  format: Format,
-  stride: Int?,
-) -> Buffer fails BadLayout {
-  claim never panics
-  claim succeeds == is_layout(pixels.size, width, height, stride else width)
-
-  Buffer(pixels, width, height, format, stride)
-}
-
-// So can it for a frame's stride.
-pub fn any_stride_of_frame_is_safe(scene: Scene, monitor: Monitor, edit frame: [u32], stride: Int)
-    fails BadLayout {
-  claim never panics
-  claim succeeds == is_layout(frame.size, monitor.width, monitor.height, stride)
-
-  scene.paint(monitor, edit frame, stride)
-}
-
-spec fn fills(window: Window, monitor: Monitor) -> Bool {
-  (window.x, window.y) == (monitor.x, monitor.y)
-    and (window.width, window.height) == monitor.logical_size()
-    and window.children.is_empty()
-}
-
-pub proof fn a_full_screen_window_is_advised_the_monitors_size(window: Window, monitor: Monitor) {
-  require fills(window, monitor)
-
-  claim Scene([window]).advise([monitor]) is [advised]
-    and (advised.width, advised.height) == (monitor.width, monitor.height)
-
-  filling_covers_the_monitor(window, monitor)
-}
-
-// Plugging in more monitors, wherever they are, never makes a full-screen window draw at a smaller
-// scale than its own monitor's.
-pub proof fn no_other_monitor_coarsens_a_full_screen_window(
-  window: Window,
-  monitors: [Monitor],
-  own: Size,
-) {
-  require own < monitors.size, fills(window, monitors[own])
-
-  claim Scene([window]).advise(monitors) is [advised]
-    and advised.scale.numerator * monitors[own].scale.denominator
-      >= monitors[own].scale.numerator * advised.scale.denominator
-    and (if advised.monitor == own {
-      (advised.width, advised.height) == (monitors[own].width, monitors[own].height)
-    })
-
-  rect = Rect { x: window.x, y: window.y, width: window.width, height: window.height }
-  filling_covers_the_monitor(window, monitors[own])
-  if advise(window.id, rect, monitors) is some(given) {
-    advice.filling_is_the_most(rect, own, monitors, given)
-  }
-}
-
-pub proof fn a_full_screen_window_is_sharp(window: Window, monitor: Monitor, x: i32, y: i32) {
-  require fills(window, monitor), monitor.area().has(x, y)
-
-  claim if window.buffer is some(drawn)
-      and (drawn.width, drawn.height) == (monitor.width, monitor.height) {
-    own = drawn.pixel(x, y)
-    Scene([window]).plan(monitor) is [placed]
-      and placed.method is :copied
-      and placed.area == monitor.area()
-      and (if window.opacity == 255 and (drawn.format is :xrgb or own >= 0xff00_0000) {
-        Scene([window]).paint_all([monitor])[0][y * monitor.width + x] == own
-      })
-  }
-
-  filling_covers_the_monitor(window, monitor)
-  one_gets_its_pixels(
-    Located { window, x: window.x, y: window.y, opacity: window.opacity },
-    monitor,
-    x,
-    y,
-  )
-  the_front_window_arrives_untouched([window], 0xff00_0000, monitor, x, y)
-}
-
-// Fading isn't filtering, so each pixel still comes from just its own.
-pub proof fn a_faded_full_screen_window_is_sharp(window: Window, monitor: Monitor, x: i32, y: i32) {
-  spec at = y * monitor.width + x
-
-  require fills(window, monitor), monitor.area().has(x, y), window.opacity < 255
-
-  claim if window.buffer is some(drawn)
-      and (drawn.width, drawn.height) == (monitor.width, monitor.height) {
-    faded = fade_pixel(drawn.pixel(x, y), drawn.format, window.opacity)
-    Scene([window]).paint_all([monitor])[0][at] == blend_pixel(faded, 0xff00_0000)
-  }
-
-  filling_covers_the_monitor(window, monitor)
-  one_faded_copy(Scene([window]).plan(monitor), 0xff00_0000, x, y)
-  prove at % monitor.width == x, at / monitor.width == y
 }
 
 // The windows that a plan puts at a pixel are just those that its center is in, from back to front,
@@ -183,52 +50,26 @@ pub proof fn nested_windows_get_their_pixels(
   all_get_their_pixels(locate(windows), monitor, x, y)
 }
 
-spec fn planned_at(plan: [Placement], x: Int, y: Int) -> List<(Int, Opacity)> {
-  plan.filter(placed => placed.area.has(x, y)).map(placed => (placed.id, placed.opacity))
+// Rectangles that touch on the desktop touch on the monitor.
+pub proof fn neighbors_share_an_edge(monitor: Monitor, a: Rect, b: Rect) {
+  claim if a.x + a.width == b.x { monitor.snap(a).right == monitor.snap(b).left }
+  claim if a.y + a.height == b.y { monitor.snap(a).bottom == monitor.snap(b).top }
 }
 
-// The windows that have a buffer, and hold the pixel's center.
-spec fn logically_at(all: [Located], monitor: Monitor, x: Int, y: Int) -> List<Located> {
-  all.filter(located => located.window.buffer is not none and has_center(located, monitor, x, y))
+// The last logical edge goes to the last pixel edge, and every other goes to the nearest.
+pub proof fn only_the_last_edge_is_moved(monitor: Monitor, rect: Rect) {
+  spec (snapped, rounded) = (monitor.snap(rect), monitor.round(rect))
+  spec (last_x, last_y) =
+    (monitor.x + monitor.logical_size().0, monitor.y + monitor.logical_size().1)
+
+  claim snapped.left == if rect.x == last_x { monitor.width } else { rounded.left }
+  claim snapped.top == if rect.y == last_y { monitor.height } else { rounded.top }
+  claim snapped.right == if rect.x + rect.width == last_x { monitor.width } else { rounded.right }
+  claim snapped.bottom
+    == if rect.y + rect.height == last_y { monitor.height } else { rounded.bottom }
 }
 
-spec fn has_center(located: Located, monitor: Monitor, x: Int, y: Int) -> Bool {
-  holds_center(monitor.scale, located.x - monitor.x, located.window.width, x)
-    and holds_center(monitor.scale, located.y - monitor.y, located.window.height, y)
-}
-
-// Each window that's on a monitor gets one piece of advice, which suits it, and no other gets any.
-pub proof fn every_window_on_a_monitor_is_advised(
-  windows: [Window],
-  background: u32,
-  monitors: [Monitor],
-) {
-  claim are_advised(
-    on_any_of(monitors, locate(windows)),
-    Scene(windows, background).advise(monitors),
-    monitors,
-  )
-
-  all_are_advised(locate(windows), monitors)
-}
-
-spec fn are_advised(all: [Located], given: [Advice], monitors: [Monitor]) -> Bool {
-  given.size == all.size and every index, located in all {
-    located.layer() is some(layer)
-      and given[index].id == layer.window.id
-      and given[index].suits(layer.rect, monitors)
-  }
-}
-
-spec fn on_any_of(monitors: [Monitor], all: [Located]) -> List<Located> {
-  all.filter(located => any monitor in monitors { is_on(monitor, located) })
-}
-
-spec fn is_on(monitor: Monitor, located: Located) -> Bool {
-  (width, height) = monitor.logical_size()
-  (x, y) = (located.x - monitor.x, located.y - monitor.y)
-  -located.window.width < x < width and -located.window.height < y < height
-}
+// ---- Painting ----
 
 // What a finished frame has at a pixel, given the front window of those that its center is in.
 pub proof fn the_front_window_arrives_untouched(
@@ -270,6 +111,87 @@ pub proof fn the_front_window_arrives_untouched(
   prove (y * monitor.width + x) % monitor.width == x, (y * monitor.width + x) / monitor.width == y
 }
 
+// ---- Advice ----
+
+// Each window that's on a monitor gets one piece of advice, which suits it, and no other gets any.
+pub proof fn every_window_on_a_monitor_is_advised(
+  windows: [Window],
+  background: u32,
+  monitors: [Monitor],
+) {
+  claim are_advised(
+    on_any_of(monitors, locate(windows)),
+    Scene(windows, background).advise(monitors),
+    monitors,
+  )
+
+  all_are_advised(locate(windows), monitors)
+}
+
+// A buffer of the advised size is copied on the advised monitor.
+pub proof fn taking_the_advice_is_sharp(layer: Layer, monitors: [Monitor]) {
+  claim if advise(layer.window.id, layer.rect, monitors) is some(advised)
+      and layer.window.buffer is some(drawn)
+      and (drawn.width, drawn.height) == (advised.width, advised.height)
+      and place(layer, monitors[advised.monitor]) is some(placed) {
+    placed.method is :copied
+  }
+}
+
+// ---- Full screen ----
+
+// Plugging in more monitors, wherever they are, never makes a full-screen window draw at a smaller
+// scale than its own monitor's. If it's advised its own, as it is when that's the only one, then
+// it's advised that monitor's size.
+pub proof fn no_other_monitor_coarsens_a_full_screen_window(
+  window: Window,
+  monitors: [Monitor],
+  own: Size,
+) {
+  require own < monitors.size, fills(window, monitors[own])
+
+  claim Scene([window]).advise(monitors) is [advised]
+    and 0 <= advised.monitor < monitors.size
+    and advised.scale.numerator * monitors[own].scale.denominator
+      >= monitors[own].scale.numerator * advised.scale.denominator
+    and (if advised.monitor == own {
+      (advised.width, advised.height) == (monitors[own].width, monitors[own].height)
+    })
+
+  rect = Rect { x: window.x, y: window.y, width: window.width, height: window.height }
+  filling_covers_the_monitor(window, monitors[own])
+  if advise(window.id, rect, monitors) is some(given) {
+    advice.filling_is_the_most(rect, own, monitors, given)
+  }
+}
+
+// A full-screen buffer of the monitor's own size is copied to the whole frame, pixel for pixel.
+pub proof fn a_full_screen_window_is_sharp(window: Window, monitor: Monitor, x: i32, y: i32) {
+  require fills(window, monitor), monitor.area().has(x, y)
+
+  claim if window.buffer is some(drawn)
+      and (drawn.width, drawn.height) == (monitor.width, monitor.height) {
+    own = drawn.pixel(x, y)
+    Scene([window]).plan(monitor) is [placed]
+      and placed.method is :copied
+      and placed.area == monitor.area()
+      and (if window.opacity == 255 and (drawn.format is :xrgb or own >= 0xff00_0000) {
+        Scene([window]).paint_all([monitor])[0][y * monitor.width + x] == own
+      })
+  }
+
+  filling_covers_the_monitor(window, monitor)
+  one_gets_its_pixels(
+    Located { window, x: window.x, y: window.y, opacity: window.opacity },
+    monitor,
+    x,
+    y,
+  )
+  the_front_window_arrives_untouched([window], 0xff00_0000, monitor, x, y)
+}
+
+// ---- Fading ----
+
 // A frame has the colors that it would have without the windows at 0, whatever their buffers are.
 pub proof fn a_window_at_0_changes_no_color(
   windows: [Window],
@@ -291,18 +213,24 @@ pub proof fn a_window_at_0_changes_no_color(
   the_unseen_dont_matter(scene.plan(monitor), background, x, y)
 }
 
-// Ids are counted over all the windows that have buffers, however far away they are.
-pub proof fn every_drawn_window_is_counted(windows: [Window], id: Int) {
-  spec all = locate(windows)
+// Fading isn't filtering, so each pixel still comes from just its own.
+pub proof fn a_faded_full_screen_window_is_sharp(window: Window, monitor: Monitor, x: i32, y: i32) {
+  spec at = y * monitor.width + x
 
-  claim drawn_ids(layers_of(all), distant_ids_of(all)).count_of(id) == drawn_with(id, all)
+  require fills(window, monitor), monitor.area().has(x, y), window.opacity < 255
 
-  all_are_counted(all, id)
+  claim if window.buffer is some(drawn)
+      and (drawn.width, drawn.height) == (monitor.width, monitor.height) {
+    faded = fade_pixel(drawn.pixel(x, y), drawn.format, window.opacity)
+    Scene([window]).paint_all([monitor])[0][at] == blend_pixel(faded, 0xff00_0000)
+  }
+
+  filling_covers_the_monitor(window, monitor)
+  one_faded_copy(Scene([window]).plan(monitor), 0xff00_0000, x, y)
+  prove at % monitor.width == x, at / monitor.width == y
 }
 
-spec fn drawn_with(id: Int, all: [Located]) -> Int {
-  all.count(located => located.window.id == id and located.window.buffer is not none)
-}
+// ---- Damage ----
 
 // No pixel is left stale. One that's outside the damage already has the color that a whole paint
 // would give it, and `paint_areas` gives the others theirs.
@@ -331,30 +259,40 @@ pub proof fn what_isnt_damaged_hasnt_changed(
   prove at % monitors[1].width == x, at / monitors[1].width == y
 }
 
-// Windows that share an id don't have to list anything.
-spec fn list_all_they_redrew(before: [Located], after: [Located]) -> Bool {
-  every was in before {
-    every now in after {
-      if was.window.id == now.window.id and is_unique(now.window.id, before, after) {
-        lists_its_changes(was.window.buffer, now.window.buffer, now.window.redrawn)
-      }
-    }
-  }
+// Ids are counted over all the windows that have buffers, however far away they are.
+pub proof fn every_drawn_window_is_counted(windows: [Window], id: Int) {
+  spec all = locate(windows)
+
+  claim drawn_ids(layers_of(all), distant_ids_of(all)).count_of(id) == drawn_with(id, all)
+
+  all_are_counted(all, id)
 }
 
-spec fn is_unique(id: Int, before: [Located], after: [Located]) -> Bool {
-  drawn_with(id, before) <= 1 and drawn_with(id, after) <= 1
+// ---- Layouts ----
+
+// These two are ordinary functions, since they're about whether a call panics or fails. They're
+// only here to be proved, and nothing calls them.
+
+// A caller can pass on any numbers that a client or the advice gives it. They're taken if they're
+// in range and the pixels fit them, and are otherwise refused.
+pub fn any_size_of_buffer_is_safe(
+  pixels: [u32],
+  width: Int,
+  height: Int,
+  format: Format,
+  stride: Int?,
+) -> Buffer fails BadLayout {
+  claim never panics
+  claim succeeds == is_layout(pixels.size, width, height, stride else width)
+
+  Buffer(pixels, width, height, format, stride)
 }
 
-// Nor does a window whose buffer has a new size or format.
-spec fn lists_its_changes(before: Buffer?, after: Buffer?, redrawn: [Area]) -> Bool {
-  was = before else return true
-  now = after else return true
-  if (was.width, was.height, was.format) != (now.width, now.height, now.format) { return true }
+// So can it for a frame's stride.
+pub fn any_stride_of_frame_is_safe(scene: Scene, monitor: Monitor, edit frame: [u32], stride: Int)
+    fails BadLayout {
+  claim never panics
+  claim succeeds == is_layout(frame.size, monitor.width, monitor.height, stride)
 
-  every y in 0..now.height {
-    every x in 0..now.width {
-      was.pixel(x, y) == now.pixel(x, y) or any_covers(redrawn, x, y)
-    }
-  }
+  scene.paint(monitor, edit frame, stride)
 }

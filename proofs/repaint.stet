@@ -8,10 +8,6 @@ proof fn all_are_counted(all: [Located], id: Int) {
   if all.size > 0 { all_are_counted(all[..all.size - 1], id) }
 }
 
-spec fn plan_of(layers: [Layer], monitor: Monitor) -> List<Placement> {
-  layers.filter_map(layer => place(layer, monitor))
-}
-
 spec fn agree(a: u32?, b: u32?) -> Bool { a is none or b is none or a == b }
 
 // Returns the buffer's pixel that's under a stretched one, along one axis.

@@ -1,9 +1,11 @@
+// Why what holds for each window holds for a whole scene.
+
 part of proved
 
 proof fn all_get_their_pixels(all: [Located], monitor: Monitor, x: i32, y: i32) {
   require monitor.area().has(x, y)
   claim identical(
-    planned_at(layers_of(all).filter_map(layer => place(layer, monitor)), x, y),
+    planned_at(plan_of(layers_of(all), monitor), x, y),
     logically_at(all, monitor, x, y).map(located => (located.window.id, located.opacity)),
   )
 
@@ -45,7 +47,7 @@ proof fn the_front_window_has_the_color(
   x: i32,
   y: i32,
 ) {
-  spec color = color_at(layers_of(all).filter_map(layer => place(layer, monitor)), background, x, y)
+  spec color = color_at(plan_of(layers_of(all), monitor), background, x, y)
 
   require monitor.area().has(x, y)
 
