@@ -45,12 +45,25 @@ fn time_swapped_pairs(count: Size) {
   )
 }
 
+// One window lists the monitor's first pixels as redrawn, each by itself.
+fn time_listed_pixels(count: Size) {
+  pixels = List.filled(3840 * 2160, glass)
+  before = Window { id: 0, width: 3840, height: 2160, buffer: Buffer(pixels, 3840, 2160, :xrgb) }
+  redrawn = List.filled_by(count, at => {
+    (left, top) = (at % 3840, at / 3840)
+    Area { left, top, right: left + 1, bottom: top + 1 }
+  })
+
+  time_damage("{count.with_commas()} listed pixels", [before], [Window { ..before, redrawn }])
+}
+
 fn main() {
   for count in [4000, 50_000] { time_swapped_pairs(count) }
 
   var rng = random.new(1)
   thin = List.filled_by(50_000, id => window(rng.below(3838), rng.below(1160), 2, 1000, :argb, id))
   time_damage("50,000 scattered windows of 2 by 1000, reversed", thin, thin.reversed())
+  time_listed_pixels(5_000_000)
 
   wall = Area { ..screen, right: 3839 }
   time_frame("100,000 hidden windows", panes(100_000, wall) + bars(wall, :level, 1, 0, :xrgb))
