@@ -174,6 +174,7 @@ pub proof fn pixels_are_within_the_logical_size(monitor: Monitor, rect: Rect) {
   claim monitor.snap(rect).intersection(monitor.area()).is_empty()
     or (-rect.width < rect.x - monitor.x < width and -rect.height < rect.y - monitor.y < height)
 
+  // The same goes for each axis.
   far_edges_snap_off_the_monitor(monitor.scale, monitor.width, rect.x - monitor.x)
   far_edges_snap_off_the_monitor(monitor.scale, monitor.height, rect.y - monitor.y)
 }

@@ -70,7 +70,6 @@ fn Bounds.add_crowd(edit self, crowd: Crowd, shapes: ProofOnly<[Shape]>) {
   claim @are_inside(shapes), @have_grown_from(old self), @has_crowd(shapes, crowd.area)
 
   for count, shape in crowd.unhidden {
-    invariant @are_inside(shapes) and @have_grown_from(old self)
     invariant every done in crowd.unhidden[..count] { @has_part(done.index, done.area) }
 
     @add_part(shape.index, shape.area)

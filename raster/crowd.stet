@@ -32,7 +32,6 @@ pub fn paint_crowd(
   for y in crowd.area.top..crowd.area.bottom {
     invariant pass.has_painted(Area { ..crowd.area, bottom: y }, top, stride, old pixels, pixels)
 
-    proof one_row(y - top, stride, pixels.size)
     at = (y - top) * stride
     paint_row(pass, crowd, wanted, y, edit pixels[at..at + crowd.area.right], edit scratch)
   }

@@ -70,7 +70,6 @@ pub fn Pass.new(job: read Job, bounds: Bounds, first: Size, max_bytes: Size) -> 
   spec var counted: List<Int> = []
   var end = first, room: Int = max_bytes
   while end < plan.size and room >= 0 {
-    invariant first <= end <= plan.size and counted.size == end - first
     invariant room == max_bytes - counted.sum() and (room >= 0 or end == first + 1)
     invariant every at, bytes in counted {
       bytes == bytes_needed(plan[first + at], seen[first + at])

@@ -57,8 +57,6 @@ pub fn Peel.new(unhidden: [Unhidden], wanted: [Area], band: Area, y: Int) -> Pee
 
   var gaps = copy bare_strip(wanted, band, y).gaps, covers = List<Cover>()
   for done, shape in unhidden {
-    invariant are_in_order(gaps) and go_back(covers) and are_apart(covers, gaps)
-
     if shape.is_opaque and shape.area.top <= y < shape.area.bottom {
       cover(edit gaps, edit covers, done, columns_of(shape.area))
     }
@@ -91,21 +89,13 @@ inline fn cover(edit gaps: List<Run>, edit covers: List<Cover>, in_front: Size, 
   var end = first
   while end < gaps.size and gaps[end].left < run.right {
     invariant first <= end <= gaps.size and covers.size == old covers.size + end - first
-    invariant covers[..old covers.size] == old covers
-    invariant every at in first..end { gaps[at].left < run.right }
+
+    // Each gap so far has given a cover, which is the part of it that's in the run.
     invariant every at in old covers.size..covers.size {
       gap = gaps[first + at - old covers.size]
       covers[at].in_front == in_front
         and covers[at].run.left == max(gap.left, run.left)
         and covers[at].run.right == min(gap.right, run.right)
-    }
-
-    invariant every count in 0..=in_front {
-      every x: Int {
-        is_covered(covers, count, x)
-          == (is_covered(old covers, count, x)
-            or (run.has(x) and any at in 0..end { gaps[at].has(x) }))
-      }
     }
 
     covers.push(Cover { in_front, run: gaps[end].intersection(run) })

@@ -54,14 +54,3 @@ proof fn laying_in_two(
 
   if front.size > 0 { laying_in_two(pass, front[1..], back, behind, middle, x, y) }
 }
-
-proof fn one_row(row: Int, stride: Int, size: Int) {
-  require row >= 0, stride > 0
-  claim every at in 0..size {
-    if 0 <= at - row * stride < stride {
-      at / stride == row and at % stride == at - row * stride
-    } else {
-      at / stride != row
-    }
-  }
-}
