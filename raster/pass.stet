@@ -39,8 +39,8 @@ pub type Pass {
   pub readonly bounds: ProofOnly<Bounds>,
   pub readonly first: Size,
   pub readonly stretches: List<Stretch?>,
-}
-  claim @bounds.are_inside(@job.shapes) and @first + @stretches.size <= @job.plan.size
+} where first + stretches.size <= job.plan.size
+  claim @bounds.are_inside(@job.shapes)
   claim every at, stretch in @stretches {
     if @bounds.areas[@first + at] is some(seen) {
       is_prepared(@job.plan[@first + at], stretch, seen)
