@@ -18,8 +18,8 @@ Rules 2, 3 and 5 are about the pixels that come of copying or stretching, which 
 
 ## Other rules
 ### Placing
-- Edges are counted from the monitor's corner, and one that's halfway between two pixel edges goes right or down. The monitor's last logical edge goes to its last pixel edge for every rectangle that ends or begins there, and not just for a full-screen window.
-- At that last edge, a side of a buffer can have either length of rule 2, whichever the other side has. A length between the two doesn't fit.
+- Edges are counted from the monitor's corner, and one that's halfway between two pixel edges goes right or down. The monitor's last logical edge, at the distance that `logical_size` gives, goes to its last pixel edge for every rectangle that ends or begins there, and not just for a full-screen window.
+- A buffer is copied exactly when its width and its height each have one of rule 2's lengths, which only differ at that last edge. A length between the two doesn't fit. Any other buffer is stretched over the snapped area.
 - A child is in front of its parent, and behind its parent's next sibling. It isn't cut off at its parent's edge.
 - Below a scale of 1, a thin window can snap to no pixels. It isn't painted, and is advised to have one.
 - Logical positions and sizes are whole numbers, with Wayland's 32 bits. A monitor's sides, and a scale's two terms, go up to 65,535. Monitors aren't rotated or flipped.
