@@ -108,13 +108,13 @@ Stet proves these for every tree of windows, monitor and scale. There's one gap:
 
 - **Windows that touch have no gap or overlap.** A pixel goes to just the windows that its center is in, however they're nested. `logical_size` is the smallest size that reaches a monitor's last row and column.
 - **A buffer that fits is copied, and a stretched buffer of one color keeps it right to the edge.** An opaque pixel that's in front and isn't faded arrives bit for bit, and a translucent one is blended once over what's behind it. One color means all 32 bits, even in `:xrgb`.
-- **Advice names the monitor that has most of the window, and a size that's copied there.** A full-screen window with no children is never advised a smaller scale than its monitor's, and a buffer of that monitor's size is copied to the whole frame.
+- **Advice names the monitor that has most of the window, and a size that's copied there.** A monitor that has no pixel of the window loses to any that has one, and a tie goes to the larger scale. A full-screen window with no children is never advised a smaller scale than its monitor's, and a buffer of that monitor's size is copied to the whole frame.
 - **A window is faded by its effective opacity.** At 0 it changes no color, whatever its buffer is.
 - **The damage has every pixel that changed,** if windows list all that they redrew. It's either just the pixels that NOTES.md calls damaged, or the smallest area around them, and it never has more than 256 areas.
 - **Painting writes just the areas that you give it,** and never the padding between rows. Where there's no window, it writes the background.
 - **A bad layout is refused.** `Buffer`, `paint` and `paint_areas` fail with `BadLayout` exactly when a width, height or stride is outside 1 to 2,147,483,647, or the pixels don't fit. A frame that's refused is left alone.
 - **No call panics, overflows the stack or runs forever,** if its numbers are in range and memory doesn't run out.
-- **Two kinds of working memory have a limit.** What's prepared for stretching is at most 64 MiB at a time, unless one window needs more by itself. And however windows overlap, the painter keeps at most 65,536 visible parts of them for each 32 rows. Neither count includes spare room in a list, or a list that's dropped for going over.
+- **Two kinds of working memory have a limit.** What's prepared for stretching is at most 64 MiB at a time, unless one window needs more by itself. And however windows overlap, the painter keeps at most 65,536 visible parts of them for each 32 rows, and works out the rest as it paints. Neither count includes spare room in a list, or a list that's dropped for going over.
 
 The proofs take the claims of Stet's standard library as given, including that a parallel loop has a plain loop's result. `stet add` lists a few guards and loops as unproved, since it doesn't use the package's claims for that count. `stet prove deps` confirms that they're safe.
 
