@@ -7,7 +7,7 @@ import ./advice { Advice, advise }
 import ./buffer { BadLayout, Buffer, Format, is_layout }
 import ./damage/record { look_of }
 import ./damage/rule {
-  any_reaches, drawn_ids, is_redrawn, is_see_through, looks_of, reaches, showing, spreads_to,
+  any_reaches, drawn_ids, is_redrawn, is_see_through, looks_of, showing, spreads_to,
 }
 import ./geometry { Area, Monitor, Rect, Scale, any_covers }
 import ./hairline { Scene }

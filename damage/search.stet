@@ -9,7 +9,7 @@ part proofs/search
 must not panic
 
 import ../geometry { Area, any_covers }
-import ../runs { Run, any_has, are_in_order, close, columns_of, overlaps }
+import ../runs { Run, any_has, close, columns_of, overlaps }
 import ./scan { scan }
 
 // A cell is crowded if a stack has more pieces than this. Cutting up one that has n can take about
